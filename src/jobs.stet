@@ -1,0 +1,58 @@
+// Jobs, and the processors and memory that they need.
+
+pub type Amount = Int where it >= 0
+
+pub data Resources { cpu: Amount, memory: Amount }
+
+pub fn Resources.covers(self, needs: Resources) -> Bool {
+  needs.cpu <= @cpu and needs.memory <= @memory
+}
+
+// Returns what's left after `needs`, or none if there isn't enough.
+pub fn Resources.minus(self, needs: Resources) -> Resources? {
+  if not @covers(needs) { return none }
+  Resources { cpu: @cpu - needs.cpu, memory: @memory - needs.memory }
+}
+
+// Returns how much more it would take to cover `needs`.
+pub fn Resources.shortfall(self, needs: Resources) -> Resources {
+  Resources { cpu: max(needs.cpu - @cpu, 0), memory: max(needs.memory - @memory, 0) }
+}
+
+// A job's position in the scenario.
+pub type JobId = Size
+
+pub data Job {
+  id: JobId,
+  needs: Resources,
+  priority: Int,  // Higher is more important.
+  shutdown: Duration = 0s,
+  run_time: Duration? = none,  // A job without one runs until it's evicted.
+}
+
+// A job that has been given space on a machine.
+pub data Tenant {
+  job: Job,
+  turn: Size,          // Counts up as the machine admits jobs.
+  started: Duration?,  // This is none while the space is only held.
+}
+
+pub fn Tenant.is_held(self) -> Bool { @started is none }
+
+// How long its space stays in use if it's evicted.
+pub fn Tenant.time_to_leave(self) -> Duration {
+  if @is_held() { 0s } else { @job.shutdown }
+}
+
+pub spec fn cpu_of(tenants: [Tenant]) -> Int { tenants.sum(tenant => tenant.job.needs.cpu) }
+
+pub spec fn memory_of(tenants: [Tenant]) -> Int { tenants.sum(tenant => tenant.job.needs.memory) }
+
+pub spec fn fit_together(tenants: [Tenant], capacity: Resources) -> Bool {
+  cpu_of(tenants) <= capacity.cpu and memory_of(tenants) <= capacity.memory
+}
+
+pub spec fn fits_beside(job: Job, tenants: [Tenant], capacity: Resources) -> Bool {
+  job.needs.cpu + cpu_of(tenants) <= capacity.cpu
+    and job.needs.memory + memory_of(tenants) <= capacity.memory
+}
