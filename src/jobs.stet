@@ -8,6 +8,10 @@ pub fn Resources.covers(self, needs: Resources) -> Bool {
   needs.cpu <= @cpu and needs.memory <= @memory
 }
 
+pub fn Resources.plus(self, more: Resources) -> Resources {
+  Resources { cpu: @cpu + more.cpu, memory: @memory + more.memory }
+}
+
 // Returns what's left after `needs`, or none if there isn't enough.
 pub fn Resources.minus(self, needs: Resources) -> Resources? {
   if not @covers(needs) { return none }
@@ -38,6 +42,12 @@ pub data Tenant {
 }
 
 pub fn Tenant.is_held(self) -> Bool { @started is none }
+
+pub fn Tenant.finishes_at(self) -> Duration? { (try @started) + (try @job.run_time) }
+
+pub fn Tenant.starts_before(self, other: Tenant) -> Bool {
+  @job.priority > other.job.priority or (@job.priority == other.job.priority and @turn < other.turn)
+}
 
 // How long its space stays in use if it's evicted.
 pub fn Tenant.time_to_leave(self) -> Duration {

@@ -36,7 +36,11 @@ pub fn choose(
   spec protected = tenants.filter(t => not (t.job.priority < job.priority and is_offered(t)))
   claim (result is not none) == fits_beside(job, protected, capacity)
   claim if result is some(choice) { is_permutation(choice.kept + choice.victims, tenants) }
-  claim if result is some(choice) { fits_beside(job, choice.kept, capacity) }
+  claim if result is some(choice) {
+    choice.left_over.cpu == capacity.cpu - job.needs.cpu - cpu_of(choice.kept)
+      and choice.left_over.memory == capacity.memory - job.needs.memory - memory_of(choice.kept)
+  }
+
   claim if result is some(choice) {
     every victim in choice.victims {
       victim.job.priority < job.priority

@@ -1,0 +1,155 @@
+// One machine's account of its space. Every start, hold and eviction goes through here.
+//
+// Space is counted twice. What's *promised* belongs to the jobs that are running or held, and
+// what's *in use* to those that are running or shutting down. Neither ever exceeds the capacity,
+// so each held job is sure to fit once the victims have exited.
+import ./jobs { Job, JobId, Resources, Tenant, cpu_of, fit_together, fits_beside, memory_of }
+import ./victims { Choice }
+
+// A victim that's shutting down.
+pub data Leaver { job: Job, exits_at: Duration }
+
+pub type Room {
+  pub readonly capacity: Resources,
+  pub readonly tenants: List<Tenant>,
+  pub readonly leavers: List<Leaver>,
+  pub readonly unpromised: Resources,
+  pub readonly idle: Resources,
+  admitted: Size,
+}
+  // The machine never runs more than its capacity allows, since `idle` can't be negative.
+  claim @idle.cpu == @capacity.cpu - cpu_in_use(@tenants, @leavers)
+  claim @idle.memory == @capacity.memory - memory_in_use(@tenants, @leavers)
+  // Nor does it promise the same space twice.
+  claim @unpromised.cpu == @capacity.cpu - cpu_of(@tenants)
+  claim @unpromised.memory == @capacity.memory - memory_of(@tenants)
+  claim every method { @capacity == old @capacity }
+  // No job starts while space is held for a more important one.
+  claim every method {
+    every tenant in @tenants {
+      if not tenant.is_held() and not (old @tenants).has(tenant) {
+        every other in old @tenants {
+          if other.is_held() { other.job.priority <= tenant.job.priority }
+        }
+      }
+    }
+  }
+
+spec fn cpu_in_use(tenants: [Tenant], leavers: [Leaver]) -> Int {
+  tenants.sum(tenant => if tenant.is_held() { 0 } else { tenant.job.needs.cpu })
+    + leavers.sum(leaver => leaver.job.needs.cpu)
+}
+
+spec fn memory_in_use(tenants: [Tenant], leavers: [Leaver]) -> Int {
+  tenants.sum(tenant => if tenant.is_held() { 0 } else { tenant.job.needs.memory })
+    + leavers.sum(leaver => leaver.job.needs.memory)
+}
+
+pub fn Room.new(capacity: Resources) -> Room {
+  Room { capacity, tenants: [], leavers: [], unpromised: capacity, idle: capacity, admitted: 0 }
+}
+
+// Holds space for `job`, evicting just as many of the `named` jobs as it has to. Returns none, and
+// changes nothing, if they aren't enough.
+pub fn Room.admit(edit self, job: Job, named: [JobId], now: Duration) -> Choice? {
+  claim if result is none { identical(self, old self) }
+  spec protected =
+    (old @tenants).filter(t => not (t.job.priority < job.priority and named.has(t.job.id)))
+  claim (result is not none) == fits_beside(job, protected, @capacity)
+  claim if result is some(choice) {
+    is_permutation(choice.kept + choice.victims, old @tenants)
+      and @tenants == choice.kept + [Tenant { job, turn: old @admitted, started: none }]
+  }
+
+  // Only less important jobs lose their space, and none of them could have stayed.
+  claim if result is some(choice) {
+    every victim in choice.victims {
+      victim.job.priority < job.priority and not fit_together(@tenants + [victim], @capacity)
+    }
+  }
+
+  // Evicting a job doesn't free the space that it's using.
+  claim @idle == old @idle
+
+  choice = try victims.choose(@capacity, @tenants, job, tenant => named.has(tenant.job.id))
+  for victim in choice.victims {
+    if not victim.is_held() {
+      @leavers.push(Leaver { job: victim.job, exits_at: now + victim.job.shutdown })
+    }
+  }
+
+  @tenants = choice.kept + [Tenant { job, turn: @admitted, started: none }]
+  @unpromised = choice.left_over
+  @admitted += 1
+  choice
+}
+
+// The position of the held job that starts next: the most important, and then the longest held.
+pub fn Room.next_in_line(self) -> Int? {
+  claim if result is some(at) { 0 <= at < @tenants.size and @tenants[at].is_held() }
+  claim every other in @tenants {
+    if other.is_held() {
+      result is some(at) and other.job.priority <= @tenants[at].job.priority
+    }
+  }
+
+  var next: Int? = none
+  for at, tenant in @tenants {
+    if tenant.is_held() and (next.map(best => tenant.starts_before(@tenants[best])) else true) {
+      next = at
+    }
+  }
+
+  next
+}
+
+// Starts the held job that's next in line, if its space is free. Nobody may pass it, and that's
+// what protects the space that its victims free one by one.
+pub fn Room.start_next(edit self, now: Duration) -> Job? {
+  claim @tenants.map(tenant => tenant.job) == (old @tenants).map(tenant => tenant.job)
+  claim @leavers == old @leavers
+
+  // A hold only ever waits for victims to exit.
+  claim if result is none and @leavers.is_empty() {
+    every tenant in @tenants { not tenant.is_held() }
+  }
+
+  at = try @next_in_line()
+  job = @tenants[at].job
+  @idle = try @idle.minus(job.needs)
+  @tenants[at].started = now
+  job
+}
+
+// Removes one job that has run for its whole time, if there is one.
+pub fn Room.finish_next(edit self, now: Duration) -> Job? {
+  claim every tenant in old @tenants {
+    @tenants.has(tenant) or (tenant.finishes_at() is some(end) and end <= now)
+  }
+
+  claim @leavers == old @leavers
+
+  at = try @tenants.find_where(tenant => tenant.finishes_at() is some(end) and end <= now)
+  job = @tenants.remove(at).job
+  @unpromised = @unpromised.plus(job.needs)
+  @idle = @idle.plus(job.needs)
+  job
+}
+
+// Removes one victim that has finished shutting down, if there is one.
+pub fn Room.exit_next(edit self, now: Duration) -> Job? {
+  claim every leaver in old @leavers { @leavers.has(leaver) or leaver.exits_at <= now }
+  claim @tenants == old @tenants
+
+  at = try @leavers.find_where(leaver => leaver.exits_at <= now)
+  job = @leavers.remove(at).job
+  @idle = @idle.plus(job.needs)
+  job
+}
+
+// When a job will next finish or exit.
+pub fn Room.next_departure(self) -> Duration? {
+  (
+    @tenants.filter_map(tenant => tenant.finishes_at()) + @leavers.map(leaver => leaver.exits_at)
+  ).min()
+}
