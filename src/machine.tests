@@ -1,0 +1,74 @@
+import ./jobs { Job }
+import ./samples { job, space }
+
+const batch = Order { number: 0, job: job(0, cpu: 6, priority: 1, shutdown: 5s), victims: [] }
+const urgent = Order { number: 1, job: job(1, cpu: 4, priority: 9), victims: [0] }
+
+fn new_machine() -> Machine { Machine.new(space(8, 8), retry_after: 1s) }
+
+fn Machine.obey(edit self, now: Duration, orders: [Order], version_seen: Size = 0) -> List<Event> {
+  var events = List<Event>()
+  _ = @step(now, Dispatch { orders: copy orders, version_seen }, edit events)
+  events
+}
+
+fn Machine.wake(edit self, now: Duration) -> Report? {
+  var events = List<Event>()
+  @step(now, none, edit events)
+}
+
+test "a victim shuts down, and then the urgent job starts" {
+  var machine = new_machine()
+  expect machine.obey(0s, [batch]) == [:admitted(0), :started(0)]
+  eviction = Eviction { victim: 0, urgent: 1, was_held: false, shortfall: space(2, 0) }
+  expect machine.obey(1s, [urgent]) == [:evicted(eviction), :admitted(1), :holding(1)]
+  expect machine.obey(5s, []) == []
+  expect machine.obey(6s, []) == [:exited(0), :started(1)]
+}
+
+test "an order is carried out once, and never ahead of its turn" {
+  var machine = new_machine()
+  expect machine.obey(0s, [urgent]) == []
+  expect machine.obey(0s, [batch]).size == 2
+  expect machine.obey(0s, [batch]) == []
+}
+
+test "a job whose order comes together with its eviction never starts" {
+  var machine = new_machine()
+  eviction = Eviction { victim: 0, urgent: 1, was_held: true, shortfall: space(2, 0) }
+  expect machine.obey(0s, [batch, urgent])
+    == [:admitted(0), :evicted(eviction), :admitted(1), :started(1)]
+  expect machine.wake(1s)?.departures == [Departure { job: 0, outcome: :evicted, version: 1 }]
+}
+
+test "a job that ends just as the order comes saves the victim" {
+  var machine = new_machine()
+  brief = Order { number: 1, job: Job { ..job(2, cpu: 2, priority: 9), run_time: 3s }, victims: [] }
+  _ = machine.obey(0s, [batch, brief])
+  late = Order { number: 2, job: job(1, cpu: 2, priority: 9), victims: [0] }
+  expect machine.obey(3s, [late]) == [:finished(2), :spared(0, 1), :admitted(1), :started(1)]
+}
+
+test "an order to evict an equal is refused" {
+  var machine = new_machine()
+  _ = machine.obey(0s, [batch])
+  expect machine.obey(0s, [Order { ..urgent, job: job(1, cpu: 4, priority: 1) }]) == [:refused(1)]
+  expect machine.wake(1s)?.departures == [Departure { job: 1, outcome: :refused, version: 2 }]
+}
+
+test "a departure is reported once the victim has exited, until it's acknowledged" {
+  var machine = new_machine()
+  _ = machine.obey(0s, [batch])
+  _ = machine.obey(0s, [urgent])
+  expect machine.wake(4s)?.departures == []
+
+  gone: List<Departure> = [Departure { job: 0, outcome: :evicted, version: 3 }]
+  expect machine.wake(5s)?.departures == gone
+  expect machine.wake(5.5s) is none
+  _ = machine.obey(5.5s, [], version_seen: 2)
+  expect machine.wakes_at() == 6s
+  expect machine.wake(6s)?.departures == gone
+
+  _ = machine.obey(6s, [], version_seen: 3)
+  expect machine.wakes_at() is none
+}

@@ -1,0 +1,35 @@
+// The messages between the scheduler and a machine. Any may be lost, late or repeated, so each
+// repeats everything that the other side hasn't acknowledged, and is sent again until it has.
+import ./jobs { Job, JobId }
+import ./room { Room }
+
+// A machine's position in the scenario.
+pub type MachineId = Size
+
+// Tells a machine to run a job, and which jobs it may evict for it.
+pub data Order {
+  number: Size,  // Each machine's orders count up from 0, and it carries them out in that order.
+  job: Job,
+  victims: List<JobId>,
+}
+
+pub data Dispatch {
+  orders: List<Order>,
+  version_seen: Size,  // This acknowledges the machine's reports up to that one.
+}
+
+pub type Outcome = finished | evicted | refused
+
+// Says that a job has wholly left a machine. Only then may the scheduler place it again.
+pub data Departure {
+  job: JobId,
+  outcome: Outcome,
+  version: Size,  // The first report that carries it.
+}
+
+pub data Report {
+  version: Size,      // Counts up with each change to the machine.
+  orders_done: Size,  // This acknowledges the orders with lower numbers.
+  room: Room,
+  departures: List<Departure>,
+}
