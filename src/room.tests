@@ -1,15 +1,4 @@
-import ./samples { job, space }
-
-// A machine with 8 processors, on which these jobs started at time 0.
-fn room_running(residents: [Job]) -> Room {
-  var room = Room.new(space(8, 8))
-  for resident in residents {
-    expect room.admit(resident, [], 0s) is not none
-    expect room.start_next(0s) == resident
-  }
-
-  room
-}
+import ./samples { job, room_running }
 
 fn Room.evicts(edit self, urgent: Job, named: [JobId]) -> List<Int>? {
   (try @admit(urgent, named, 0s)).victims.map(victim => Int(victim.job.id))

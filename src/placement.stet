@@ -1,0 +1,151 @@
+// Picks a machine for a job, or says why there's none.
+import ./jobs { Job, JobId, Resources, Tenant, fits_beside }
+import ./protocol { MachineId }
+import ./room { Room }
+import ./victims
+
+// One way to fit a job.
+pub data Plan {
+  machine: MachineId,
+  victims: List<Tenant>,
+  wait: Duration,  // The longest that the job would wait there for others to exit.
+  left_over: Resources,
+}
+
+pub data Decision {
+  plan: Plan,
+  runner_up: Plan?,  // If the plan evicts, this is the next best machine's, to explain the choice.
+}
+
+// What counts when plans are compared, from the most to the least.
+pub type Merit = lower_priority | fewer_shutdowns | shorter_wait | tighter_fit
+
+pub fn Plan.top_priority(self) -> Int? { @victims.map(victim => victim.job.priority).max() }
+
+fn Plan.shutdowns(self) -> Int { @victims.count(victim => not victim.is_held()) }
+
+// Lower is better. Packing tightly keeps large spaces whole, for the large jobs that come later.
+fn Plan.cost(self) -> (Int, Int, Duration, Int, Int) {
+  (@top_priority() else Int.min_value(), @shutdowns(), @wait, @left_over.cpu, @left_over.memory)
+}
+
+// The first way in which this plan differs from a worse one, or none if they tie.
+pub fn Plan.merit_over(self, other: Plan) -> Merit? {
+  if @top_priority() != other.top_priority() { return :lower_priority }
+  if @shutdowns() != other.shutdowns() { return :fewer_shutdowns }
+  if @wait != other.wait { return :shorter_wait }
+  if @left_over != other.left_over { return :tighter_fit }
+  none
+}
+
+// Whether the job would fit if every less important one were gone.
+pub spec fn could_fit(job: Job, room: Room) -> Bool {
+  fits_beside(
+    job,
+    room.tenants.filter(tenant => tenant.job.priority >= job.priority),
+    room.capacity,
+  )
+}
+
+// Returns the best plan. The first machine wins a tie.
+pub fn decide(rooms: [Room], job: Job, now: Duration) -> Decision? {
+  // A job is turned away only if no machine could make room for it.
+  claim (result is not none) == any room in rooms { could_fit(job, room) }
+
+  // Nobody is evicted while some machine has room.
+  claim if any room in rooms { fits_beside(job, room.tenants, room.capacity) } {
+    result is some(decision) and decision.plan.victims.is_empty()
+  }
+
+  peaceful = plans_in_free_space(rooms, job, now)
+  if peaceful.min_by(plan => plan.cost()) is some(plan) {
+    return Decision { plan, runner_up: none }
+  }
+
+  var plans = plans_with_evictions(rooms, job, now)
+  best = plans.remove(try plans.find_min_by(plan => plan.cost()))
+  Decision { plan: best, runner_up: plans.min_by(plan => plan.cost()) }
+}
+
+fn plans_in_free_space(rooms: [Room], job: Job, now: Duration) -> List<Plan> {
+  claim (result.size > 0) == any room in rooms { room.unpromised.covers(job.needs) }
+  claim every plan in result { plan.victims.is_empty() }
+
+  var plans = List<Plan>()
+  for machine, room in rooms {
+    invariant (plans.size > 0) == any at in 0..machine { rooms[at].unpromised.covers(job.needs) }
+
+    if room.unpromised.minus(job.needs) is some(left_over) {
+      plans.push(Plan { machine, victims: [], wait: longest_wait(room, job, [], now), left_over })
+    }
+  }
+
+  plans
+}
+
+fn plans_with_evictions(rooms: [Room], job: Job, now: Duration) -> List<Plan> {
+  claim (result.size > 0) == any room in rooms { could_fit(job, room) }
+
+  var plans = List<Plan>()
+  for machine, room in rooms {
+    invariant (plans.size > 0) == any at in 0..machine { could_fit(job, rooms[at]) }
+
+    if victims.choose(room.capacity, room.tenants, job, _ => true) is some(choice) {
+      wait = longest_wait(room, job, choice.victims, now)
+      plans.push(Plan { machine, victims: choice.victims, wait, left_over: choice.left_over })
+    }
+  }
+
+  plans
+}
+
+fn longest_wait(room: Room, job: Job, evicted: [Tenant], now: Duration) -> Duration {
+  var wait = evicted.map(victim => victim.time_to_leave()).max() else 0s
+  if room.leavers.is_empty() { return wait }
+
+  ahead = room.tenants.filter(tenant => tenant.is_held() and tenant.job.priority >= job.priority)
+  if victims.space_left(room.idle, ahead) is some(free) and free.covers(job.needs) { return 0s }
+  for leaver in room.leavers { wait = max(wait, leaver.exits_at - now) }
+  wait
+}
+
+pub type Obstacle =
+  | too_large  // It wouldn't fit even on an empty machine.
+  | outranked(NearMiss)
+
+// The machine that comes closest to fitting a job, with every less important job evicted.
+pub data NearMiss {
+  machine: MachineId,
+  shortfall: Resources,
+  blockers: List<JobId>,  // Its jobs that are at least as important.
+}
+
+// Says why `decide` found no plan.
+pub fn obstacle(rooms: [Room], job: Job) -> Obstacle {
+  var large_enough = List<MachineId>()
+  for machine, room in rooms {
+    if room.capacity.covers(job.needs) { large_enough.push(machine) }
+  }
+
+  machine = large_enough.min_by(machine => {
+    missing = shortfall(rooms[machine], job)
+    (missing.cpu, missing.memory)
+  }) else return :too_large
+
+  room = rooms[machine]
+  blockers = room.tenants.filter(tenant => tenant.job.priority >= job.priority)
+  :outranked(NearMiss {
+    machine,
+    shortfall: shortfall(room, job),
+    blockers: blockers.map(tenant => tenant.job.id),
+  })
+}
+
+// What the job would still lack if every less important one were gone.
+pub fn shortfall(room: Room, job: Job) -> Resources {
+  claim (result.cpu == 0 and result.memory == 0) == could_fit(job, room)
+
+  blockers = room.tenants.filter(tenant => tenant.job.priority >= job.priority)
+  reachable = victims.space_left(room.capacity, blockers) else panic("a room's tenants fit in it")
+  reachable.shortfall(job.needs)
+}

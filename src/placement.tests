@@ -1,0 +1,59 @@
+import ./samples { job, room_running, space }
+
+const urgent = job(9, cpu: 4, priority: 5)
+
+// The chosen machine, and why it beat the next best.
+fn pick(rooms: [Room]) -> (MachineId, Merit?) {
+  decision = decide(rooms, urgent, 0s) else panic("the job should fit")
+  (
+    decision.plan.machine,
+    if decision.runner_up is some(other) { decision.plan.merit_over(other) } else { none },
+  )
+}
+
+fn full(priority: Int, shutdown: Duration = 0s) -> Room {
+  room_running([job(0, cpu: 8, priority, shutdown)])
+}
+
+// A machine whose space is all unpromised or held for one small job, but still in use for an hour.
+fn draining() -> Room {
+  var room = full(priority: 1, shutdown: 1h)
+  expect room.admit(job(1, cpu: 1, priority: 9), [0], 0s) is not none
+  room
+}
+
+test "free space beats any eviction, and the tightest fit wins" {
+  expect pick([full(priority: 0), room_running([]), room_running([job(1, cpu: 4, priority: 1)])])
+    == (2, none)
+}
+
+test "space that's free now beats space that's being freed, which beats an eviction" {
+  expect pick([draining(), room_running([])]) == (1, none)
+  expect pick([full(priority: 0), draining()]) == (1, none)
+  expect decide([draining()], urgent, 10m)?.plan.wait == 50m
+}
+
+test "evictions are compared by priority, then by number, then by time, then by fit" {
+  two_small = room_running([
+    job(0, cpu: 3, priority: 1),
+    job(1, cpu: 3, priority: 1),
+    job(2, cpu: 2, priority: 9),
+  ])
+  exact = room_running([job(0, cpu: 4, priority: 1), job(1, cpu: 4, priority: 9)])
+  expect pick([full(priority: 2), two_small]) == (1, :lower_priority)
+  expect pick([two_small, full(priority: 1, shutdown: 1h)]) == (1, :fewer_shutdowns)
+  expect pick([full(priority: 1, shutdown: 9s), full(priority: 1, shutdown: 1s)])
+    == (1, :shorter_wait)
+  expect pick([full(priority: 1), exact]) == (1, :tighter_fit)
+  expect pick([full(priority: 1), full(priority: 1)]) == (0, none)
+}
+
+test "a job that fits nowhere is told which machine came closest" {
+  nearly = room_running([job(1, cpu: 5, priority: 5), job(2, cpu: 3, priority: 1)])
+  rooms: List<Room> = [full(priority: 7), Room.new(space(3, 8)), nearly]
+  expect decide(rooms, urgent, 0s) is none
+  expect obstacle(rooms, urgent)
+    == :outranked(NearMiss { machine: 2, shortfall: space(1, 0), blockers: [1] })
+  expect obstacle(rooms, job(9, cpu: 9, priority: 5)) == :too_large
+  expect obstacle([], urgent) == :too_large
+}
