@@ -47,6 +47,12 @@ pub spec fn could_fit(job: Job, room: Room) -> Bool {
   )
 }
 
+pub fn can_take(room: Room, job: Job) -> Bool {
+  claim result == could_fit(job, room)
+
+  shortfall(room, job) == Resources { cpu: 0, memory: 0 }
+}
+
 // Returns the best plan. The first machine wins a tie.
 pub fn decide(rooms: [Room], job: Job, now: Duration) -> Decision? {
   // A job is turned away only if no machine could make room for it.
@@ -142,7 +148,7 @@ pub fn obstacle(rooms: [Room], job: Job) -> Obstacle {
 }
 
 // What the job would still lack if every less important one were gone.
-pub fn shortfall(room: Room, job: Job) -> Resources {
+fn shortfall(room: Room, job: Job) -> Resources {
   claim (result.cpu == 0 and result.memory == 0) == could_fit(job, room)
 
   blockers = room.tenants.filter(tenant => tenant.job.priority >= job.priority)

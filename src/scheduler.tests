@@ -1,0 +1,99 @@
+import ./machine { Machine }
+import ./samples { job, space }
+
+// A scheduler and its machines of 8 processors, with the test as the network.
+data Bench { scheduler: Scheduler, machines: List<Machine> }
+
+fn Bench.new(machine_count: Size) -> Bench {
+  Bench {
+    scheduler: Scheduler.new(List.filled(machine_count, space(8, 8)), retry_after: 1s),
+    machines: List.filled(machine_count, Machine.new(space(8, 8), retry_after: 1s)),
+  }
+}
+
+// Submits the jobs, and returns what the scheduler then sends.
+fn Bench.send(edit self, now: Duration, arrivals: [Job] = []) -> List<(MachineId, Dispatch)> {
+  var events = List<Event>()
+  for arrival in arrivals { @scheduler.submit(arrival) }
+  @scheduler.step(now, edit events)
+}
+
+fn Bench.report(edit self, now: Duration, id: MachineId, dispatch: Dispatch? = none) -> Report {
+  var events = List<machine.Event>()
+  @machines[id].step(now, dispatch, edit events) else panic("the machine should report")
+}
+
+fn Bench.hear(edit self, now: Duration, id: MachineId, report: Report) -> List<Event> {
+  var events = List<Event>()
+  @scheduler.receive(id, report, now, edit events)
+  events
+}
+
+// Each order, as its machine and its job.
+fn ordered(sent: [(MachineId, Dispatch)]) -> List<(Int, Int)> {
+  sent.flat_map(((id, dispatch)) => dispatch.orders.map(order => (Int(id), Int(order.job.id))))
+}
+
+test "jobs that arrive together are placed by priority, and then by seniority" {
+  var bench = Bench(1)
+  sent = bench.send(0s, [
+    job(0, cpu: 8, priority: 1),
+    job(1, cpu: 8, priority: 9),
+    job(2, cpu: 8, priority: 9),
+  ])
+  expect ordered(sent) == [(0, 1)]
+  expect bench.scheduler.queued().map(waiting => waiting.id) == [2, 0]
+}
+
+test "a job that fits nowhere doesn't hold up those behind it" {
+  var bench = Bench(1)
+  expect ordered(bench.send(0s, [job(0, cpu: 9, priority: 9), job(1, cpu: 1, priority: 1)]))
+    == [(0, 1)]
+}
+
+test "an order is repeated until it's confirmed, and its space stays taken" {
+  var bench = Bench(1)
+  _lost = bench.send(0s, [job(0, cpu: 8, priority: 9)])
+  expect bench.send(0.5s, [job(1, cpu: 1, priority: 1)]).is_empty()
+  expect bench.scheduler.wakes_at() == 1s
+
+  again = bench.send(1s)
+  expect ordered(again) == [(0, 0)]
+  _ = bench.hear(1s, 0, bench.report(1s, 0, again[0].1))
+  expect bench.send(1s) == [(0, Dispatch { orders: [], version_seen: 1 })]
+  expect bench.scheduler.wakes_at() is none
+}
+
+test "a report that crosses an order doesn't release that order's space" {
+  var bench = Bench(1)
+  report = bench.report(0s, 0, bench.send(0s, [job(0, cpu: 2, priority: 9)])[0].1)
+  _lost = bench.send(0s, [job(1, cpu: 6, priority: 9)])
+  _ = bench.hear(0s, 0, report)
+  expect ordered(bench.send(0s, [job(2, cpu: 1, priority: 1)])) == [(0, 1)]
+}
+
+test "a victim gets a new home once it's known to have exited, and only once" {
+  var bench = Bench(2)
+  first = bench.send(0s, [job(0, cpu: 4, priority: 1, shutdown: 5s), job(1, cpu: 2, priority: 5)])
+  _ = bench.hear(0s, 0, bench.report(0s, 0, first[0].1))
+
+  // The second machine now has room for the victim, but not for the urgent job.
+  second = bench.send(0s, [job(2, cpu: 4, priority: 9), job(3, cpu: 6, priority: 8)])
+  expect ordered(second) == [(0, 3), (1, 2)]
+  _ = bench.hear(0s, 1, bench.report(0s, 1, second[1].1))
+  stopping = bench.report(0s, 0, second[0].1)
+  expect bench.hear(0s, 0, stopping) == []
+  expect ordered(bench.send(0s)) == []
+
+  exited = bench.report(5s, 0)
+  expect bench.hear(5s, 0, exited) == [:requeued(0, 0)]
+  expect bench.hear(5s, 0, exited) == [] and bench.hear(5s, 0, stopping) == []
+  expect ordered(bench.send(5s)) == [(1, 0)]
+}
+
+test "a blocked job gets what an eviction leaves over" {
+  var bench = Bench(1)
+  expect ordered(bench.send(0s, [job(0, cpu: 8, priority: 5), job(1, cpu: 2, priority: 1)]))
+    == [(0, 0)]
+  expect ordered(bench.send(0s, [job(2, cpu: 6, priority: 9)])) == [(0, 0), (0, 2), (0, 1)]
+}
