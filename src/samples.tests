@@ -1,6 +1,8 @@
-// Short ways for tests to make jobs and machines.
+// Short ways for tests to make jobs, machines and scenarios.
+import random
 import ./jobs { Amount, Job, JobId, Resources }
 import ./room { Room }
+import ./scenario { NamedJob, NamedMachine, Scenario }
 
 pub fn space(cpu: Amount, memory: Amount) -> Resources { Resources { cpu, memory } }
 
@@ -23,4 +25,29 @@ pub fn room_running(residents: [Job]) -> Room {
   }
 
   room
+}
+
+// An overfull cluster, with few sizes, priorities and times, so that ties and races are common.
+pub fn crowded_scenario(seed: Int, machine_count: Size, job_count: Size) -> Scenario {
+  var rng = random.new(seed), made = Scenario {}
+  for id in 0..machine_count {
+    made.machines.push(NamedMachine {
+      name: "m{id}",
+      capacity: space(rng.between(4, 10), rng.between(4, 10)),
+    })
+  }
+
+  for id in 0..job_count {
+    drawn = Job {
+      id,
+      needs: space(rng.below(7), rng.below(7)),
+      priority: rng.below(6),
+      shutdown: rng.below(4) * 1s,
+      run_time: if rng.below(4) > 0 { rng.below(8) * 500ms } else { none },
+    }
+
+    made.jobs.push(NamedJob { name: "j{id}", job: drawn, arrives_at: rng.below(20) * 500ms })
+  }
+
+  made
 }
