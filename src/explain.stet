@@ -1,0 +1,118 @@
+// Puts a run's events into words.
+import time
+import ./cluster
+import ./jobs { JobId, Resources }
+import ./machine { Eviction }
+import ./placement { Decision, Obstacle, Plan }
+import ./scenario { Scenario }
+import ./scheduler
+
+// One line of the timeline, or none for an event that the next one makes plain.
+pub fn timeline_line(given: Scenario, now: Duration, event: cluster.Event) -> Text? {
+  sentence = match event {
+    :arrived(id) => "{ranked(given, id)} arrives, and needs {amounts(given.jobs[id].job.needs)}"
+    :at_scheduler(step) => "scheduler {scheduler_action(given, step)}"
+    :at_machine(host, step) => "{given.machines[host].name} {try machine_action(given, step)}"
+    :orders_lost(host, ids) =>
+      "network loses {given.machines[host].name}'s order for {names(given, ids)}"
+    :report_lost(host) => "network loses a report from {given.machines[host].name}"
+  }
+
+  "{clock(now).pad_start(10)}  {sentence}"
+}
+
+fn scheduler_action(given: Scenario, event: scheduler.Event) -> Text {
+  match event {
+    :placed(id, decision) => placing(given, id, decision)
+    :blocked(id, found) => "can't place {given.jobs[id].name}: {obstacle(given, found)}"
+    :requeued(id, host) =>
+      "hears that {given.jobs[id].name} is off {given.machines[host].name}, and queues it again"
+  }
+}
+
+fn placing(given: Scenario, id: JobId, decision: Decision) -> Text {
+  plan = decision.plan
+  sending = "sends {given.jobs[id].name} to {given.machines[plan.machine].name}"
+  if plan.victims.is_empty() {
+    return if plan.wait > 0s {
+      "{sending}, where room is being freed"
+    } else {
+      "{sending}, which has room"
+    }
+  }
+
+  why_here = if decision.runner_up is some(other) {
+    comparison(given, plan, other)
+  } else {
+    "no other could make it"
+  }
+
+  victims = names(given, plan.victims.map(victim => victim.job.id))
+  "{sending}, in place of {victims}: no machine has room, and {why_here}"
+}
+
+fn comparison(given: Scenario, plan: Plan, other: Plan) -> Text {
+  drawback = match plan.merit_over(other) {
+    some(:lower_priority) => {
+      top = other.victims.max_by(victim => victim.job.priority) else panic("it has no free room")
+      "would have to evict {ranked(given, top.job.id)}"
+    }
+    some(:fewer_shutdowns) => "would have to stop more jobs"
+    some(:shorter_wait) => "could take {time.format_duration(other.wait - plan.wait)} longer"
+    some(:tighter_fit) => "would be a looser fit"
+    none => "is no better"
+  }
+
+  "the next best, {given.machines[other.machine].name}, {drawback}"
+}
+
+pub fn obstacle(given: Scenario, found: Obstacle) -> Text {
+  :outranked(near) = found else return "no machine is large enough, even when empty"
+  "jobs at least as important leave no room. The closest is {given.machines[near.machine].name}, "
+    + "{lack(near.shortfall)} short beside {names(given, near.blockers)}"
+}
+
+fn machine_action(given: Scenario, event: machine.Event) -> Text? {
+  match event {
+    :admitted(_) => none
+    :refused(id) =>
+      "refuses {given.jobs[id].name}: the order rests on old news, and doesn't make enough room"
+    :evicted(eviction) => evicting(given, eviction)
+    :spared(victim, urgent) =>
+      "spares {given.jobs[victim].name}: {given.jobs[urgent].name} now fits beside it"
+    :holding(id) => "holds {amounts(given.jobs[id].job.needs)} for {given.jobs[id].name}"
+    :started(id) => "starts {given.jobs[id].name}"
+    :finished(id) => "finishes {given.jobs[id].name}"
+    :exited(id) => "has shut down {given.jobs[id].name}"
+  }
+}
+
+fn evicting(given: Scenario, eviction: Eviction) -> Text {
+  victim = ranked(given, eviction.victim)
+  action = if eviction.was_held { "takes back the hold of {victim}" } else { "evicts {victim}" }
+  "{action} for {ranked(given, eviction.urgent)}, which would otherwise be {lack(eviction.shortfall)} short"
+}
+
+pub fn clock(now: Duration) -> Text { "{now.ms() / 1000}.{(now.ms() % 1000).zero_pad(3)}s" }
+
+fn ranked(given: Scenario, id: JobId) -> Text {
+  "{given.jobs[id].name} (priority {given.jobs[id].job.priority})"
+}
+
+fn amounts(space: Resources) -> Text { "{space.cpu} cpu and {space.memory} memory" }
+
+fn lack(shortfall: Resources) -> Text {
+  if shortfall.memory == 0 { return "{shortfall.cpu} cpu" }
+  if shortfall.cpu == 0 { return "{shortfall.memory} memory" }
+  amounts(shortfall)
+}
+
+const most_names = 5
+
+// Lists jobs as "a, b and c". A long list ends with a count, to keep its line readable.
+pub fn names(given: Scenario, ids: [JobId]) -> Text {
+  var words = ids.first_items(most_names).map(id => given.jobs[id].name)
+  if ids.size > most_names { words.push("{ids.size - most_names} more") }
+  last = words.pop() else panic("every list in a sentence has a job")
+  if words.is_empty() { last } else { "{words.join(", ")} and {last}" }
+}

@@ -1,0 +1,66 @@
+// These tests run the real main on a simulated machine.
+import server/scenarios { CommandResult, run_command }
+
+const displaced = """
+  machine big cpu=8 memory=8
+  machine small cpu=4 memory=8
+  job web cpu=1 memory=1 priority=5 runs=2s
+  job batch cpu=4 memory=1 priority=1 shutdown=5s
+  job db cpu=6 memory=1 priority=9 at=10s
+  """
+
+const perfect = "--loss 0 --repeat 0 --delay 0s"
+
+fn with_tool(scene: fn()) {
+  scenarios.run(main, autostart: false, files: [("in", displaced)], scene)
+}
+
+test "a victim makes way, and finds a new home" with scenarios {
+  expected = """
+        0.000s  web (priority 5) arrives, and needs 1 cpu and 1 memory
+        0.000s  batch (priority 1) arrives, and needs 4 cpu and 1 memory
+        0.000s  scheduler sends web to small, which has room
+        0.000s  scheduler sends batch to big, which has room
+        0.000s  big starts batch
+        0.000s  small starts web
+        2.000s  small finishes web
+       10.000s  db (priority 9) arrives, and needs 6 cpu and 1 memory
+       10.000s  scheduler sends db to big, in place of batch: no machine has room, and no other could make it
+       10.000s  big evicts batch (priority 1) for db (priority 9), which would otherwise be 2 cpu short
+       10.000s  big holds 6 cpu and 1 memory for db
+       15.000s  big has shut down batch
+       15.000s  big starts db
+       15.000s  scheduler hears that batch is off big, and queues it again
+       15.000s  scheduler sends batch to small, which has room
+       15.000s  small starts batch
+
+    """
+  with_tool(() => {
+    expect run_command("in {perfect}") == CommandResult { stdout: expected }
+    expect run_command(perfect, input: displaced) == CommandResult { stdout: expected }
+  })
+}
+
+test "a seed repeats a run, and lost orders are shown" with scenarios {
+  with_tool(() => {
+    first = run_command("in --loss 60 --seed 7").stdout
+    expect first.contains("network loses big's order for") and first.contains("big starts db")
+    expect run_command("in --loss 60 --seed 7").stdout == first
+    expect run_command("in --loss 60 --seed 8").stdout != first
+  })
+}
+
+test "each failure has its message and exit code" with scenarios {
+  with_tool(() => {
+    expect run_command("", input: "\nmachine m cpu=1")
+      == CommandResult { exit_code: 1, stderr: "makeroom: line 2: memory is missing\n" }
+    scenarios.write_file("binary", [u8(255)])
+    expect run_command("binary")
+      == CommandResult { exit_code: 1, stderr: "makeroom: the scenario isn't UTF-8\n" }
+    expect run_command("x")
+      == CommandResult { exit_code: 2, stderr: "makeroom: \"x\": no such file or folder\n" }
+    for options in ["--loss 101", "--loss 100", "--repeat -1", "--delay -1s", "--until 10001y"] {
+      expect run_command("in {options}").exit_code == 2
+    }
+  })
+}
