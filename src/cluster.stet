@@ -21,6 +21,7 @@ pub type Cluster {
   pub readonly scheduler: Scheduler,
   pub readonly machines: List<Machine>,
   pub readonly network: Network<Packet>,
+  pub readonly finished: List<JobId> = [],
   alarms: List<Duration?>,   // When each machine asked to be woken.
   arrivals: List<NamedJob>,  // The next to arrive is last.
 }
@@ -95,7 +96,11 @@ fn Cluster.step_machine(edit self, id: MachineId, received: Dispatch?, edit even
   var actions = List<machine.Event>()
   outgoing = @machines[id].step(@now, received, edit actions)
   @alarms[id] = @machines[id].wakes_at()
-  for action in actions { events.push(:at_machine(id, action)) }
+  for action in actions {
+    if action is :finished(job) { @finished.push(job) }
+    events.push(:at_machine(id, action))
+  }
+
   if outgoing is some(report) and not @network.send(@now, :from_machine(id, report)) {
     events.push(:report_lost(id))
   }

@@ -95,7 +95,7 @@ fn evicting(given: Scenario, eviction: Eviction) -> Text {
 
 pub fn clock(now: Duration) -> Text { "{now.ms() / 1000}.{(now.ms() % 1000).zero_pad(3)}s" }
 
-fn ranked(given: Scenario, id: JobId) -> Text {
+pub fn ranked(given: Scenario, id: JobId) -> Text {
   "{given.jobs[id].name} (priority {given.jobs[id].job.priority})"
 }
 

@@ -25,7 +25,7 @@ pub type Machine {
   pub readonly room: Room,
   pub readonly orders_done: Size = 0,
   version: Size = 0,
-  departures: List<Departure> = [],
+  pub readonly departures: List<Departure> = [],  // Those that aren't acknowledged yet.
   retry_after: Duration,
   resend_at: Duration? = none,  // This is none once the latest report is acknowledged.
 }

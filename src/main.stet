@@ -6,6 +6,7 @@ import ./cluster { Cluster }
 import ./explain
 import ./network { Conditions, Percent }
 import ./scenario { Scenario, Span, end_of_time }
+import ./summary
 
 // Simulates a cluster whose scheduler evicts less important jobs to fit urgent ones.
 // FILE, or else standard input, has a line for each machine and each job:
@@ -48,6 +49,8 @@ fn print_run(given: Scenario, options: Options, add: fn([u8]) fails io.Error) {
   simulated.run(options.until else end_of_time, (now, event) => {
     if explain.timeline_line(given, now, event) is some(line) { add("{line}\n") }
   })
+
+  add(summary.describe(given, simulated))
 }
 
 fn complain(exit_code: u8, message: Str) -> u8 {

@@ -34,6 +34,14 @@ test "a victim makes way, and finds a new home" with scenarios {
        15.000s  scheduler sends batch to small, which has room
        15.000s  small starts batch
 
+    Settled at 15.000s. Messages: 16 sent, 0 lost, 0 repeated.
+
+    machine  cpu  memory  running
+    big      6/8     1/8  db
+    small    4/4     1/8  batch
+
+    Jobs: 2 running, 1 finished, 0 waiting.
+
     """
   with_tool(() => {
     expect run_command("in {perfect}") == CommandResult { stdout: expected }

@@ -109,6 +109,8 @@ pub fn Scheduler.queued(self) -> List<Job> { @queue.map(waiting => waiting.job) 
 // The orders that this machine isn't known to have carried out.
 pub fn Scheduler.unconfirmed(self, machine: MachineId) -> [Order] { @links[machine].unconfirmed }
 
+pub fn Scheduler.version_seen(self, machine: MachineId) -> Size { @links[machine].version_seen }
+
 fn Scheduler.enqueue(edit self, id: JobId) {
   waiting = @submitted.get(id) else panic("machines only report jobs that were submitted")
   @queue.insert(@queue.partition_point(other => other.rank() < waiting.rank()), waiting)

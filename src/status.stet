@@ -1,0 +1,90 @@
+// Finds where each job stands, and what each waiting job is waiting for. Unlike any one node, this
+// looks at the whole cluster, so it can tell when a message is the only thing missing.
+import ./cluster { Cluster }
+import ./jobs { JobId, Tenant }
+import ./placement { Obstacle }
+import ./protocol { MachineId }
+import ./room { Room }
+import ./scenario { Scenario }
+
+pub type Status = running(MachineId) | finished | waiting(Wait)
+
+pub type Wait =
+  | not_arrived
+  | no_room(Obstacle)  // This is by the scheduler's view, which is what keeps the job waiting.
+  | order_missing(MachineId)
+  | held(MachineId, Hold)
+  | shutting_down(MachineId, exits_at: Duration)
+  | report_missing(MachineId)
+
+pub data Hold {
+  leavers: List<JobId>,
+  clear_at: Duration,  // When the last of them exits.
+  ahead: List<JobId>,  // The holds that start first.
+}
+
+// Returns each job's status, by id. Panics if a job is in two places or in none.
+pub fn of_jobs(given: Scenario, cluster: Cluster) -> List<Status> {
+  var found = List<(JobId, Status)>()
+  for named in given.jobs {
+    if named.arrives_at > cluster.now { found.push((named.job.id, :waiting(:not_arrived))) }
+  }
+
+  for job in cluster.scheduler.queued() {
+    found.push((job.id, :waiting(:no_room(placement.obstacle(cluster.scheduler.views, job)))))
+  }
+
+  for id in cluster.finished { found.push((id, :finished)) }
+  for host in 0..cluster.machines.size {
+    add_on_machine(host, cluster.machines[host].room, edit found)
+    add_in_transit(host, cluster, edit found)
+  }
+
+  found.sort_by(entry => entry.0)
+  if found.map(entry => entry.0) != given.jobs.map(named => named.job.id) {
+    panic("a job is in two places, or in none")
+  }
+
+  found.map(entry => entry.1)
+}
+
+fn add_on_machine(host: MachineId, room: Room, edit found: List<(JobId, Status)>) {
+  for tenant in room.tenants {
+    found.push(
+      (
+        tenant.job.id,
+        if tenant.is_held() { :waiting(:held(host, hold(room, tenant))) } else { :running(host) },
+      )
+    )
+  }
+
+  for leaver in room.leavers {
+    found.push((leaver.job.id, :waiting(:shutting_down(host, leaver.exits_at))))
+  }
+}
+
+fn hold(room: Room, tenant: Tenant) -> Hold {
+  Hold {
+    leavers: room.leavers.map(leaver => leaver.job.id),
+    clear_at: room.leavers.map(leaver => leaver.exits_at).max()
+      else panic("a hold only waits for victims"),
+    ahead: room.tenants
+      .filter(other => other.is_held() and other.starts_before(tenant))
+      .map(other => other.job.id),
+  }
+}
+
+fn add_in_transit(host: MachineId, cluster: Cluster, edit found: List<(JobId, Status)>) {
+  node = cluster.machines[host]
+  for order in cluster.scheduler.unconfirmed(host) {
+    if order.number >= node.orders_done {
+      found.push((order.job.id, :waiting(:order_missing(host))))
+    }
+  }
+
+  for departure in node.departures {
+    if departure.outcome != :finished and departure.version > cluster.scheduler.version_seen(host) {
+      found.push((departure.job, :waiting(:report_missing(host))))
+    }
+  }
+}

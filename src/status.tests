@@ -1,0 +1,57 @@
+import ./audit { Audit }
+import ./network { Conditions }
+import ./samples { crowded_scenario }
+
+// Stops a run partway, checks each status against the audit's books, and returns them.
+fn checked_statuses(seed: Int, until: Duration) -> List<Status> {
+  given = crowded_scenario(seed, 3, 25)
+  var stopped = Cluster.new(given, Conditions { loss: 40, repeat: 20, max_delay: 300ms, seed })
+  var books = Audit.new(given)
+  stopped.run(until, (now, event) => {
+    if event is :at_machine(host, action) { books.record(now, host, action) }
+  })
+
+  statuses = of_jobs(given, stopped)
+  for id, standing in statuses {
+    place = books.places[id]
+    job = given.jobs[id].job
+    match standing {
+      :running(host) => expect place is :running(at, _) and at == host
+      :finished => expect place == :done
+      :waiting(:held(host, _)) => expect place == :held(host)
+      :waiting(:shutting_down(host, exits_at)) =>
+        expect place == :stopping(host, exits_at - job.shutdown)
+      :waiting(:not_arrived) => expect place == :nowhere and given.jobs[id].arrives_at > until
+      :waiting(:order_missing(_) | :report_missing(_)) => expect place == :nowhere
+      :waiting(:no_room(:too_large)) => {
+        expect place == :nowhere
+        for host in 0..3 { expect books.excess(host, [job]) != (0, 0) }
+      }
+      :waiting(:no_room(:outranked(near))) => {
+        blockers = near.blockers.map(other => given.jobs[other].job)
+        expect place == :nowhere and not blockers.is_empty()
+        expect blockers.all(other => other.priority >= job.priority)
+        excess = books.excess(near.machine, blockers + [job])
+        expect excess != (0, 0) and excess == (near.shortfall.cpu, near.shortfall.memory)
+      }
+    }
+  }
+
+  statuses
+}
+
+test "wherever a run is stopped, each job has one status, and it's true" (seed: Int, tenths: u8) {
+  _ = checked_statuses(seed, Int(tenths) * 100ms)
+}
+
+test "the stopped runs reach every reason for waiting" {
+  var seen = List<Status>()
+  for seed in 0..50 { seen.append(checked_statuses(seed, 6s)) }
+  expect seen.any(standing => standing is :waiting(:not_arrived))
+  expect seen.any(standing => standing is :waiting(:no_room(:too_large)))
+  expect seen.any(standing => standing is :waiting(:no_room(:outranked(_))))
+  expect seen.any(standing => standing is :waiting(:order_missing(_)))
+  expect seen.any(standing => standing is :waiting(:held(_, _)))
+  expect seen.any(standing => standing is :waiting(:shutting_down(_, _)))
+  expect seen.any(standing => standing is :waiting(:report_missing(_)))
+}

@@ -1,0 +1,61 @@
+// The end of a run's output: what each machine runs, and why any job is still waiting.
+import unicode
+import ./cluster { Cluster }
+import ./explain { clock, names, ranked }
+import ./scenario { Scenario }
+import ./status { Hold, Wait }
+
+pub fn describe(given: Scenario, cluster: Cluster) -> Text {
+  statuses = status.of_jobs(given, cluster)
+  var reasons = List<Text>()
+  for id, standing in statuses {
+    if standing is :waiting(wait) {
+      reasons.push("  {ranked(given, id)} {reason(given, id, wait)}\n")
+    }
+  }
+
+  ending = if cluster.is_settled() { "Settled" } else { "Stopped" }
+  network = cluster.network
+  running = statuses.count(standing => standing is :running(_))
+  "\n{ending} at {clock(cluster.now)}. Messages: {network.sent} sent, {network.lost} lost, {network.repeated} repeated.\n"
+    + "\n{machine_table(given, cluster)}"
+    + "\nJobs: {running} running, {cluster.finished.size} finished, {reasons.size} waiting.\n"
+    + reasons.join("")
+}
+
+// The amounts are those in use, which includes jobs that are shutting down.
+fn machine_table(given: Scenario, cluster: Cluster) -> Text {
+  var rows: List<List<Text>> = [["machine", "cpu", "memory", "running"]]
+  for host, node in cluster.machines {
+    room = node.room
+    running =
+      room.tenants.filter(tenant => not tenant.is_held()).map(tenant => tenant.job.id).sorted()
+    rows.push([
+      given.machines[host].name,
+      "{room.capacity.cpu - room.idle.cpu}/{room.capacity.cpu}",
+      "{room.capacity.memory - room.idle.memory}/{room.capacity.memory}",
+      if running.is_empty() { "-" } else { running.map(id => given.jobs[id].name).join(" ") },
+    ])
+  }
+
+  unicode.format_table(rows, [:left, :right, :right])
+}
+
+fn reason(given: Scenario, id: Int, wait: Wait) -> Text {
+  match wait {
+    :not_arrived => "doesn't arrive until {clock(given.jobs[id].arrives_at)}"
+    :no_room(found) => "is queued: {explain.obstacle(given, found)}"
+    :order_missing(host) =>
+      "was sent to {given.machines[host].name}, but the order hasn't got through yet"
+    :held(host, hold) => "has space held on {given.machines[host].name}, {holdup(given, hold)}"
+    :shutting_down(host, exits_at) =>
+      "was evicted, and is shutting down on {given.machines[host].name} until {clock(exits_at)}"
+    :report_missing(host) =>
+      "is off {given.machines[host].name}, but the scheduler hasn't heard that yet"
+  }
+}
+
+fn holdup(given: Scenario, hold: Hold) -> Text {
+  behind = if hold.ahead.is_empty() { "" } else { "behind {names(given, hold.ahead)}, " }
+  "{behind}and waits for {names(given, hold.leavers)} to shut down, by {clock(hold.clear_at)}"
+}

@@ -1,0 +1,45 @@
+import ./network { Conditions }
+import ./scenario
+
+const squeeze = """
+  machine m cpu=8 memory=8
+  job old cpu=8 memory=2 priority=1 shutdown=30s
+  job urgent cpu=6 memory=1 priority=9 at=10s
+  job filler cpu=2 memory=1 priority=2 at=11s
+  job rival cpu=3 memory=1 priority=9 at=12s
+  job giant cpu=9 memory=1 priority=99
+  job late cpu=1 memory=1 priority=0 at=1h
+  """
+
+fn summary_at(until: Duration, conditions: Conditions) -> Text {
+  given = scenario.parse(squeeze)
+  var stopped = Cluster.new(given, conditions)
+  stopped.run(until, (_, _) => {})
+  describe(given, stopped)
+}
+
+test "each waiting job is given its reason" {
+  expect summary_at(20s, Conditions {}) == """
+
+    Stopped at 20.000s. Messages: 9 sent, 0 lost, 0 repeated.
+
+    machine  cpu  memory  running
+    m        8/8     2/8  -
+
+    Jobs: 0 running, 0 finished, 6 waiting.
+      old (priority 1) was evicted, and is shutting down on m until 40.000s
+      urgent (priority 9) has space held on m, and waits for old to shut down, by 40.000s
+      filler (priority 2) has space held on m, behind urgent, and waits for old to shut down, by 40.000s
+      rival (priority 9) is queued: jobs at least as important leave no room. The closest is m, 1 cpu short beside urgent
+      giant (priority 99) is queued: no machine is large enough, even when empty
+      late (priority 0) doesn't arrive until 3600.000s
+
+    """
+}
+
+test "a message that's missing is named as the reason" {
+  expect summary_at(20s, Conditions { loss: 100 })
+    .contains("urgent (priority 9) was sent to m, but the order hasn't got through yet")
+  expect reason(scenario.parse(squeeze), 0, :report_missing(0))
+    == "is off m, but the scheduler hasn't heard that yet"
+}
