@@ -151,7 +151,15 @@ pub fn obstacle(rooms: [Room], job: Job) -> Obstacle {
 fn shortfall(room: Room, job: Job) -> Resources {
   claim (result.cpu == 0 and result.memory == 0) == could_fit(job, room)
 
-  blockers = room.tenants.filter(tenant => tenant.job.priority >= job.priority)
-  reachable = victims.space_left(room.capacity, blockers) else panic("a room's tenants fit in it")
+  // This runs for every blocked job whenever space is freed, so it builds no list.
+  blocked_cpu =
+    room.tenants.sum(t => if t.job.priority >= job.priority { t.job.needs.cpu } else { 0 })
+  blocked_memory =
+    room.tenants.sum(t => if t.job.priority >= job.priority { t.job.needs.memory } else { 0 })
+  reachable = Resources {
+    cpu: room.capacity.cpu - blocked_cpu,
+    memory: room.capacity.memory - blocked_memory,
+  }
+
   reachable.shortfall(job.needs)
 }

@@ -29,7 +29,7 @@ pub type Scheduler {
   links: List<Link>,
   submitted: Map<JobId, Waiting> = Map(),
   queue: List<Waiting> = [],    // This is sorted by rank.
-  freed: List<MachineId> = [],  // The views that may have lost a tenant since the queue was served.
+  freed: List<MachineId> = [],  // The views that have lost a tenant since the queue was served.
   retry_after: Duration,
 }
 
@@ -75,8 +75,13 @@ pub fn Scheduler.receive(
 
   var view = report.room
   for order in link.unconfirmed { foresee(edit view, order, now) }
+  if has_lost_a_tenant(@views[machine], view) { @freed.push_unique(machine) }
   @views[machine] = view
-  @freed.push_unique(machine)
+}
+
+fn has_lost_a_tenant(before: Room, after: Room) -> Bool {
+  remaining = Set.of(after.tenants.map(tenant => tenant.job.id))
+  before.tenants.any(tenant => not remaining.has(tenant.job.id))
 }
 
 // Places every job that can be placed, and returns the messages to send.
@@ -119,6 +124,8 @@ fn Scheduler.enqueue(edit self, id: JobId) {
 // One pass is enough, because placing a job can only free space for less important ones, and they
 // come later in the queue.
 fn Scheduler.serve_queue(edit self, now: Duration, edit events: List<Event>) {
+  if @freed.is_empty() and @queue.all(waiting => waiting.is_blocked) { return }
+
   var left = List<Waiting>()
   for waiting in replace(edit @queue, []) {
     job = waiting.job
