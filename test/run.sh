@@ -1,0 +1,34 @@
+#!/bin/sh
+# Tries the built program, $PROGRAM, on the extreme inputs and on a large cluster.
+set -eu
+
+expect_line() {
+  grep -qF -- "$1" out || { echo "expected '$1', but the output ends: $(tail out)"; exit 1; }
+}
+
+most=9223372036854775807
+cat > extreme <<END
+machine m cpu=$most memory=$most
+job low cpu=$most memory=$most priority=-9223372036854775808 shutdown=10000y
+job high cpu=$most memory=1 priority=$most at=9999y runs=10000y
+job free cpu=0 memory=0 priority=0 runs=0s
+END
+"$PROGRAM" extreme --loss 99 > out
+expect_line "for high (priority $most), which would otherwise be $most cpu and 1 memory short"
+expect_line 'Stopped at 315360000000.000s'
+expect_line 'Jobs: 0 running, 1 finished, 2 waiting.'
+
+"$PROGRAM" < /dev/null > out
+expect_line 'Jobs: 0 running, 0 finished, 0 waiting.'
+
+# Every job fits some machine and ends, so all must finish, however often they're evicted.
+awk 'BEGIN {
+  for (i = 0; i < 100; i++) print "machine m" i " cpu=64 memory=256"
+  for (i = 0; i < 5000; i++)
+    print "job j" i " cpu=" (1 + i * 7 % 16) " memory=" (1 + i * 11 % 61) " priority=" (i * 37 % 101) \
+      " shutdown=" (i % 31) "s at=" (i * 13 % 600) "s runs=" (10 + i * 17 % 590) "s"
+}' > large
+"$PROGRAM" large --loss 30 > out
+expect_line ' evicts '
+expect_line 'Settled at '
+expect_line 'Jobs: 0 running, 5000 finished, 0 waiting.'
