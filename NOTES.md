@@ -3,8 +3,8 @@
 ## Open questions about the spec
 - **When is "could have been spared" judged?** The scheduler's picture of a machine may be out of
   date, so it's judged on the machine, at the moment of eviction. Jobs that are already shutting
-  down count as gone. An eviction isn't undone if another job finishes afterwards, and a machine
-  doesn't know about room elsewhere whose report was lost.
+  down count as gone. An eviction isn't undone if another job finishes or is evicted afterwards, and
+  a machine doesn't know about room elsewhere whose report was lost.
 - **May a more important job take held space?** The spec only forbids less important ones. Here it
   may, and the job that loses its hold is a victim like any other, with nothing to shut down.
 - **Do jobs ever end?** The spec gives them no arrival or running time. Both are optional here. A
@@ -22,3 +22,24 @@
 6. My job is never forgotten. Once messages get through, it waits only if no machine could fit it
    by evicting less important jobs.
 7. I'm told why each job was evicted, and why each job that's still waiting waits.
+
+## Other rules
+- Jobs are placed by priority, and then by when they first arrived. One that fits nowhere doesn't
+  hold up the rest, and no space is saved up for it.
+- A machine with room is always preferred to an eviction, even if that room is still being freed.
+  Among such machines, the shortest wait wins, and then the tightest fit.
+- Otherwise the machine whose most important victim matters least wins, then the one that stops the
+  fewest jobs, then the shortest wait, the tightest fit, and the first in the scenario.
+- On a machine, the most important jobs are spared first. Among equals, a running job is spared before
+  a hold, a slow shutdown before a quick one, and then the one that has been there longest.
+- A machine starts its held jobs strictly by priority, and then in the order that they were admitted.
+  So a small job may wait behind a hold although its own space is idle.
+- A hold stays on its machine, even if room appears elsewhere.
+- A victim is placed again only after the scheduler hears that it has exited. It does no work while
+  it shuts down, and its running time starts over. A job that finishes needs no shutdown time.
+- A message that isn't acknowledged is sent again after twice `--delay` plus 100ms, without limit.
+  So `--loss 100` needs `--until`.
+- The timeline shows lost reports, and lost orders that the machine still lacks. Other lost messages
+  are only counted. A list in a sentence names five jobs, and counts the rest.
+- A queued job's reason is what the scheduler believes, which in a stopped run may be out of date.
+- No time in the input may exceed 10,000 years, and a run stops there, so that the clock stays exact.
