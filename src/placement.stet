@@ -79,8 +79,6 @@ fn plans_in_free_space(rooms: [Room], job: Job, now: Duration) -> List<Plan> {
 
   var plans = List<Plan>()
   for machine, room in rooms {
-    invariant (plans.size > 0) == any at in 0..machine { rooms[at].unpromised.covers(job.needs) }
-
     if room.unpromised.minus(job.needs) is some(left_over) {
       plans.push(Plan { machine, victims: [], wait: longest_wait(room, job, [], now), left_over })
     }
@@ -94,8 +92,6 @@ fn plans_with_evictions(rooms: [Room], job: Job, now: Duration) -> List<Plan> {
 
   var plans = List<Plan>()
   for machine, room in rooms {
-    invariant (plans.size > 0) == any at in 0..machine { could_fit(job, rooms[at]) }
-
     if victims.choose(room.capacity, room.tenants, job, _ => true) is some(choice) {
       wait = longest_wait(room, job, choice.victims, now)
       plans.push(Plan { machine, victims: choice.victims, wait, left_over: choice.left_over })

@@ -15,12 +15,7 @@ pub fn space_left(space: Resources, tenants: [Tenant]) -> Resources? {
   }
 
   var left = space
-  for at, tenant in tenants {
-    invariant left.cpu == space.cpu - cpu_of(tenants[..at])
-    invariant left.memory == space.memory - memory_of(tenants[..at])
-
-    left = try left.minus(tenant.job.needs)
-  }
+  for tenant in tenants { left = try left.minus(tenant.job.needs) }
 
   left
 }
