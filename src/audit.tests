@@ -1,20 +1,37 @@
 // Checks a run against the rules in NOTES.md. It keeps its own books, from the scenario and from
-// what the machines say that they did, and calls none of the program's arithmetic.
+// what the nodes say that they did, and calls none of the program's arithmetic.
+import ./cluster
 import ./jobs { Job }
-import ./machine { Event, Eviction }
+import ./machine { Eviction }
+import ./protocol { Order }
 import ./scenario { Scenario }
+import ./scheduler
 
 pub type Place =
-  | nowhere
+  | absent
+  | queued
+  | ordered(Int)
   | held(Int)
   | running(Int, since: Duration)
   | stopping(Int, since: Duration)
+  | departed(Int)  // It has left that machine, and the scheduler hasn't heard.
   | done
 
-pub data Audit { given: Scenario, places: List<Place>, unanswered: List<Eviction> = [] }
+pub data Audit {
+  given: Scenario,
+  places: List<Place>,
+  orders: List<List<Order>>,  // All that were ever made, for each machine.
+  orders_done: List<Size>,
+  unanswered: List<Eviction> = [],
+}
 
 pub fn Audit.new(given: Scenario) -> Audit {
-  Audit { given, places: List.filled(given.jobs.size, :nowhere) }
+  Audit {
+    given,
+    places: List.filled(given.jobs.size, :absent),
+    orders: List.filled(given.machines.size, []),
+    orders_done: List.filled(given.machines.size, 0),
+  }
 }
 
 fn Audit.jobs_where(self, is_wanted: fn(Job, Place) -> Bool) -> List<Job> {
@@ -33,21 +50,61 @@ pub fn Audit.excess(self, host: Int, jobs: [Job]) -> (Int, Int) {
   (max(cpu, 0), max(memory, 0))
 }
 
-pub fn Audit.record(edit self, now: Duration, host: Int, event: Event) {
+pub fn Audit.record(edit self, now: Duration, event: cluster.Event) {
+  match event {
+    :arrived(id) => {
+      expect now == @given.jobs[id].arrives_at
+      @move(id, from: :absent, to: :queued)
+    }
+    :at_scheduler(action) => @record_scheduler(action)
+    :at_machine(host, action) => @record_machine(now, host, action)
+    :orders_lost(host, ids) =>
+      expect ids == @orders[host][@orders_done[host]..].map(order => order.job.id)
+    :report_lost(_) => {}
+  }
+}
+
+fn Audit.move(edit self, id: Int, from: Place, to: Place) {
+  expect @places[id] == from
+  @places[id] = to
+}
+
+fn Audit.record_scheduler(edit self, event: scheduler.Event) {
+  match event {
+    :placed(id, decision) => {
+      host = decision.plan.machine
+      @move(id, from: :queued, to: :ordered(host))
+      victims = decision.plan.victims.map(victim => victim.job.id)
+      @orders[host].push(Order { number: @orders[host].size, job: @given.jobs[id].job, victims })
+    }
+    :blocked(id, _) => expect @places[id] == :queued
+    :requeued(id, host) => @move(id, from: :departed(host), to: :queued)
+  }
+}
+
+// A machine answers each of its orders once, in the order that they were made.
+fn Audit.answer_order(edit self, host: Int, id: Int) -> Order {
+  order = @orders[host][@orders_done[host]]
+  expect order.job.id == id
+  @orders_done[host] += 1
+  order
+}
+
+fn Audit.record_machine(edit self, now: Duration, host: Int, event: machine.Event) {
   match event {
     :evicted(eviction) => @record_eviction(now, host, eviction)
-    :admitted(id) => @record_admission(now, host, id)
+    :admitted(id) => @record_admission(host, id)
     :started(id) => @record_start(now, host, id)
     :exited(id) => {
       expect @places[id] == :stopping(host, now - @given.jobs[id].job.shutdown)
-      @places[id] = :nowhere
+      @places[id] = :departed(host)
     }
     :finished(id) => {
       expect @given.jobs[id].job.run_time is some(length)
         and @places[id] == :running(host, now - length)
       @places[id] = :done
     }
-    :refused(id) => expect @places[id] == :nowhere
+    :refused(id) => @record_refusal(host, id)
     :holding(id) => expect @places[id] == :held(host)
     :spared(id, _) => expect @staying(host).has(@given.jobs[id].job)
   }
@@ -58,18 +115,28 @@ fn Audit.record_eviction(edit self, now: Duration, host: Int, eviction: Eviction
   expect victim.priority < @given.jobs[eviction.urgent].job.priority
   expect @staying(host).has(victim)
   expect eviction.was_held == (@places[victim.id] == :held(host))
-  @places[victim.id] = if eviction.was_held { :nowhere } else { :stopping(host, now) }
+  @places[victim.id] = if eviction.was_held { :departed(host) } else { :stopping(host, now) }
   @unanswered.push(eviction)
 }
 
-fn Audit.record_admission(edit self, now: Duration, host: Int, id: Int) {
-  expect @places[id] == :nowhere and now >= @given.jobs[id].arrives_at
-  @places[id] = :held(host)
+// A refusal is called for only if evicting all that the order allows wouldn't be enough.
+fn Audit.record_refusal(edit self, host: Int, id: Int) {
+  order = @answer_order(host, id)
+  @move(id, from: :ordered(host), to: :departed(host))
+  protected = @staying(host)
+    .filter(other => other.priority >= order.job.priority or not order.victims.has(other.id))
+  expect @excess(host, protected + [order.job]) != (0, 0)
+  expect @unanswered.is_empty()
+}
+
+fn Audit.record_admission(edit self, host: Int, id: Int) {
+  order = @answer_order(host, id)
+  @move(id, from: :ordered(host), to: :held(host))
   expect @excess(host, @staying(host)) == (0, 0)
 
   // No victim could have stayed, and the explanation says by how much.
   for eviction in replace(edit @unanswered, []) {
-    expect eviction.urgent == id
+    expect eviction.urgent == id and order.victims.has(eviction.victim)
     excess = @excess(host, @staying(host) + [@given.jobs[eviction.victim].job])
     expect excess != (0, 0)
     expect excess == (eviction.shortfall.cpu, eviction.shortfall.memory)
@@ -90,11 +157,11 @@ fn Audit.record_start(edit self, now: Duration, host: Int, id: Int) {
 // Checks a run that has settled. Returns the jobs that are left waiting.
 pub fn Audit.close(self) -> List<Job> {
   expect @unanswered.is_empty()
-  expect @jobs_where((_, place) => place is :held(_) | :stopping(_, _)).is_empty()
+  expect @places.all(place => place is :queued | :running(_, _) | :done)
   expect @jobs_where((job, place) => place is :running(_, _) and job.run_time is not none)
     .is_empty()
 
-  waiting = @jobs_where((_, place) => place == :nowhere)
+  waiting = @jobs_where((_, place) => place == :queued)
   for job in waiting {
     for host in 0..@given.machines.size {
       expect @excess(host, @staying(host).filter(other => other.priority >= job.priority) + [job])

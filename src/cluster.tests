@@ -8,10 +8,8 @@ fn audited_run(given: Scenario, conditions: Conditions) -> List<machine.Event> {
   var books = Audit.new(given)
   var actions = List<machine.Event>()
   cluster.run(end_of_time, (now, event) => {
-    if event is :at_machine(id, action) {
-      books.record(now, id, action)
-      actions.push(action)
-    }
+    books.record(now, event)
+    if event is :at_machine(_, action) { actions.push(action) }
   })
 
   expect cluster.is_settled()

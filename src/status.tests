@@ -7,9 +7,7 @@ fn checked_statuses(seed: Int, until: Duration) -> List<Status> {
   given = crowded_scenario(seed, 3, 25)
   var stopped = Cluster.new(given, Conditions { loss: 40, repeat: 20, max_delay: 300ms, seed })
   var books = Audit.new(given)
-  stopped.run(until, (now, event) => {
-    if event is :at_machine(host, action) { books.record(now, host, action) }
-  })
+  stopped.run(until, (now, event) => books.record(now, event))
 
   statuses = of_jobs(given, stopped)
   for id, standing in statuses {
@@ -21,15 +19,16 @@ fn checked_statuses(seed: Int, until: Duration) -> List<Status> {
       :waiting(:held(host, _)) => expect place == :held(host)
       :waiting(:shutting_down(host, exits_at)) =>
         expect place == :stopping(host, exits_at - job.shutdown)
-      :waiting(:not_arrived) => expect place == :nowhere and given.jobs[id].arrives_at > until
-      :waiting(:order_missing(_) | :report_missing(_)) => expect place == :nowhere
+      :waiting(:not_arrived) => expect place == :absent and given.jobs[id].arrives_at > until
+      :waiting(:order_missing(host)) => expect place == :ordered(host)
+      :waiting(:report_missing(host)) => expect place == :departed(host)
       :waiting(:no_room(:too_large)) => {
-        expect place == :nowhere
+        expect place == :queued
         for host in 0..3 { expect books.excess(host, [job]) != (0, 0) }
       }
       :waiting(:no_room(:outranked(near))) => {
         blockers = near.blockers.map(other => given.jobs[other].job)
-        expect place == :nowhere and not blockers.is_empty()
+        expect place == :queued and not blockers.is_empty()
         expect blockers.all(other => other.priority >= job.priority)
         excess = books.excess(near.machine, blockers + [job])
         expect excess != (0, 0) and excess == (near.shortfall.cpu, near.shortfall.memory)
