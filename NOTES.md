@@ -34,6 +34,8 @@
   a hold, a slow shutdown before a quick one, and then the one that has been there longest.
 - A machine starts its held jobs strictly by priority, and then in the order that they were admitted.
   So a small job may wait behind a hold although its own space is idle.
+- A job's wait ends with the first exit that leaves enough space for it and the holds ahead of it.
+  It's said to wait for each victim that exits by then. Jobs that may finish meanwhile aren't counted.
 - A hold stays on its machine, even if room appears elsewhere.
 - A victim is placed again only after the scheduler hears that it has exited. It does no work while
   it shuts down, and its running time starts over. A job that finishes needs no shutdown time.

@@ -1,7 +1,7 @@
 // Picks a machine for a job, or says why there's none.
 import ./jobs { Job, JobId, Resources, Tenant, fits_beside }
 import ./protocol { MachineId }
-import ./room { Room }
+import ./room { Leaver, Room, freed_at }
 import ./victims
 
 // One way to fit a job.
@@ -102,13 +102,21 @@ fn plans_with_evictions(rooms: [Room], job: Job, now: Duration) -> List<Plan> {
 }
 
 fn longest_wait(room: Room, job: Job, evicted: [Tenant], now: Duration) -> Duration {
-  var wait = evicted.map(victim => victim.time_to_leave()).max() else 0s
-  if room.leavers.is_empty() { return wait }
+  // With nobody leaving yet, nothing is held, and the job needs the space of all of its victims.
+  if room.leavers.is_empty() {
+    return evicted.map(victim => victim.time_to_leave()).max() else 0s
+  }
 
   ahead = room.tenants.filter(tenant => tenant.is_held() and tenant.job.priority >= job.priority)
-  if victims.space_left(room.idle, ahead) is some(free) and free.covers(job.needs) { return 0s }
-  for leaver in room.leavers { wait = max(wait, leaver.exits_at - now) }
-  wait
+  missing = room.lacks(job, ahead)
+  if missing == Resources { cpu: 0, memory: 0 } { return 0s }
+
+  stopping = evicted
+    .filter(victim => not victim.is_held())
+    .map(victim => Leaver { job: victim.job, exits_at: now + victim.job.shutdown })
+  clear_at = freed_at(missing, room.leavers + stopping)
+    else panic("a planned job fits once every victim has exited")
+  max(clear_at - now, 0s)
 }
 
 pub type Obstacle =

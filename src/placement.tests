@@ -48,6 +48,16 @@ test "evictions are compared by priority, then by number, then by time, then by 
   expect pick([full(priority: 1), full(priority: 1)]) == (0, none)
 }
 
+test "a slow shutdown whose space the job doesn't need isn't counted as a wait" {
+  var busy = room_running([
+    job(0, cpu: 4, priority: 1, shutdown: 1h),
+    job(1, cpu: 4, priority: 2, shutdown: 5s),
+  ])
+  expect busy.admit(job(2, cpu: 4, priority: 3), [0], 0s) is not none
+  expect decide([busy], urgent, 0s)?.plan.wait == 5s
+  expect pick([full(priority: 2, shutdown: 10m), busy]) == (1, :shorter_wait)
+}
+
 test "a job that fits nowhere is told which machine came closest" {
   nearly = room_running([job(1, cpu: 5, priority: 5), job(2, cpu: 3, priority: 1)])
   rooms: List<Room> = [full(priority: 7), Room.new(space(3, 8)), nearly]

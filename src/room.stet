@@ -9,6 +9,89 @@ import ./victims { Choice }
 // A victim that's shutting down.
 pub data Leaver { job: Job, exits_at: Duration }
 
+// Whether `wanted` is freed by the leavers that have exited at `time`.
+pub spec fn is_freed(wanted: Resources, leavers: [Leaver], time: Duration) -> Bool {
+  wanted.cpu <= leavers.sum(l => if l.exits_at <= time { l.job.needs.cpu } else { 0 })
+    and wanted.memory <= leavers.sum(l => if l.exits_at <= time { l.job.needs.memory } else { 0 })
+}
+
+// The first exit after which the leavers have freed `wanted`, or none if there's no such exit.
+pub fn freed_at(wanted: Resources, leavers: [Leaver]) -> Duration? {
+  claim if result is some(time) {
+    is_freed(wanted, leavers, time) and any leaver in leavers { leaver.exits_at == time }
+  }
+
+  claim every leaver in leavers {
+    if is_freed(wanted, leavers, leaver.exits_at) {
+      result is some(time) and time <= leaver.exits_at
+    }
+  }
+
+  var missing = wanted
+  in_order = leavers.sorted_by(leaver => leaver.exits_at)
+  for at, leaver in in_order {
+    invariant missing.cpu == max(wanted.cpu - in_order[..at].sum(l => l.job.needs.cpu), 0)
+    invariant missing.memory == max(wanted.memory - in_order[..at].sum(l => l.job.needs.memory), 0)
+    invariant at == 0 or missing.cpu > 0 or missing.memory > 0
+
+    if leaver.job.needs.covers(missing) {
+      proof freed_in_order(wanted, leavers, in_order, at, leaver.exits_at)
+      prove every other in leavers {
+        if other.exits_at < leaver.exits_at { not is_freed(wanted, leavers, other.exits_at) }
+      } by {
+        freed_in_order(wanted, leavers, in_order, at, other.exits_at)
+      }
+
+      return leaver.exits_at
+    }
+
+    missing = leaver.job.needs.shortfall(missing)
+  }
+
+  none
+}
+
+spec fn frees(wanted: Resources, leavers: [Leaver]) -> Bool {
+  wanted.cpu <= leavers.sum(l => l.job.needs.cpu)
+    and wanted.memory <= leavers.sum(l => l.job.needs.memory)
+}
+
+// Once a leaver has exited, so have those before it. Until then, none of those after it has.
+proof fn freed_in_order(
+  wanted: Resources,
+  leavers: [Leaver],
+  in_order: [Leaver],
+  at: Int,
+  time: Duration,
+) {
+  require is_permutation(in_order, leavers), 0 <= at < in_order.size
+  require every l in in_order[..at + 1] { l.exits_at <= in_order[at].exits_at }
+  require every l in in_order[at..] { in_order[at].exits_at <= l.exits_at }
+  claim if in_order[at].exits_at <= time and frees(wanted, in_order[..at + 1]) {
+    is_freed(wanted, leavers, time)
+  }
+
+  claim if time < in_order[at].exits_at and is_freed(wanted, leavers, time) {
+    frees(wanted, in_order[..at])
+  }
+
+  prove is_freed(wanted, leavers, time) == is_freed(wanted, in_order, time)
+
+  cut = if in_order[at].exits_at <= time { at + 1 } else { at }
+  prove in_order == in_order[..cut] + in_order[cut..]
+  freed_in_parts(wanted, in_order[..cut], in_order[cut..], time)
+}
+
+proof fn freed_in_parts(wanted: Resources, early: [Leaver], late: [Leaver], time: Duration) {
+  claim if frees(wanted, early) and every l in early { l.exits_at <= time } {
+    is_freed(wanted, early + late, time)
+  }
+
+  claim if is_freed(wanted, early + late, time) and every l in late { l.exits_at > time } {
+    frees(wanted, early)
+  }
+}
+
 pub type Room {
   pub readonly capacity: Resources,
   pub readonly tenants: List<Tenant>,
@@ -145,6 +228,13 @@ pub fn Room.exit_next(edit self, now: Duration) -> Job? {
   job = @leavers.remove(at).job
   @idle = @idle.plus(job.needs)
   job
+}
+
+// How much more than the idle space it takes to start `job` after the holds in `ahead`.
+pub fn Room.lacks(self, job: Job, ahead: [Tenant]) -> Resources {
+  var wanted = job.needs
+  for tenant in ahead { wanted = wanted.plus(tenant.job.needs) }
+  @idle.shortfall(wanted)
 }
 
 // When a job will next finish or exit.

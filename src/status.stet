@@ -4,7 +4,7 @@ import ./cluster { Cluster }
 import ./jobs { JobId, Tenant }
 import ./placement { Obstacle }
 import ./protocol { MachineId }
-import ./room { Room }
+import ./room { Room, freed_at }
 import ./scenario { Scenario }
 
 pub type Status = running(MachineId) | finished | waiting(Wait)
@@ -18,9 +18,9 @@ pub type Wait =
   | report_missing(MachineId)
 
 pub data Hold {
-  leavers: List<JobId>,
-  clear_at: Duration,  // When the last of them exits.
-  ahead: List<JobId>,  // The holds that start first.
+  leavers: List<JobId>,  // The victims that exit before it can start.
+  clear_at: Duration,    // When the last of them exits.
+  ahead: List<JobId>,    // The holds that start first.
 }
 
 // Returns each job's status, by id. Panics if a job is in two places or in none.
@@ -64,13 +64,15 @@ fn add_on_machine(host: MachineId, room: Room, edit found: List<(JobId, Status)>
 }
 
 fn hold(room: Room, tenant: Tenant) -> Hold {
+  ahead = room.tenants.filter(other => other.is_held() and other.starts_before(tenant))
+  clear_at = freed_at(room.lacks(tenant.job, ahead), room.leavers)
+    else panic("a hold only waits for victims")
   Hold {
-    leavers: room.leavers.map(leaver => leaver.job.id),
-    clear_at: room.leavers.map(leaver => leaver.exits_at).max()
-      else panic("a hold only waits for victims"),
-    ahead: room.tenants
-      .filter(other => other.is_held() and other.starts_before(tenant))
-      .map(other => other.job.id),
+    leavers: room.leavers
+      .filter(leaver => leaver.exits_at <= clear_at)
+      .map(leaver => leaver.job.id),
+    clear_at,
+    ahead: ahead.map(other => other.job.id),
   }
 }
 

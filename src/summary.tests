@@ -43,3 +43,19 @@ test "a message that's missing is named as the reason" {
   expect reason(scenario.parse(squeeze), 0, :report_missing(0))
     == "is off m, but the scheduler hasn't heard that yet"
 }
+
+test "a hold isn't said to wait for a victim that exits after it starts" {
+  given = scenario.parse("""
+    machine m cpu=8 memory=8
+    job slow cpu=4 memory=1 priority=1 shutdown=1h
+    job quick cpu=4 memory=1 priority=2 shutdown=5s
+    job first cpu=4 memory=1 priority=5 at=1s
+    job second cpu=4 memory=1 priority=9 at=2s
+    """)
+  var stopped = Cluster.new(given, Conditions {})
+  stopped.run(3s, (_, _) => {})
+  expect describe(given, stopped).lines().last_items(2) == [
+    "  first (priority 5) has space held on m, behind second, and waits for slow and quick to shut down, by 3601.000s",
+    "  second (priority 9) has space held on m, and waits for quick to shut down, by 7.000s",
+  ]
+}
