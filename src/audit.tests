@@ -3,6 +3,7 @@
 import ./cluster
 import ./jobs { Job }
 import ./machine { Eviction }
+import ./model { Model, Resident }
 import ./protocol { Order }
 import ./scenario { Scenario }
 import ./scheduler
@@ -40,6 +41,25 @@ fn Audit.jobs_where(self, is_wanted: fn(Job, Place) -> Bool) -> List<Job> {
 
 fn Audit.staying(self, host: Int) -> List<Job> {
   @jobs_where((_, place) => place is :held(at) | :running(at, _) and at == host)
+}
+
+// What's really on a machine.
+pub fn Audit.actual(self, host: Int) -> Model {
+  var found = Model { capacity: @given.machines[host].capacity }
+  for order in @orders[host] {
+    is_latest = @orders[host][order.number + 1..].all(later => later.job != order.job)
+    if not is_latest { continue }
+    match @places[order.job.id] {
+      :held(at) if at == host => found.residents.push(Resident { job: order.job, is_held: true })
+      :running(at, _) if at == host =>
+        found.residents.push(Resident { job: order.job, is_held: false })
+      :stopping(at, since) if at == host =>
+        found.exits.push((order.job, since + order.job.shutdown))
+      else => {}
+    }
+  }
+
+  found
 }
 
 // By how much these jobs exceed the machine's processors and memory.

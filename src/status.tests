@@ -1,6 +1,18 @@
 import ./audit { Audit }
+import ./jobs { Job }
+import ./model { Model }
 import ./network { Conditions }
 import ./samples { crowded_scenario }
+
+fn check_hold(reason: Hold, job: Job, actual: Model, now: Duration) {
+  starts_at = actual.start_time(job, now)
+  expect reason.clear_at == starts_at and starts_at > now
+  expect reason.leavers.sorted()
+    == actual.exits.filter(exit => exit.1 <= starts_at).map(exit => exit.0.id).sorted()
+
+  line = actual.line().map(other => other.id)
+  expect line.find(job.id) is some(at) and reason.ahead.sorted() == line[..at].sorted()
+}
 
 // Stops a run partway, checks each status against the audit's books, and returns them.
 fn checked_statuses(seed: Int, until: Duration) -> List<Status> {
@@ -16,7 +28,10 @@ fn checked_statuses(seed: Int, until: Duration) -> List<Status> {
     match standing {
       :running(host) => expect place is :running(at, _) and at == host
       :finished => expect place == :done
-      :waiting(:held(host, _)) => expect place == :held(host)
+      :waiting(:held(host, reason)) => {
+        expect place == :held(host)
+        check_hold(reason, job, books.actual(host), until)
+      }
       :waiting(:shutting_down(host, exits_at)) =>
         expect place == :stopping(host, exits_at - job.shutdown)
       :waiting(:not_arrived) => expect place == :absent and given.jobs[id].arrives_at > until
@@ -45,12 +60,14 @@ test "wherever a run is stopped, each job has one status, and it's true" (seed: 
 
 test "the stopped runs reach every reason for waiting" {
   var seen = List<Status>()
-  for seed in 0..50 { seen.append(checked_statuses(seed, 6s)) }
+  for seed in 0..300 { seen.append(checked_statuses(seed, 6s)) }
   expect seen.any(standing => standing is :waiting(:not_arrived))
   expect seen.any(standing => standing is :waiting(:no_room(:too_large)))
   expect seen.any(standing => standing is :waiting(:no_room(:outranked(_))))
   expect seen.any(standing => standing is :waiting(:order_missing(_)))
   expect seen.any(standing => standing is :waiting(:held(_, _)))
+  expect seen.any(standing => standing is :waiting(:held(_, reason)) and reason.ahead.size > 1)
+  expect seen.any(standing => standing is :waiting(:held(_, reason)) and reason.leavers.size > 1)
   expect seen.any(standing => standing is :waiting(:shutting_down(_, _)))
   expect seen.any(standing => standing is :waiting(:report_missing(_)))
 }
