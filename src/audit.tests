@@ -3,8 +3,9 @@
 import ./cluster
 import ./jobs { Job }
 import ./machine { Eviction }
-import ./model { Model, Resident }
-import ./protocol { Order }
+import ./model { Model, Offer, Resident }
+import ./placement { Decision, Merit, Plan }
+import ./protocol { Order, Report }
 import ./scenario { Scenario }
 import ./scheduler
 
@@ -23,6 +24,8 @@ pub data Audit {
   places: List<Place>,
   orders: List<List<Order>>,  // All that were ever made, for each machine.
   orders_done: List<Size>,
+  views: List<Model>,  // What the scheduler should believe of each machine.
+  versions_heard: List<Size>,
   unanswered: List<Eviction> = [],
 }
 
@@ -32,6 +35,8 @@ pub fn Audit.new(given: Scenario) -> Audit {
     places: List.filled(given.jobs.size, :absent),
     orders: List.filled(given.machines.size, []),
     orders_done: List.filled(given.machines.size, 0),
+    views: given.machines.map(named => Model { capacity: named.capacity }),
+    versions_heard: List.filled(given.machines.size, 0),
   }
 }
 
@@ -76,11 +81,12 @@ pub fn Audit.record(edit self, now: Duration, event: cluster.Event) {
       expect now == @given.jobs[id].arrives_at
       @move(id, from: :absent, to: :queued)
     }
-    :at_scheduler(action) => @record_scheduler(action)
+    :at_scheduler(action) => @record_scheduler(now, action)
     :at_machine(host, action) => @record_machine(now, host, action)
     :orders_lost(host, ids) =>
       expect ids == @orders[host][@orders_done[host]..].map(order => order.job.id)
     :report_lost(_) => {}
+    :report_delivered(host, report) => @record_report(now, host, report)
   }
 }
 
@@ -89,17 +95,60 @@ fn Audit.move(edit self, id: Int, from: Place, to: Place) {
   @places[id] = to
 }
 
-fn Audit.record_scheduler(edit self, event: scheduler.Event) {
+// The scheduler should believe the newest report, plus the orders that it doesn't yet cover.
+fn Audit.record_report(edit self, now: Duration, host: Int, report: Report) {
+  if report.version <= @versions_heard[host] { return }
+  @versions_heard[host] = report.version
+  @views[host] = Model.reported(report.room)
+  for order in @orders[host][report.orders_done..] {
+    _ = @views[host].admit(order.job, now, id => order.victims.has(id))
+  }
+}
+
+fn Audit.record_scheduler(edit self, now: Duration, event: scheduler.Event) {
   match event {
-    :placed(id, decision) => {
-      host = decision.plan.machine
-      @move(id, from: :queued, to: :ordered(host))
-      victims = decision.plan.victims.map(victim => victim.job.id)
-      @orders[host].push(Order { number: @orders[host].size, job: @given.jobs[id].job, victims })
-    }
+    :placed(id, decision) => @record_placement(now, @given.jobs[id].job, decision)
     :blocked(id, _) => expect @places[id] == :queued
     :requeued(id, host) => @move(id, from: :departed(host), to: :queued)
   }
+}
+
+fn Audit.record_placement(edit self, now: Duration, job: Job, decision: Decision) {
+  offers = model.offers(@views, job, now)
+  check_decision(decision, offers)
+
+  Offer { host, victims, .. } = offers[0]
+  @move(job.id, from: :queued, to: :ordered(host))
+  @orders[host].push(Order { number: @orders[host].size, job, victims })
+  expect @views[host].admit(job, now, id => victims.has(id)) is not none
+}
+
+// The best machine is chosen, and an eviction is explained by the one that's really next best.
+fn check_decision(decision: Decision, offers: [Offer]) {
+  expect offers.size > 0
+  check_plan(decision.plan, offers[0])
+  if decision.runner_up is some(other) {
+    expect offers.size > 1 and not offers[0].victims.is_empty()
+    check_plan(other, offers[1])
+    expect decision.plan.merit_over(other) == merit(offers[0], offers[1])
+  } else {
+    expect offers.size == 1 or offers[0].victims.is_empty()
+  }
+}
+
+fn check_plan(plan: Plan, offer: Offer) {
+  expect plan.machine == offer.host
+  expect plan.victims.map(victim => victim.job.id).sorted() == offer.victims
+  expect plan.wait == offer.wait
+  expect (plan.left_over.cpu, plan.left_over.memory) == offer.spare
+}
+
+fn merit(best: Offer, next: Offer) -> Merit? {
+  if (try best.top_priority) < (try next.top_priority) { return :lower_priority }
+  if best.stopped < next.stopped { return :fewer_shutdowns }
+  if best.wait < next.wait { return :shorter_wait }
+  if best.spare < next.spare { return :tighter_fit }
+  none
 }
 
 // A machine answers each of its orders once, in the order that they were made.

@@ -15,6 +15,7 @@ pub type Event =
   | at_machine(MachineId, machine.Event)
   | orders_lost(MachineId, List<JobId>)  // Only those that the machine still lacks.
   | report_lost(MachineId)
+  | report_delivered(MachineId, Report)  // Lets an observer work out what the scheduler knows.
 
 pub type Cluster {
   pub readonly now: Duration = 0s,
@@ -70,9 +71,12 @@ fn Cluster.step(edit self) -> List<Event> {
   }
 
   while @network.deliver(@now) is some(packet) {
-    match packet {
+    match take packet {
       :to_machine(id, dispatch) => @step_machine(id, dispatch, edit events)
-      :from_machine(id, report) => @scheduler.receive(id, report, @now, edit decisions)
+      :from_machine(id, report) => {
+        @scheduler.receive(id, report, @now, edit decisions)
+        events.push(:report_delivered(id, report))
+      }
     }
   }
 

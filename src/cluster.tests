@@ -1,24 +1,25 @@
 import ./audit { Audit }
+import ./placement { Merit }
 import ./samples { crowded_scenario }
 import ./scenario { end_of_time }
 
-// Runs to the end under audit, and returns all that the machines did.
-fn audited_run(given: Scenario, conditions: Conditions) -> List<machine.Event> {
+// Runs to the end under audit, and returns all that happened.
+fn audited_run(given: Scenario, conditions: Conditions) -> List<Event> {
   var cluster = Cluster.new(given, conditions)
   var books = Audit.new(given)
-  var actions = List<machine.Event>()
+  var events = List<Event>()
   cluster.run(end_of_time, (now, event) => {
     books.record(now, event)
-    if event is :at_machine(_, action) { actions.push(action) }
+    events.push(event)
   })
 
   expect cluster.is_settled()
   expect cluster.scheduler.queued().sorted_by(job => job.id) == books.close()
   for id, node in cluster.machines { expect cluster.scheduler.views[id] == node.room }
-  actions
+  events
 }
 
-type MachineCount = Int where 0 <= it <= 3
+type MachineCount = Int where 0 <= it <= 4
 type JobCount = Int where 0 <= it <= 25
 type Loss = Int where 0 <= it <= 90  // At 100, a run never settles. That has a test of its own.
 
@@ -34,16 +35,30 @@ test "the rules hold, and every run settles, whatever the network does" (
 }
 
 test "the audited runs reach the rare cases" {
-  var actions = List<machine.Event>()
+  var events = List<Event>()
   for seed in 0..100 {
     conditions = Conditions { loss: 40, repeat: 20, max_delay: 500ms, seed }
-    actions.append(audited_run(crowded_scenario(seed, 3, 40), conditions))
+    events.append(audited_run(crowded_scenario(seed, 3, 40), conditions))
   }
 
+  actions = events.filter_map(event => if event is :at_machine(_, action) { action } else { none })
   expect actions.any(action => action is :spared(_, _))
   expect actions.any(action => action is :refused(_))
   expect actions.any(action => action is :evicted(eviction) and eviction.was_held)
   expect actions.any(action => action is :evicted(eviction) and not eviction.was_held)
+
+  decisions =
+    events.filter_map(event => if event is :at_scheduler(:placed(_, made)) { made } else { none })
+  expect decisions.any(made => made.plan.victims.is_empty() and made.plan.wait > 0s)
+  expect decisions.any(made => not made.plan.victims.is_empty() and made.runner_up is none)
+  expect decisions.any(
+    made => made.runner_up is some(other) and made.plan.merit_over(other) is none
+  )
+  for merit in Merit.all {
+    expect decisions.any(
+      made => made.runner_up is some(other) and made.plan.merit_over(other) == merit
+    )
+  }
 }
 
 test "if every message is lost, nothing starts, and the run stops when it's told to" {

@@ -7,7 +7,7 @@ import ./placement { Decision, Obstacle, Plan }
 import ./scenario { Scenario }
 import ./scheduler
 
-// One line of the timeline, or none for an event that the next one makes plain.
+// One line of the timeline, or none for an event that the next ones make plain.
 pub fn timeline_line(given: Scenario, now: Duration, event: cluster.Event) -> Text? {
   sentence = match event {
     :arrived(id) => "{ranked(given, id)} arrives, and needs {amounts(given.jobs[id].job.needs)}"
@@ -16,6 +16,7 @@ pub fn timeline_line(given: Scenario, now: Duration, event: cluster.Event) -> Te
     :orders_lost(host, ids) =>
       "network loses {given.machines[host].name}'s order for {names(given, ids)}"
     :report_lost(host) => "network loses a report from {given.machines[host].name}"
+    :report_delivered(_, _) => return none
   }
 
   "{clock(now).pad_start(10)}  {sentence}"

@@ -1,6 +1,7 @@
 // A slow, plain machine, written from NOTES.md. It calls none of the program's arithmetic, and it
 // finds how long a job waits by playing the exits forward.
-import ./jobs { Job, Resources }
+import ./jobs { Job, JobId, Resources }
+import ./room { Room }
 
 pub data Resident { job: Job, is_held: Bool }
 
@@ -8,6 +9,16 @@ pub data Model {
   capacity: Resources,
   residents: List<Resident> = [],  // In the order that they were admitted.
   exits: List<(Job, Duration)> = [],
+}
+
+pub fn Model.reported(room: Room) -> Model {
+  Model {
+    capacity: room.capacity,
+    residents: room.tenants
+      .sorted_by(tenant => tenant.turn)
+      .map(tenant => Resident { job: tenant.job, is_held: tenant.started is none }),
+    exits: room.leavers.map(leaver => (leaver.job, leaver.exits_at)),
+  }
 }
 
 // The processors and memory that these jobs leave. Either is negative if they don't fit.
@@ -51,4 +62,73 @@ pub fn Model.start_time(self, job: Job, now: Duration) -> Duration {
     next = future.exits.find_min_by(exit => exit.1) else panic("the job would never start")
     time = max(time, future.exits.remove(next).1)
   }
+}
+
+// Returns the victims, or none if those that `may_evict` allows aren't enough.
+pub fn Model.admit(
+  edit self,
+  job: Job,
+  now: Duration,
+  may_evict: fn(JobId) -> Bool,
+) -> List<Resident>? {
+  var gone =
+    @residents.filter(other => other.job.priority < job.priority and may_evict(other.job.id))
+  if not @fits(@jobs_where(other => not gone.has(other)) + [job]) { return none }
+
+  in_order = gone.sorted_by(
+    other => (
+      -other.job.priority,
+      other.is_held,
+      if other.is_held { 0s } else { -other.job.shutdown },
+    )
+  )
+  for spared in in_order {
+    rest = gone.filter(other => other != spared)
+    if @fits(@jobs_where(other => not rest.has(other)) + [job]) { gone = rest }
+  }
+
+  @residents = @residents.filter(other => not gone.has(other)) + [Resident { job, is_held: true }]
+  for victim in gone {
+    if not victim.is_held { @exits.push((victim.job, now + victim.job.shutdown)) }
+  }
+
+  @start_holds()
+  gone
+}
+
+// What it would take to put a job on one machine.
+pub data Offer {
+  host: Int,
+  victims: List<JobId>,
+  top_priority: Int?,
+  stopped: Int,
+  wait: Duration,
+  spare: (Int, Int),
+}
+
+// The offer of each machine that could fit the job, with the best first.
+pub fn offers(machines: [Model], job: Job, now: Duration) -> List<Offer> {
+  var found = List<Offer>()
+  for host, before in machines {
+    var after = copy before
+    gone = after.admit(job, now, _ => true) else continue
+    found.push(Offer {
+      host,
+      victims: gone.map(victim => victim.job.id).sorted(),
+      top_priority: gone.map(victim => victim.job.priority).max(),
+      stopped: gone.count(victim => not victim.is_held),
+      wait: after.start_time(job, now) - now,
+      spare: after.spare(after.jobs_where(_ => true)),
+    })
+  }
+
+  found.sorted_by(
+    offer => (
+      offer.victims.size > 0,
+      offer.top_priority else 0,
+      offer.stopped,
+      offer.wait,
+      offer.spare,
+    )
+  )
 }
