@@ -44,4 +44,6 @@
 - The timeline shows lost reports, and lost orders that the machine still lacks. Other lost messages
   are only counted. A list in a sentence names five jobs, and counts the rest.
 - A queued job's reason is what the scheduler believes, which in a stopped run may be out of date.
+- "The closest" machine, of those that are large enough, is short of the fewest processors, and then
+  of the least memory, with every less important job gone. The first in the scenario wins a tie.
 - No time in the input may exceed 10,000 years, and a run stops there, so that the clock stays exact.

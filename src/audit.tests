@@ -4,7 +4,7 @@ import ./cluster
 import ./jobs { Job }
 import ./machine { Eviction }
 import ./model { Model, Offer, Resident }
-import ./placement { Decision, Merit, Plan }
+import ./placement { Decision, Merit, Obstacle, Plan }
 import ./protocol { Order, Report }
 import ./scenario { Scenario }
 import ./scheduler
@@ -27,6 +27,8 @@ pub data Audit {
   views: List<Model>,  // What the scheduler should believe of each machine.
   versions_heard: List<Size>,
   unanswered: List<Eviction> = [],
+  unexplained: List<Int> = [],  // Queued jobs that the scheduler has said nothing about yet.
+  latest: Duration = 0s,
 }
 
 pub fn Audit.new(given: Scenario) -> Audit {
@@ -76,6 +78,10 @@ pub fn Audit.excess(self, host: Int, jobs: [Job]) -> (Int, Int) {
 }
 
 pub fn Audit.record(edit self, now: Duration, event: cluster.Event) {
+  expect now >= @latest
+  if now > @latest { @end_instant() }
+  @latest = now
+
   match event {
     :arrived(id) => {
       expect now == @given.jobs[id].arrives_at
@@ -93,6 +99,39 @@ pub fn Audit.record(edit self, now: Duration, event: cluster.Event) {
 fn Audit.move(edit self, id: Int, from: Place, to: Place) {
   expect @places[id] == from
   @places[id] = to
+  if to == :queued { @unexplained.push(id) }
+}
+
+// The scheduler acts as soon as it could know of room, and says why if it finds none.
+pub fn Audit.end_instant(self) {
+  expect @unanswered.is_empty() and @unexplained.is_empty()
+  for job in @jobs_where((_, place) => place == :queued) { expect not @seems_to_fit(job) }
+}
+
+// What the job would lack on a machine, as the scheduler should see it, after every eviction.
+fn Audit.seems_to_lack(self, host: Int, job: Job) -> (Int, Int) {
+  @excess(host, @views[host].blockers(job) + [job])
+}
+
+fn Audit.hosts(self) -> List<Int> { List.filled_by(@views.size, host => host) }
+
+fn Audit.seems_to_fit(self, job: Job) -> Bool {
+  @hosts().any(host => @seems_to_lack(host, job) == (0, 0))
+}
+
+pub fn Audit.check_obstacle(self, job: Job, obstacle: Obstacle) {
+  expect @places[job.id] == :queued and not @seems_to_fit(job)
+  large_enough = @hosts().filter(host => @excess(host, [job]) == (0, 0))
+  match obstacle {
+    :too_large => expect large_enough.is_empty()
+    :outranked(near) => {
+      expect large_enough.sorted_by(host => @seems_to_lack(host, job)).first() == near.machine
+      expect (near.shortfall.cpu, near.shortfall.memory) == @seems_to_lack(near.machine, job)
+      expect not near.blockers.is_empty()
+      expect near.blockers.sorted()
+        == @views[near.machine].blockers(job).map(other => other.id).sorted()
+    }
+  }
 }
 
 // The scheduler should believe the newest report, plus the orders that it doesn't yet cover.
@@ -106,14 +145,20 @@ fn Audit.record_report(edit self, now: Duration, host: Int, report: Report) {
 }
 
 fn Audit.record_scheduler(edit self, now: Duration, event: scheduler.Event) {
+  if event is :placed(id, _) | :blocked(id, _) { @unexplained.retain(other => other != id) }
   match event {
     :placed(id, decision) => @record_placement(now, @given.jobs[id].job, decision)
-    :blocked(id, _) => expect @places[id] == :queued
+    :blocked(id, obstacle) => @check_obstacle(@given.jobs[id].job, obstacle)
     :requeued(id, host) => @move(id, from: :departed(host), to: :queued)
   }
 }
 
 fn Audit.record_placement(edit self, now: Duration, job: Job, decision: Decision) {
+  // No job that could be placed is passed over for one that ranks behind it.
+  for other in @jobs_where((_, place) => place == :queued) {
+    if @rank(other) < @rank(job) { expect not @seems_to_fit(other) }
+  }
+
   offers = model.offers(@views, job, now)
   check_decision(decision, offers)
 
@@ -121,6 +166,10 @@ fn Audit.record_placement(edit self, now: Duration, job: Job, decision: Decision
   @move(job.id, from: :queued, to: :ordered(host))
   @orders[host].push(Order { number: @orders[host].size, job, victims })
   expect @views[host].admit(job, now, id => victims.has(id)) is not none
+}
+
+fn Audit.rank(self, job: Job) -> (Int, Duration, Int) {
+  (-job.priority, @given.jobs[job.id].arrives_at, job.id)
 }
 
 // The best machine is chosen, and an eviction is explained by the one that's really next best.
@@ -225,7 +274,7 @@ fn Audit.record_start(edit self, now: Duration, host: Int, id: Int) {
 
 // Checks a run that has settled. Returns the jobs that are left waiting.
 pub fn Audit.close(self) -> List<Job> {
-  expect @unanswered.is_empty()
+  @end_instant()
   expect @places.all(place => place is :queued | :running(_, _) | :done)
   expect @jobs_where((job, place) => place is :running(_, _) and job.run_time is not none)
     .is_empty()

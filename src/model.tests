@@ -38,6 +38,11 @@ fn Model.jobs_where(self, is_wanted: fn(Resident) -> Bool) -> List<Job> {
   @residents.filter(resident => is_wanted(resident)).map(resident => resident.job)
 }
 
+// The jobs that `job` may not evict.
+pub fn Model.blockers(self, job: Job) -> List<Job> {
+  @jobs_where(other => other.job.priority >= job.priority)
+}
+
 // The held jobs, in the order that they'll start.
 pub fn Model.line(self) -> List<Job> {
   @jobs_where(resident => resident.is_held).sorted_by(job => -job.priority)

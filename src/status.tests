@@ -20,6 +20,7 @@ fn checked_statuses(seed: Int, until: Duration) -> List<Status> {
   var stopped = Cluster.new(given, Conditions { loss: 40, repeat: 20, max_delay: 300ms, seed })
   var books = Audit.new(given)
   stopped.run(until, (now, event) => books.record(now, event))
+  books.end_instant()
 
   statuses = of_jobs(given, stopped)
   for id, standing in statuses {
@@ -37,17 +38,7 @@ fn checked_statuses(seed: Int, until: Duration) -> List<Status> {
       :waiting(:not_arrived) => expect place == :absent and given.jobs[id].arrives_at > until
       :waiting(:order_missing(host)) => expect place == :ordered(host)
       :waiting(:report_missing(host)) => expect place == :departed(host)
-      :waiting(:no_room(:too_large)) => {
-        expect place == :queued
-        for host in 0..3 { expect books.excess(host, [job]) != (0, 0) }
-      }
-      :waiting(:no_room(:outranked(near))) => {
-        blockers = near.blockers.map(other => given.jobs[other].job)
-        expect place == :queued and not blockers.is_empty()
-        expect blockers.all(other => other.priority >= job.priority)
-        excess = books.excess(near.machine, blockers + [job])
-        expect excess != (0, 0) and excess == (near.shortfall.cpu, near.shortfall.memory)
-      }
+      :waiting(:no_room(obstacle)) => books.check_obstacle(job, obstacle)
     }
   }
 
