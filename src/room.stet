@@ -3,6 +3,8 @@
 // Space is counted twice. What's *promised* belongs to the jobs that are running or held, and
 // what's *in use* to those that are running or shutting down. Neither ever exceeds the capacity,
 // so each held job is sure to fit once the victims have exited.
+part proofs/room
+
 import ./jobs { Job, JobId, Resources, Tenant, cpu_of, fit_together, fits_beside, memory_of }
 import ./victims { Choice }
 
@@ -51,47 +53,6 @@ pub fn freed_at(wanted: Resources, leavers: [Leaver]) -> Duration? {
   none
 }
 
-spec fn frees(wanted: Resources, leavers: [Leaver]) -> Bool {
-  wanted.cpu <= leavers.sum(l => l.job.needs.cpu)
-    and wanted.memory <= leavers.sum(l => l.job.needs.memory)
-}
-
-// Once a leaver has exited, so have those before it. Until then, none of those after it has.
-proof fn freed_in_order(
-  wanted: Resources,
-  leavers: [Leaver],
-  in_order: [Leaver],
-  at: Int,
-  time: Duration,
-) {
-  require is_permutation(in_order, leavers), 0 <= at < in_order.size
-  require every l in in_order[..at + 1] { l.exits_at <= in_order[at].exits_at }
-  require every l in in_order[at..] { in_order[at].exits_at <= l.exits_at }
-  claim if in_order[at].exits_at <= time and frees(wanted, in_order[..at + 1]) {
-    is_freed(wanted, leavers, time)
-  }
-
-  claim if time < in_order[at].exits_at and is_freed(wanted, leavers, time) {
-    frees(wanted, in_order[..at])
-  }
-
-  prove is_freed(wanted, leavers, time) == is_freed(wanted, in_order, time)
-
-  cut = if in_order[at].exits_at <= time { at + 1 } else { at }
-  prove in_order == in_order[..cut] + in_order[cut..]
-  freed_in_parts(wanted, in_order[..cut], in_order[cut..], time)
-}
-
-proof fn freed_in_parts(wanted: Resources, early: [Leaver], late: [Leaver], time: Duration) {
-  claim if frees(wanted, early) and every l in early { l.exits_at <= time } {
-    is_freed(wanted, early + late, time)
-  }
-
-  claim if is_freed(wanted, early + late, time) and every l in late { l.exits_at > time } {
-    frees(wanted, early)
-  }
-}
-
 pub type Room {
   pub readonly capacity: Resources,
   pub readonly tenants: List<Tenant>,
@@ -128,6 +89,20 @@ spec fn memory_in_use(tenants: [Tenant], leavers: [Leaver]) -> Int {
     + leavers.sum(leaver => leaver.job.needs.memory)
 }
 
+spec fn shutting_down(evicted: [Tenant], now: Duration) -> [Leaver] {
+  evicted
+    .filter(victim => victim.started is not none)
+    .map(victim => Leaver { job: victim.job, exits_at: now + victim.job.shutdown })
+}
+
+// How many times a job is here, whether it's held, running or shutting down.
+pub spec fn Room.copies(self, id: JobId) -> Int { copies_among(@tenants, @leavers, id) }
+
+spec fn copies_among(tenants: [Tenant], leavers: [Leaver], id: JobId) -> Int {
+  opaque
+  tenants.count(tenant => tenant.job.id == id) + leavers.count(leaver => leaver.job.id == id)
+}
+
 pub fn Room.new(capacity: Resources) -> Room {
   Room { capacity, tenants: [], leavers: [], unpromised: capacity, idle: capacity, admitted: 0 }
 }
@@ -151,16 +126,38 @@ pub fn Room.admit(edit self, job: Job, named: [JobId], now: Duration) -> Choice?
     }
   }
 
+  claim if result is some(choice) {
+    every victim in choice.victims { named.has(victim.job.id) }
+  }
+
+  // Each running victim gets its own shutdown time, and those that were leaving keep theirs.
+  claim if result is some(choice) {
+    @leavers == old @leavers + shutting_down(choice.victims, now)
+  }
+
   // Evicting a job doesn't free the space that it's using.
   claim @idle == old @idle
 
+  // Only a victim that never started is gone at once.
+  claim if result is some(choice) {
+    every id: JobId {
+      @copies(id) + choice.victims.count(victim => victim.is_held() and victim.job.id == id)
+        == (old self).copies(id) + Int(job.id == id)
+    }
+  }
+
   choice = try victims.choose(@capacity, @tenants, job, tenant => named.has(tenant.job.id))
-  for victim in choice.victims {
+  for at, victim in choice.victims {
+    invariant @leavers == old @leavers + shutting_down(choice.victims[..at], now)
+
     if not victim.is_held() {
       @leavers.push(Leaver { job: victim.job, exits_at: now + victim.job.shutdown })
     }
   }
 
+  spec hold = Tenant { job, turn: @admitted, started: none }
+  proof eviction_frees_nothing(@tenants, old @leavers, choice, hold, now)
+  proof eviction_loses_nobody(@tenants, old @leavers, choice, hold, now)
   @tenants = choice.kept + [Tenant { job, turn: @admitted, started: none }]
   @unpromised = choice.left_over
   @admitted += 1
@@ -192,6 +189,16 @@ pub fn Room.start_next(edit self, now: Duration) -> Job? {
   claim @tenants.map(tenant => tenant.job) == (old @tenants).map(tenant => tenant.job)
   claim @leavers == old @leavers
 
+  claim every id: JobId { @copies(id) == (old self).copies(id) }
+
+  // A job that's running is left alone, and one that starts does so now.
+  claim every at, tenant in old @tenants {
+    @tenants[at] == tenant
+      or (tenant.is_held()
+        and result == tenant.job
+        and @tenants[at] == Tenant { ..tenant, started: now })
+  }
+
   // A hold only ever waits for victims to exit.
   claim if result is none and @leavers.is_empty() {
     every tenant in @tenants { not tenant.is_held() }
@@ -211,6 +218,7 @@ pub fn Room.finish_next(edit self, now: Duration) -> Job? {
   }
 
   claim @leavers == old @leavers
+  claim every id: JobId { @copies(id) + Int(result?.id == id) == (old self).copies(id) }
 
   at = try @tenants.find_where(tenant => tenant.finishes_at() is some(end) and end <= now)
   job = @tenants.remove(at).job
@@ -222,7 +230,14 @@ pub fn Room.finish_next(edit self, now: Duration) -> Job? {
 // Removes one victim that has finished shutting down, if there is one.
 pub fn Room.exit_next(edit self, now: Duration) -> Job? {
   claim every leaver in old @leavers { @leavers.has(leaver) or leaver.exits_at <= now }
+  claim every leaver in @leavers { (old @leavers).has(leaver) }
+  claim (result is none) == every leaver in old @leavers { leaver.exits_at > now }
+  claim if result is some(gone) {
+    any leaver in old @leavers { leaver.job == gone and leaver.exits_at <= now }
+  }
+
   claim @tenants == old @tenants
+  claim every id: JobId { @copies(id) + Int(result?.id == id) == (old self).copies(id) }
 
   at = try @leavers.find_where(leaver => leaver.exits_at <= now)
   job = @leavers.remove(at).job
