@@ -33,3 +33,13 @@ pub data Report {
   room: Room,
   departures: List<Departure>,
 }
+
+// How many of these orders are for one job.
+pub spec fn orders_for(id: JobId, orders: [Order]) -> Int {
+  orders.count(order => order.job.id == id)
+}
+
+// How many of these departures hand one job back to the scheduler.
+pub spec fn returns_of(id: JobId, departures: [Departure]) -> Int {
+  departures.count(departure => departure.job == id and departure.outcome != :finished)
+}

@@ -186,6 +186,7 @@ pub fn Room.next_in_line(self) -> Int? {
 // Starts the held job that's next in line, if its space is free. Nobody may pass it, and that's
 // what protects the space that its victims free one by one.
 pub fn Room.start_next(edit self, now: Duration) -> Job? {
+  claim if result is none { identical(self, old self) }
   claim @tenants.map(tenant => tenant.job) == (old @tenants).map(tenant => tenant.job)
   claim @leavers == old @leavers
 
@@ -213,6 +214,7 @@ pub fn Room.start_next(edit self, now: Duration) -> Job? {
 
 // Removes one job that has run for its whole time, if there is one.
 pub fn Room.finish_next(edit self, now: Duration) -> Job? {
+  claim if result is none { identical(self, old self) }
   claim every tenant in old @tenants {
     @tenants.has(tenant) or (tenant.finishes_at() is some(end) and end <= now)
   }
@@ -229,6 +231,7 @@ pub fn Room.finish_next(edit self, now: Duration) -> Job? {
 
 // Removes one victim that has finished shutting down, if there is one.
 pub fn Room.exit_next(edit self, now: Duration) -> Job? {
+  claim if result is none { identical(self, old self) }
   claim every leaver in old @leavers { @leavers.has(leaver) or leaver.exits_at <= now }
   claim every leaver in @leavers { (old @leavers).has(leaver) }
   claim (result is none) == every leaver in old @leavers { leaver.exits_at > now }
