@@ -2,8 +2,9 @@
 // that machine's latest report with the orders that are still on their way played on top. So space
 // counts as taken from the moment that it's ordered, however often the order is lost.
 import ./jobs { Job, JobId, Resources }
+import ./link { Link }
 import ./placement { Decision, Obstacle }
-import ./protocol { Dispatch, MachineId, Order, Report }
+import ./protocol { Dispatch, MachineId, Order, Report, orders_for, returns_of }
 import ./room { Room }
 
 pub type Event = placed(JobId, Decision) | blocked(JobId, Obstacle) | requeued(JobId, MachineId)
@@ -16,27 +17,38 @@ data Waiting {
 
 fn Waiting.rank(self) -> (Int, Int) { (~@job.priority, @seniority) }
 
-// The state of the conversation with one machine.
-data Link {
-  unconfirmed: List<Order> = [],
-  orders_made: Size = 0,
-  version_seen: Size = 0,
-  send_at: Duration? = none,
-}
-
 pub type Scheduler {
   pub readonly views: List<Room>,
-  links: List<Link>,
+  pub readonly links: List<Link>,
   submitted: Map<JobId, Waiting> = Map(),
   queue: List<Waiting> = [],    // This is sorted by rank.
   freed: List<MachineId> = [],  // The views that have lost a tenant since the queue was served.
   retry_after: Duration,
 }
+  claim every id, waiting in @submitted { waiting.job.id == id }
+
+pub spec fn Scheduler.times_queued(self, id: JobId) -> Int { copies_in(@queue, id) }
+
+spec fn copies_in(queue: [Waiting], id: JobId) -> Int {
+  queue.count(waiting => waiting.job.id == id)
+}
+
+// How many unconfirmed orders there are for a job.
+pub spec fn on_order(links: [Link], id: JobId) -> Int {
+  links.sum(link => orders_for(id, link.unconfirmed))
+}
+
+pub spec fn only_add_orders(links: [Link], before: [Link]) -> Bool {
+  links.size == before.size and every host, link in links { link.adds_to(before[host]) }
+}
 
 pub fn Scheduler.new(capacities: [Resources], retry_after: Duration) -> Scheduler {
+  claim result.queue.is_empty() and result.links.size == capacities.size
+  claim every link in result.links { link == Link.new() }
+
   Scheduler {
     views: capacities.map(capacity => Room.new(capacity)),
-    links: capacities.map(_ => Link {}),
+    links: capacities.map(_ => Link.new()),
     retry_after,
   }
 }
@@ -44,6 +56,11 @@ pub fn Scheduler.new(capacities: [Resources], retry_after: Duration) -> Schedule
 // Takes a new job. The next `step` tries to place it.
 pub fn Scheduler.submit(edit self, job: Job) {
   require not @submitted.has(job.id)
+  claim every id: JobId {
+    @times_queued(id) == (old self).times_queued(id) + Int(job.id == id)
+  }
+
+  claim @links == old @links
 
   @submitted[job.id] = Waiting { job, seniority: @submitted.size }
   @enqueue(job.id)
@@ -57,24 +74,45 @@ pub fn Scheduler.receive(
   now: Duration,
   edit events: List<Event>,
 ) {
-  // Even a repeated report is answered, since the last answer may have been lost.
-  @links[machine].send_at = now
+  claim @links.size == (old @links).size and machine < @links.size
+  claim every host, link in @links {
+    if host == machine {
+      link.has_heard(report, old @links[host])
+    } else {
+      link == old @links[host]
+    }
+  }
+
+  // A job is queued again once for each departure, however often that's reported.
+  spec before = old @links[machine]
+  claim every id: JobId {
+    copies_in(@queue, id)
+      == copies_in(old @queue, id)
+        + if report.version > before.version_seen {
+          returns_of(id, before.unheard(report.departures))
+        } else {
+          0
+        }
+  }
+
   already_seen = @links[machine].version_seen
+  @links[machine].hear(report, now)
   if report.version <= already_seen { return }
 
-  for departure in report.departures {
+  for at, departure in report.departures {
+    invariant every id: JobId {
+      copies_in(@queue, id)
+        == copies_in(old @queue, id) + returns_of(id, before.unheard(report.departures[..at]))
+    }
+
     if departure.version > already_seen and departure.outcome != :finished {
       @enqueue(departure.job)
       events.push(:requeued(departure.job, machine))
     }
   }
 
-  edit link = @links[machine]
-  link.version_seen = report.version
-  link.unconfirmed.retain(order => order.number >= report.orders_done)
-
   var view = report.room
-  for order in link.unconfirmed { foresee(edit view, order, now) }
+  for order in @links[machine].unconfirmed { foresee(edit view, order, now) }
   if has_lost_a_tenant(@views[machine], view) { @freed.push_unique(machine) }
   @views[machine] = view
 }
@@ -90,16 +128,26 @@ pub fn Scheduler.step(
   now: Duration,
   edit events: List<Event>,
 ) -> List<(MachineId, Dispatch)> {
+  // A job leaves the queue only by one order, and no order is withdrawn.
+  claim only_add_orders(@links, old @links)
+  claim every id: JobId {
+    @times_queued(id) + on_order(@links, id)
+      == (old self).times_queued(id) + on_order(old @links, id)
+  }
+
+  // Each message has all of its own machine's unconfirmed orders.
+  claim every sent in result { sent.0 < @links.size and @links[sent.0].is_stated_by(sent.1) }
+
   @serve_queue(now, edit events)
+  spec served = @links
 
   var outgoing = List<(MachineId, Dispatch)>()
   for machine, edit link in @links {
-    if link.send_at is some(due) and due <= now {
-      outgoing.push(
-        (machine, Dispatch { orders: link.unconfirmed, version_seen: link.version_seen })
-      )
-      link.send_at = if link.unconfirmed.is_empty() { none } else { now + @retry_after }
-    }
+    invariant only_add_orders(@links, served)
+    invariant every id: JobId { on_order(@links, id) == on_order(served, id) }
+    invariant every sent in outgoing { sent.0 < machine and @links[sent.0].is_stated_by(sent.1) }
+
+    if link.dispatch(now, @retry_after) is some(dispatch) { outgoing.push((machine, dispatch)) }
   }
 
   outgoing
@@ -117,6 +165,12 @@ pub fn Scheduler.unconfirmed(self, machine: MachineId) -> [Order] { @links[machi
 pub fn Scheduler.version_seen(self, machine: MachineId) -> Size { @links[machine].version_seen }
 
 fn Scheduler.enqueue(edit self, id: JobId) {
+  claim every other: JobId {
+    copies_in(@queue, other) == copies_in(old @queue, other) + Int(other == id)
+  }
+
+  claim @links == old @links
+
   waiting = @submitted.get(id) else panic("machines only report jobs that were submitted")
   @queue.insert(@queue.partition_point(other => other.rank() < waiting.rank()), waiting)
 }
@@ -124,10 +178,22 @@ fn Scheduler.enqueue(edit self, id: JobId) {
 // One pass is enough, because placing a job can only free space for less important ones, and they
 // come later in the queue.
 fn Scheduler.serve_queue(edit self, now: Duration, edit events: List<Event>) {
+  claim only_add_orders(@links, old @links)
+  claim every id: JobId {
+    @times_queued(id) + on_order(@links, id)
+      == (old self).times_queued(id) + on_order(old @links, id)
+  }
+
   if @freed.is_empty() and @queue.all(waiting => waiting.is_blocked) { return }
 
   var left = List<Waiting>()
-  for waiting in replace(edit @queue, []) {
+  for at, waiting in replace(edit @queue, []) {
+    invariant only_add_orders(@links, old @links)
+    invariant every id: JobId {
+      copies_in(left, id) + on_order(@links, id)
+        == copies_in((old @queue)[..at], id) + on_order(old @links, id)
+    }
+
     job = waiting.job
     if waiting.is_blocked and not @freed.any(machine => placement.can_take(@views[machine], job)) {
       left.push(waiting)
@@ -145,17 +211,14 @@ fn Scheduler.serve_queue(edit self, now: Duration, edit events: List<Event>) {
 }
 
 fn Scheduler.place(edit self, job: Job, plan: placement.Plan, now: Duration) {
-  edit link = @links[plan.machine]
-  order = Order {
-    number: link.orders_made,
-    job,
-    victims: plan.victims.map(victim => victim.job.id),
+  claim only_add_orders(@links, old @links)
+  claim every id: JobId {
+    on_order(@links, id) == on_order(old @links, id) + Int(job.id == id)
   }
 
-  link.orders_made += 1
-  link.unconfirmed.push(order)
-  link.send_at = now
+  claim @queue == old @queue
 
+  order = @links[plan.machine].add_order(job, plan.victims.map(victim => victim.job.id), now)
   foresee(edit @views[plan.machine], order, now)
   if not plan.victims.is_empty() { @freed.push_unique(plan.machine) }
 }
