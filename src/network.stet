@@ -29,12 +29,23 @@ pub type Network<T> {
   pub readonly repeated: Size = 0,
 }
 
+pub spec fn Network.messages<T>(self) -> [T] { @in_flight.items().map(flight => flight.message) }
+
+pub spec fn Network.carries<T>(self, message: T) -> Bool {
+  any carried in @messages() { identical(carried, message) }
+}
+
 pub fn Network.new<T>(conditions: Conditions) -> Network<T> {
+  claim result.messages().is_empty()
+
   Network { conditions, rng: random.new(conditions.seed), in_flight: Heap() }
 }
 
 // Returns false if the message is lost. That's for the run's log, and no node may know it.
 pub fn Network.send<T: Copy>(edit self, now: Duration, take message: T) -> Bool {
+  // The network never makes up a message, or changes one.
+  claim every carried in @messages() { identical(carried, message) or (old self).carries(carried) }
+
   @sent += 1
   if @rng.below(100) < @conditions.loss {
     @lost += 1
@@ -62,6 +73,9 @@ pub fn Network.next_arrival(self) -> Duration? { @in_flight.peek()?.arrives_at }
 
 // Takes one message that has arrived by `now`.
 pub fn Network.deliver(edit self, now: Duration) -> T? {
+  claim if result is some(message) { (old self).carries(message) }
+  claim every carried in @messages() { (old self).carries(carried) }
+
   if (try @next_arrival()) > now { return none }
   (try @in_flight.pop((a, b) => lands_first(a, b))).message
 }

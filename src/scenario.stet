@@ -22,6 +22,11 @@ pub data Mistake { line_number: Int, message: Text }
 type BadLine { message: Text }
 
 pub fn parse(text: Str) -> Scenario {
+  // No two jobs have the same id.
+  claim if succeeds {
+    every at, named in result.jobs { named.job.id == at }
+  }
+
   var scenario = Scenario {}, declared = Set<(Text, Text)>()
   for index, line in text.lines() {
     scenario.add_line(line.cut('#').0, edit declared) catch problem {
