@@ -1,5 +1,5 @@
 // Picks a machine for a job, or says why there's none.
-import ./jobs { Job, JobId, Resources, Tenant, fits_beside }
+import ./jobs { Job, JobId, Resources, Tenant, cpu_of, fits_beside, memory_of }
 import ./protocol { MachineId }
 import ./room { Leaver, Room, freed_at }
 import ./victims
@@ -53,6 +53,16 @@ pub fn can_take(room: Room, job: Job) -> Bool {
   shortfall(room, job) == Resources { cpu: 0, memory: 0 }
 }
 
+// Whether the victims are less important jobs on the plan's machine, and make enough room there.
+spec fn works(plan: Plan, rooms: [Room], job: Job) -> Bool {
+  room = rooms.get(plan.machine) else return false
+  job.needs.cpu + plan.left_over.cpu == room.unpromised.cpu + cpu_of(plan.victims)
+    and job.needs.memory + plan.left_over.memory == room.unpromised.memory + memory_of(plan.victims)
+    and every victim in plan.victims {
+      room.tenants.has(victim) and victim.job.priority < job.priority
+    }
+}
+
 // Returns the best plan. The first machine wins a tie.
 pub fn decide(rooms: [Room], job: Job, now: Duration) -> Decision? {
   // A job is turned away only if no machine could make room for it.
@@ -61,6 +71,19 @@ pub fn decide(rooms: [Room], job: Job, now: Duration) -> Decision? {
   // Nobody is evicted while some machine has room.
   claim if any room in rooms { fits_beside(job, room.tenants, room.capacity) } {
     result is some(decision) and decision.plan.victims.is_empty()
+  }
+
+  // Both plans would work, and evict only less important jobs. A next best machine is named
+  // whenever there's an eviction to explain, unless no other could make room.
+  claim if result is some(decision) { works(decision.plan, rooms, job) }
+  claim if result is some(decision) and decision.runner_up is some(other) {
+    works(other, rooms, job) and other.machine != decision.plan.machine
+  }
+
+  claim if result is some(decision)
+      and decision.runner_up is none
+      and not decision.plan.victims.is_empty() {
+    every machine, room in rooms { machine == decision.plan.machine or not could_fit(job, room) }
   }
 
   peaceful = plans_in_free_space(rooms, job, now)
@@ -75,7 +98,7 @@ pub fn decide(rooms: [Room], job: Job, now: Duration) -> Decision? {
 
 fn plans_in_free_space(rooms: [Room], job: Job, now: Duration) -> List<Plan> {
   claim (result.size > 0) == any room in rooms { room.unpromised.covers(job.needs) }
-  claim every plan in result { plan.victims.is_empty() }
+  claim every plan in result { plan.victims.is_empty() and works(plan, rooms, job) }
 
   var plans = List<Plan>()
   for machine, room in rooms {
@@ -89,6 +112,16 @@ fn plans_in_free_space(rooms: [Room], job: Job, now: Duration) -> List<Plan> {
 
 fn plans_with_evictions(rooms: [Room], job: Job, now: Duration) -> List<Plan> {
   claim (result.size > 0) == any room in rooms { could_fit(job, room) }
+  claim every plan in result { works(plan, rooms, job) }
+  claim every at, plan in result {
+    every earlier in result[..at] { earlier.machine < plan.machine }
+  }
+
+  claim every machine, room in rooms {
+    if could_fit(job, room) {
+      any plan in result { plan.machine == machine }
+    }
+  }
 
   var plans = List<Plan>()
   for machine, room in rooms {
@@ -132,6 +165,8 @@ pub data NearMiss {
 
 // Says why `decide` found no plan.
 pub fn obstacle(rooms: [Room], job: Job) -> Obstacle {
+  claim (result is :too_large) == every room in rooms { not room.capacity.covers(job.needs) }
+
   var large_enough = List<MachineId>()
   for machine, room in rooms {
     if room.capacity.covers(job.needs) { large_enough.push(machine) }
