@@ -1,4 +1,5 @@
 import ./jobs { Tenant }
+import ./placement { NearMiss }
 import ./samples { space }
 import ./scenario
 
@@ -35,6 +36,25 @@ test "a lost hold, a spared victim and a refusal are explained" {
   expect machine_action(sample(), :spared(1, 2)) == "spares j1: j2 now fits beside it"
   expect machine_action(sample(), :refused(2))
     == "refuses j2: the order rests on old news, and doesn't make enough room"
+}
+
+test "each line names its own machine and job" {
+  draining = Decision { plan: plan_evicting(1, []), runner_up: none }
+  near = NearMiss { machine: 1, shortfall: space(2, 3), blockers: [4, 5] }
+  lines: List<(cluster.Event, Text)> = [
+    (:at_scheduler(:placed(3, draining)), "scheduler sends j3 to n, where room is being freed"),
+    (:at_scheduler(:requeued(3, 1)), "scheduler hears that j3 is off n, and queues it again"),
+    (
+      :at_scheduler(:blocked(3, :outranked(near))),
+      "scheduler can't place j3: jobs at least as important leave no room. "
+        + "The closest is n, 2 cpu and 3 memory short beside j4 and j5",
+    ),
+    (:orders_lost(1, [2, 3]), "network loses n's order for j2 and j3"),
+    (:report_lost(1), "network loses a report from n"),
+  ]
+  for (event, sentence) in lines {
+    expect timeline_line(sample(), 1.5s, event) == "    1.500s  {sentence}"
+  }
 }
 
 expect names(sample(), [0, 1, 2]) == "j0, j1 and j2"

@@ -59,3 +59,14 @@ test "a hold isn't said to wait for a victim that exits after it starts" {
     "  second (priority 9) has space held on m, and waits for quick to shut down, by 7.000s",
   ]
 }
+
+test "each reason names its own machine" {
+  given = scenario.parse("{squeeze}\nmachine n cpu=8 memory=8")
+  expect reason(given, 2, :order_missing(1))
+    == "was sent to n, but the order hasn't got through yet"
+  expect reason(given, 2, :report_missing(1)) == "is off n, but the scheduler hasn't heard that yet"
+  expect reason(given, 2, :shutting_down(1, 4s))
+    == "was evicted, and is shutting down on n until 4.000s"
+  expect reason(given, 2, :held(1, Hold { leavers: [0], clear_at: 4s, ahead: [3] }))
+    == "has space held on n, behind rival, and waits for old to shut down, by 4.000s"
+}
