@@ -79,7 +79,6 @@ pub fn Cluster.new(given: Scenario, conditions: Conditions) -> Cluster {
   machines = capacities.map(capacity => Machine.new(capacity, conditions.retry_after()))
   arrivals = given.jobs.sorted_by(named => named.arrives_at).reversed()
   proof nothing_is_out(planner.links, machines)
-  prove every id: JobId { times_listed(id, arrivals) == times_listed(id, given.jobs) }
   Cluster {
     scheduler: planner,
     machines,

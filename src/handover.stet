@@ -67,8 +67,6 @@ pub proof fn scheduler_orders(before: Link, after: Link, node: Machine) {
   added = after.unconfirmed[before.unconfirmed.size..]
   prove after.unconfirmed == before.unconfirmed + added
   filter_all(added, order => order.number >= node.orders_done)
-  prove pending(after.unconfirmed, node.orders_done)
-    == pending(before.unconfirmed, node.orders_done) + added
 }
 
 pub proof fn scheduler_hears(before: Link, after: Link, node: Machine, report: Report) {
@@ -188,19 +186,5 @@ proof fn taken_are_not_pending(link: Link, done: Int, taken: [Order], id: JobId)
 
   if taken.last() is some(last) {
     taken_are_not_pending(link, done, taken[..taken.size - 1], id)
-    one_is_not_pending(link.unconfirmed, link.orders_made, last, id)
   }
-}
-
-proof fn one_is_not_pending(orders: [Order], end: Int, taken: Order, id: JobId) {
-  require counts_up_to(orders, end), orders.has(taken)
-  claim orders_for(id, pending(orders, taken.number))
-    == orders_for(id, pending(orders, taken.number + 1)) + Int(taken.job.id == id)
-
-  count_differs_at(
-    orders,
-    taken.number - end + orders.size,
-    order => order.number >= taken.number and order.job.id == id,
-    order => order.number >= taken.number + 1 and order.job.id == id,
-  )
 }

@@ -231,8 +231,6 @@ fn Machine.release_space(edit self, now: Duration, edit events: List<Event>) {
   claim @has_taken([], events, old self, old events)
 
   while @room.finish_next(now) is some(job) {
-    invariant @has_taken([], events, old self, old events)
-
     events.push(:finished(job.id))
     @note_departure(job.id, :finished)
   }

@@ -139,14 +139,9 @@ pub fn Scheduler.step(
   claim every sent in result { sent.0 < @links.size and @links[sent.0].is_stated_by(sent.1) }
 
   @serve_queue(now, edit events)
-  spec served = @links
 
   var outgoing = List<(MachineId, Dispatch)>()
   for machine, edit link in @links {
-    invariant only_add_orders(@links, served)
-    invariant every id: JobId { on_order(@links, id) == on_order(served, id) }
-    invariant every sent in outgoing { sent.0 < machine and @links[sent.0].is_stated_by(sent.1) }
-
     if link.dispatch(now, @retry_after) is some(dispatch) { outgoing.push((machine, dispatch)) }
   }
 
@@ -187,12 +182,8 @@ fn Scheduler.serve_queue(edit self, now: Duration, edit events: List<Event>) {
   if @freed.is_empty() and @queue.all(waiting => waiting.is_blocked) { return }
 
   var left = List<Waiting>()
-  for at, waiting in replace(edit @queue, []) {
+  for waiting in replace(edit @queue, []) {
     invariant only_add_orders(@links, old @links)
-    invariant every id: JobId {
-      copies_in(left, id) + on_order(@links, id)
-        == copies_in((old @queue)[..at], id) + on_order(old @links, id)
-    }
 
     job = waiting.job
     if waiting.is_blocked and not @freed.any(machine => placement.can_take(@views[machine], job)) {

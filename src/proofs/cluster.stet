@@ -83,6 +83,7 @@ proof fn after_orders(before: [Link], links: [Link], nodes: [Machine]) {
     orders_add_up(before, links, nodes, id, nodes.size)
   }
 
+  // Messages stay genuine because they do for each machine by itself.
   prove every host, node in nodes { stays_genuine(links[host], node, before[host], node) } by {
     handover.scheduler_orders(before[host], links[host], node)
   }

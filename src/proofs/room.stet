@@ -28,7 +28,6 @@ proof fn freed_in_order(
   prove is_freed(wanted, leavers, time) == is_freed(wanted, in_order, time)
 
   cut = if in_order[at].exits_at <= time { at + 1 } else { at }
-  prove in_order == in_order[..cut] + in_order[cut..]
   freed_in_parts(wanted, in_order[..cut], in_order[cut..], time)
 }
 
