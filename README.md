@@ -31,31 +31,71 @@ options always give the same run. The exit code is 0 even if jobs are left waiti
 in the scenario, 2 for a bad option or a file that can't be read, and 3 if output was lost.
 
 ## How it works
-- src/scheduler.stet and src/machine.stet are the nodes' rules. They share only the messages in
-  src/protocol.stet, and src/cluster.stet drives them over src/network.stet.
+- src/scheduler.stet, with src/link.stet, and src/machine.stet are the nodes' rules. They share only
+  the messages in src/protocol.stet, and src/cluster.stet drives them over src/network.stet.
 - The scheduler plans with src/placement.stet and src/victims.stet. Its news may be old, so a machine
   checks each order against its own account, src/room.stet, and may spare a victim or refuse the job.
 
 ## What's proved
-These hold for a machine's account of its space, whatever orders it's given and in whatever order:
-- A job is only evicted, or loses its hold, for one of strictly higher priority.
+The proofs say what can't go wrong. None says that a run makes progress, or that it can't panic.
+
+**Of the whole cluster** (src/cluster.stet, argued in src/handover.stet), whichever messages are lost,
+delayed, reordered or repeated:
+- Each job is always in exactly one place: yet to arrive, queued, on its way to one machine, on one,
+  on its way back, or finished. So none runs in two places or drops out of the books. That a job
+  moves on from where it is, is only tested.
+
+**Of a machine's account of its space** (src/room.stet), whatever orders it's given:
+- A job is only evicted, or loses its hold, for one of strictly higher priority whose order names it.
 - No victim could have stayed with the urgent job still fitting, at the moment of its eviction.
 - The jobs that are running or shutting down never exceed the machine's capacity.
 - No space is promised twice, and no job starts while space is held there for a more important one.
-- An order is refused only if the less important jobs that it names aren't enough.
+- An order is refused exactly when the less important jobs that it names aren't enough.
+- Each running victim is due to exit after its own shutdown time, and doesn't exit sooner. A later
+  eviction doesn't change that time.
 
-These hold for the choice of a machine, given the scheduler's view of the cluster:
+That the machine passes this account the right time and names, wakes on time, and describes each
+eviction truly is only tested.
+
+**Of the two nodes** (src/machine.stet, src/scheduler.stet, src/link.stet):
+- A machine answers each order once, in its turn.
+- It keeps each departure until that's acknowledged. It sends a true report after each change, and
+  has a resend pending until that's acknowledged.
+- The scheduler keeps each order until a report confirms it, with a resend pending, and sends a
+  machine all of its unconfirmed orders, with no gaps. That resends go out on time is only tested.
+
+**Of the choice of a machine** (src/placement.stet), given the scheduler's view of the cluster:
 - It finds a machine whenever evicting less important jobs would make room on one.
 - It names no victims if some machine has room.
+- The chosen machine and "the next best" differ, and each one's victims are less important jobs there.
+- An eviction has no next best only if no other machine could make room.
+- A job is called too large exactly when it wouldn't fit on any empty machine.
+
+That the view is right, and that the best machine wins, are only tested. Given some victims and an
+amount of space, the search for the first exit that frees it is proved. Working out those victims and
+that amount for a job's wait is only tested.
 
 ## What's only tested
-Random runs on faulty networks are audited by separate bookkeeping (src/audit.tests). It checks the
-four rules about evictions and space again, on what the machines say that they did, and also:
-- No job runs in two places at once, and each victim gets exactly its shutdown time.
+Random runs on faulty networks are audited by separate bookkeeping (src/audit.tests), with a plain
+model of a machine (src/model.tests). It checks the rules about evictions, space and orders again, on
+what the nodes say that they did. It works out what the scheduler should believe from the reports
+that reach it, and also checks that:
+- Each placement has the model's machine, victims and wait. So does "the next best", and the reason
+  that it lost is right.
+- Jobs are placed by priority and seniority. At no instant is a job left queued that the scheduler
+  could know to fit, or without having been told why.
+- Each refusal was called for, and each victim gets exactly its shutdown time.
 - Runs settle, the scheduler's view then matches the machines, and no job that could fit is left.
-- The amounts that explain an eviction, and each job's reason for waiting, are right.
+- Wherever a run is stopped, each job's reason for waiting is right (src/status.tests): whom a hold
+  waits for, until when and behind whom, which machine a missing order or report belongs to, and
+  which machine is the closest, by how much and beside whom.
 
-Which of several possible victims and machines is preferred, the parser and the wording are also only
-tested. That each job is in exactly one place is checked again at the end of every run.
+The audit reads these reasons as data. Their wording is tested by examples. The parser is only tested
+too, except that it's proved to give each job its own id.
 
+## What's checked as it runs
+The program panics if the summary finds a job in two places or in none, or if a hold or a plan needs
+space that no victim will free.
+
+## Speed
 A run with 100 machines and 5,000 jobs takes about 1 s, and one with 1,000 and 20,000 about 10 s.
