@@ -72,3 +72,22 @@ test "each failure has its message and exit code" with scenarios {
     }
   })
 }
+
+test "a job that ends just as an urgent one arrives saves a victim elsewhere" with scenarios {
+  input = """
+    machine a cpu=4 memory=4
+    machine b cpu=4 memory=4
+    job brief cpu=4 memory=4 priority=5 runs=10s
+    job batch cpu=4 memory=4 priority=1 shutdown=1h
+    job urgent cpu=4 memory=4 priority=4 at=10s
+    """
+  with_tool(() => {
+    expect run_command(perfect, input: input).stdout.lines()[6..11] == [
+      "   10.000s  urgent (priority 4) arrives, and needs 4 cpu and 4 memory",
+      "   10.000s  a finishes brief",
+      "   10.000s  scheduler sends urgent to a, which has room",
+      "   10.000s  a starts urgent",
+      "",
+    ]
+  })
+}
