@@ -168,6 +168,30 @@ fn Audit.record_placement(edit self, now: Duration, job: Job, decision: Decision
   expect @views[host].admit(job, now, id => victims.has(id)) is not none
 }
 
+// Checks a decision against the real machines, and not against what the scheduler has heard. That's
+// only fair on a network that never loses or delays a message.
+pub fn Audit.check_against_truth(self, now: Duration, event: scheduler.Event) {
+  if event is :requeued(_, _) { return }
+
+  // No job that has left a machine is missing from the queue.
+  expect @places.all(place => place is not :departed(_))
+
+  machines = @hosts().map(host => {
+    var truth = @actual(host)
+    for order in @orders[host][@orders_done[host]..] {
+      expect truth.admit(order.job, now, id => order.victims.has(id)) is not none
+    }
+
+    truth
+  })
+
+  if event is :placed(id, decision) {
+    check_decision(decision, model.offers(machines, @given.jobs[id].job, now))
+  } else if event is :blocked(id, _) {
+    expect model.offers(machines, @given.jobs[id].job, now).is_empty()
+  }
+}
+
 fn Audit.rank(self, job: Job) -> (Int, Duration, Int) {
   (-job.priority, @given.jobs[job.id].arrives_at, job.id)
 }

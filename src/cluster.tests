@@ -34,6 +34,22 @@ test "the rules hold, and every run settles, whatever the network does" (
   _ = audited_run(crowded_scenario(seed, machine_count, job_count), conditions)
 }
 
+test "on a perfect network, the scheduler never acts on old news" (
+  seed: Int,
+  machine_count: MachineCount,
+  job_count: JobCount,
+  repeat: network.Percent,
+) {
+  given = crowded_scenario(seed, machine_count, job_count)
+  var cluster = Cluster.new(given, Conditions { repeat, seed })
+  var books = Audit.new(given)
+  cluster.run(end_of_time, (now, event) => {
+    if event is :at_scheduler(action) { books.check_against_truth(now, action) }
+    expect event is not :at_machine(_, :refused(_) | :spared(_, _))
+    books.record(now, event)
+  })
+}
+
 test "the audited runs reach the rare cases" {
   var events = List<Event>()
   for seed in 0..100 {
