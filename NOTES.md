@@ -26,6 +26,8 @@
 ## Other rules
 - Jobs are placed by priority, and then by when they first arrived. One that fits nowhere doesn't
   hold up the rest, and no space is saved up for it.
+- The scheduler weighs all the jobs and reports that reach it at one instant together. So with no
+  loss and no delay, a job that ends as another arrives has made room for it.
 - A machine with room is always preferred to an eviction, even if that room is still being freed.
   Among such machines, the shortest wait wins, and then the tightest fit.
 - Otherwise the machine whose most important victim matters least wins, then the one that stops the

@@ -117,19 +117,13 @@ fn Cluster.step(edit self) -> List<Event> {
   var events = List<Event>(), decisions = List<scheduler.Event>()
   while @submit_next() is some(id) { events.push(:arrived(id)) }
 
-  while @deliver_next() is some(packet) {
-    match take packet {
-      :to_machine(id, dispatch) => @step_machine(id, dispatch, edit events)
-      :from_machine(id, report) => {
-        @pass_report(id, report, edit decisions)
-        events.push(:report_delivered(id, report))
-      }
-    }
-  }
-
+  @deliver_all(edit events, edit decisions)
   for id in 0..@machines.size {
     if @alarms[id] is some(due) and due <= @now { @step_machine(id, none, edit events) }
   }
+
+  // A report from a machine that has just woken may take no time to arrive.
+  @deliver_all(edit events, edit decisions)
 
   outgoing = @step_scheduler(edit decisions)
   for decision in take decisions { events.push(:at_scheduler(decision)) }
@@ -144,6 +138,18 @@ fn Cluster.submit_next(edit self) -> JobId? {
   next = try @arrivals.pop()
   @scheduler.submit(next.job)
   next.job.id
+}
+
+fn Cluster.deliver_all(edit self, edit events: List<Event>, edit decisions: List<scheduler.Event>) {
+  while @deliver_next() is some(packet) {
+    match take packet {
+      :to_machine(id, dispatch) => @step_machine(id, dispatch, edit events)
+      :from_machine(id, report) => {
+        @pass_report(id, report, edit decisions)
+        events.push(:report_delivered(id, report))
+      }
+    }
+  }
 }
 
 fn Cluster.deliver_next(edit self) -> Packet? {
