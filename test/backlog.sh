@@ -42,5 +42,9 @@ check() {
 }
 
 check "a batch of small jobs" 0 1 2 'below(10)'
+check "jobs that are short of memory" 0 1 1024 0
+check "jobs that all differ" 0 '1 + below(4)' '1 + below(3000)' 'below(1000000)'
+check "a steady overload" 20 '1 + below(2)' '1 + below(2000)' 'below(100)'
+check "rising priorities" 20 1 1 i
 
 exit $failed
