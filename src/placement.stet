@@ -47,10 +47,16 @@ pub spec fn could_fit(job: Job, room: Room) -> Bool {
   )
 }
 
-pub fn can_take(room: Room, job: Job) -> Bool {
-  claim result == could_fit(job, room)
+// The space that `job` could have if every less important one were gone.
+pub fn within_reach(room: Room, job: Job) -> Resources {
+  claim result.covers(job.needs) == could_fit(job, room)
 
-  shortfall(room, job) == Resources { cpu: 0, memory: 0 }
+  // This runs for every large enough machine whenever a job is blocked, so it builds no list.
+  blocked_cpu =
+    room.tenants.sum(t => if t.job.priority >= job.priority { t.job.needs.cpu } else { 0 })
+  blocked_memory =
+    room.tenants.sum(t => if t.job.priority >= job.priority { t.job.needs.memory } else { 0 })
+  Resources { cpu: room.capacity.cpu - blocked_cpu, memory: room.capacity.memory - blocked_memory }
 }
 
 // Whether the victims are less important jobs on the plan's machine, and make enough room there.
@@ -190,15 +196,5 @@ pub fn obstacle(rooms: [Room], job: Job) -> Obstacle {
 fn shortfall(room: Room, job: Job) -> Resources {
   claim (result.cpu == 0 and result.memory == 0) == could_fit(job, room)
 
-  // This runs for every blocked job whenever space is freed, so it builds no list.
-  blocked_cpu =
-    room.tenants.sum(t => if t.job.priority >= job.priority { t.job.needs.cpu } else { 0 })
-  blocked_memory =
-    room.tenants.sum(t => if t.job.priority >= job.priority { t.job.needs.memory } else { 0 })
-  reachable = Resources {
-    cpu: room.capacity.cpu - blocked_cpu,
-    memory: room.capacity.memory - blocked_memory,
-  }
-
-  reachable.shortfall(job.needs)
+  within_reach(room, job).shortfall(job.needs)
 }

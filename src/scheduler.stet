@@ -23,6 +23,7 @@ pub type Scheduler {
   submitted: Map<JobId, Waiting> = Map(),
   queue: List<Waiting> = [],    // This is sorted by rank.
   freed: List<MachineId> = [],  // The views that have lost a tenant since the queue was served.
+  has_newcomers: Bool = false,  // Whether a job has joined the queue since then.
   retry_after: Duration,
 }
   claim every id, waiting in @submitted { waiting.job.id == id }
@@ -168,6 +169,7 @@ fn Scheduler.enqueue(edit self, id: JobId) {
 
   waiting = @submitted.get(id) else panic("machines only report jobs that were submitted")
   @queue.insert(@queue.partition_point(other => other.rank() < waiting.rank()), waiting)
+  @has_newcomers = true
 }
 
 // One pass is enough, because placing a job can only free space for less important ones, and they
@@ -179,26 +181,45 @@ fn Scheduler.serve_queue(edit self, now: Duration, edit events: List<Event>) {
       == (old self).times_queued(id) + on_order(old @links, id)
   }
 
-  if @freed.is_empty() and @queue.all(waiting => waiting.is_blocked) { return }
+  if @freed.is_empty() and not @has_newcomers { return }
 
-  var left = List<Waiting>()
-  for waiting in replace(edit @queue, []) {
+  var from = 0
+  while @next_to_try(from) is some(at) {
     invariant only_add_orders(@links, old @links)
 
-    job = waiting.job
-    if waiting.is_blocked and not @freed.any(machine => placement.can_take(@views[machine], job)) {
-      left.push(waiting)
-    } else if placement.decide(@views, job, now) is some(decision) {
+    job = @queue[at].job
+    if placement.decide(@views, job, now) is some(decision) {
+      _ = @queue.remove(at)
       @place(job, decision.plan, now)
       events.push(:placed(job.id, decision))
+      from = at
     } else {
-      left.push(Waiting { ..waiting, is_blocked: true })
+      @queue[at].is_blocked = true
       events.push(:blocked(job.id, placement.obstacle(@views, job)))
+      from = at + 1
     }
   }
 
-  @queue = left
   @freed.clear()
+  @has_newcomers = false
+}
+
+// The position of the next job that's new to the queue, or that a freed machine could now take.
+fn Scheduler.next_to_try(self, from: Int) -> Int? {
+  // The space within reach only shrinks down the queue, so what one job could reach rules out most
+  // of those behind it, without a look at any machine's tenants.
+  var reach = @freed.map(machine => @views[machine].capacity)
+  for offset, waiting in @queue[from..] {
+    if not waiting.is_blocked { return from + offset }
+    for at, edit space in reach {
+      if space.covers(waiting.job.needs) {
+        space = placement.within_reach(@views[@freed[at]], waiting.job)
+        if space.covers(waiting.job.needs) { return from + offset }
+      }
+    }
+  }
+
+  none
 }
 
 fn Scheduler.place(edit self, job: Job, plan: placement.Plan, now: Duration) {
