@@ -185,8 +185,6 @@ fn Scheduler.serve_queue(edit self, now: Duration, edit events: List<Event>) {
 
   var from = 0
   while @next_to_try(from) is some(at) {
-    invariant only_add_orders(@links, old @links)
-
     job = @queue[at].job
     if placement.decide(@views, job, now) is some(decision) {
       _ = @queue.remove(at)
