@@ -4,7 +4,22 @@
 - **When is "could have been spared" judged?** The scheduler's picture of a machine may be out of
   date, so it's judged on the machine, at the moment of eviction. Jobs that are already shutting
   down count as gone. An eviction isn't undone if another job finishes or is evicted afterwards, and
-  a machine doesn't know about room elsewhere whose report was lost.
+  nobody knows about room elsewhere whose report is lost or still on its way.
+- **Should urgent jobs that come together share their victims?** Here each is judged alone, so a job
+  can be shut down and then started again where it was. On 10 cpu with jobs of 2 and 8, urgent jobs
+  of 2 and 6 evict both, though the 8 would have been enough. And if two orders arrive together, a
+  job can be evicted for a hold that the second takes back at once. Judging them together would
+  save such jobs, but the most urgent one might wait longer, or cost a more important victim.
+- **Should an urgent job wait for a slow shutdown when it could start elsewhere?** Here it does, in
+  two ways. Its hold stays put, so it can wait an hour while a less important job gets a machine that
+  has since emptied. And room that's free in an hour is preferred to evicting a job that would exit
+  at once. Moving holds would waste evictions, and a limit on the wait would cause more of them.
+- **May a small job start ahead of a hold, in idle space?** Here it never does, even if it would end
+  long before the hold could start. Letting it would put held space in a less important job's hands
+  for a while.
+- **Which machine is "the closest" to fitting a job?** Here processors count first, so one that's 60
+  memory short is named before one that's 1 cpu short. The alternative is to compare each shortfall
+  as a share of the job's need. Only the explanation would change.
 - **May a more important job take held space?** The spec only forbids less important ones. Here it
   may, and the job that loses its hold is a victim like any other, with nothing to shut down.
 - **Do jobs ever end?** The spec gives them no arrival or running time. Both are optional here. A
@@ -14,13 +29,14 @@
 
 ## Rules that must always hold
 1. My job is only evicted for one of strictly higher priority.
-2. My job is never evicted if the urgent job would have fitted without that.
+2. My job is never evicted if the urgent job would have fitted without that, on my machine or on one
+   that the scheduler knows to have room.
 3. A machine never starts more than its capacity allows. A job that's shutting down uses all of its
    space until it exits.
 4. Space that's held for my job never goes to a less important one.
 5. My job never runs in two places at once, and gets its whole shutdown time.
-6. My job is never forgotten. Once messages get through, it waits only if no machine could fit it
-   by evicting less important jobs.
+6. My job is never forgotten. Once messages get through, it stays queued only if no machine could
+   fit it by evicting less important jobs.
 7. I'm told why each job was evicted, and why each job that's still waiting waits.
 
 ## Other rules
@@ -48,4 +64,5 @@
 - A queued job's reason is what the scheduler believes, which in a stopped run may be out of date.
 - "The closest" machine, of those that are large enough, is short of the fewest processors, and then
   of the least memory, with every less important job gone. The first in the scenario wins a tie.
+- Times are printed in whole milliseconds, rounded down. A message's delay is whole milliseconds too.
 - No time in the input may exceed 10,000 years, and a run stops there, so that the clock stays exact.
