@@ -42,8 +42,10 @@ The proofs say what can't go wrong. None says that a run makes progress, or that
 **Of the whole cluster** (src/cluster.stet, argued in src/handover.stet), whichever messages are lost,
 delayed, reordered or repeated:
 - Each job is always in exactly one place: yet to arrive, queued, on its way to one machine, on one,
-  on its way back, or finished. So none runs in two places or drops out of the books. That a job
-  moves on from where it is, is only tested.
+  on its way back, or finished. So none runs in two places or drops out of the books.
+
+That a job moves on, and that it only counts as finished after its whole running time, are only
+tested.
 
 **Of a machine's account of its space** (src/room.stet), whatever orders it's given:
 - A job is only evicted, or loses its hold, for one of strictly higher priority whose order names it.
@@ -54,8 +56,9 @@ delayed, reordered or repeated:
 - Each running victim is due to exit after its own shutdown time, and doesn't exit sooner. A later
   eviction doesn't change that time.
 
-That the machine passes this account the right time and names, wakes on time, and describes each
-eviction truly is only tested.
+These go by what the account is told. That it's told each machine's capacity and each job's needs,
+priority and shutdown time as you wrote them is only tested. So is that the machine passes it the
+right time and names, wakes on time, and describes each eviction and refusal truly.
 
 **Of the two nodes** (src/machine.stet, src/scheduler.stet, src/link.stet):
 - A machine answers each order once, in its turn.
@@ -71,9 +74,9 @@ eviction truly is only tested.
 - An eviction has no next best only if no other machine could make room.
 - A job is called too large exactly when it wouldn't fit on any empty machine.
 
-That the view is right, and that the best machine wins, are only tested. Given some victims and an
-amount of space, the search for the first exit that frees it is proved. Working out those victims and
-that amount for a job's wait is only tested.
+That the view is right, that a queued job is tried again when room appears, and that the best machine
+wins are only tested. Given some victims and an amount of space, the search for the first exit that
+frees it is proved. Working out those victims and that amount for a job's wait is only tested.
 
 ## What's only tested
 Random runs on faulty networks are audited by separate bookkeeping (src/audit.tests), with a plain
@@ -84,6 +87,7 @@ that reach it, and also checks that:
   that it lost is right.
 - Jobs are placed by priority and seniority. At no instant is a job left queued that the scheduler
   could know to fit, or without having been told why.
+- With no loss and no delay, each decision is right for the machines as they really are.
 - Each refusal was called for, and each victim gets exactly its shutdown time.
 - Runs settle, the scheduler's view then matches the machines, and no job that could fit is left.
 - Wherever a run is stopped, each job's reason for waiting is right (src/status.tests): whom a hold
@@ -99,3 +103,6 @@ space that no victim will free.
 
 ## Speed
 A run with 100 machines and 5,000 jobs takes about 1 s, and one with 1,000 and 20,000 about 10 s.
+A batch of 50,000 jobs that queue for 10 machines takes about 10 s too. The time grows with the
+square of the queue's length, and of the number of jobs that one machine runs at once: 5,000 on one
+machine take 2 s, and 20,000 about 45 s.
