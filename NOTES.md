@@ -1,60 +1,79 @@
 # Notes
 
 ## Open questions about the spec
-- **When is "could have been spared" judged?** The scheduler's picture of a machine may be out of
-  date, so it's judged on the machine, at the moment of eviction. Jobs that are already shutting
-  down count as gone. An eviction isn't undone if another job finishes or is evicted afterwards, and
-  nobody knows about room elsewhere whose report is lost or still on its way.
-- **Should urgent jobs that come together share their victims?** Here each is judged alone, so a job
-  can be shut down and then started again where it was. On 10 cpu with jobs of 2 and 8, urgent jobs
-  of 2 and 6 evict both, though the 8 would have been enough. And if two orders arrive together, a
-  job can be evicted for a hold that the second takes back at once. Judging them together would
-  save such jobs, but the most urgent one might wait longer, or cost a more important victim.
-- **Should an urgent job wait for a slow shutdown when it could start elsewhere?** Here it does, in
-  two ways. Its hold stays put, so it can wait an hour while a less important job gets a machine that
-  has since emptied. And room that's free in an hour is preferred to evicting a job that would exit
-  at once. Moving holds would waste evictions, and a limit on the wait would cause more of them.
-- **May a small job start ahead of a hold, in idle space?** Here it never does, even if it would end
-  long before the hold could start. Letting it would put held space in a less important job's hands
-  for a while.
-- **Which machine is "the closest" to fitting a job?** Here processors count first, so one that's 60
-  memory short is named before one that's 1 cpu short. The alternative is to compare each shortfall
-  as a share of the job's need. Only the explanation would change.
-- **May a more important job take held space?** The spec only forbids less important ones. Here it
-  may, and the job that loses its hold is a victim like any other, with nothing to shut down.
-- **Do jobs ever end?** The spec gives them no arrival or running time. Both are optional here. A
-  job arrives at the start and runs forever unless its line says otherwise.
-- **Do nodes crash?** The spec only has a network that loses orders. Here it also loses reports,
-  and delays, reorders and repeats both. No node crashes, and all share one clock.
+- **When does a move begin?** A machine can't protect space before it hears of the job, and a less
+  important job that's already held there might start first. So the new machine is first asked to
+  reserve the space, and the job only moves once that's confirmed. If the space has gone by then, to
+  any job, it keeps its old hold. Moving at once would save a round trip, but could lose both places.
+- **Should a held job be placed again when a more important one makes it late?** Here it isn't. It
+  moves if a machine could start it at once, and else misses its limit, which the summary says.
+  Placing it again might save the limit, at the cost of a second set of victims.
+- **Is a limit open if the run settles before `--until`?** Here it's missed, even if it's due later,
+  since the run wasn't stopped and the job will never start.
+
+### Settled by the owner
+- "Could have been spared" is judged on the machine, at the moment of eviction. Jobs that are already
+  shutting down count as gone. An eviction isn't undone if another job finishes or is evicted
+  afterwards. Room elsewhere only counts if the scheduler knows of it, as rule 2 says.
+- Urgent jobs that come together are each judged alone, and don't share their victims. So a job can
+  be shut down and then started again where it was, or evicted for a hold that's taken back at once.
+- A small job never starts ahead of a hold, even in idle space.
+- Processors count before memory in naming "the closest" machine.
+- A more important job may take held space. The job that loses its hold is a victim like any other,
+  with nothing to shut down.
+- A job arrives at the start and runs forever, unless its line says otherwise.
+- The network loses, delays, reorders and repeats both orders and reports. No node crashes, and all
+  share one clock.
 
 ## Rules that must always hold
 1. My job is only evicted for one of strictly higher priority.
 2. My job is never evicted if the urgent job would have fitted without that, on my machine or on one
-   that the scheduler knows to have room.
+   that the scheduler knows to have room. Room elsewhere that's freed too late for the urgent job's
+   start limit doesn't count.
 3. A machine never starts more than its capacity allows. A job that's shutting down uses all of its
    space until it exits.
 4. Space that's held for my job never goes to a less important one.
 5. My job never runs in two places at once, and gets its whole shutdown time.
 6. My job is never forgotten. Once messages get through, it stays queued only if no machine could
-   fit it by evicting less important jobs.
+   fit it by evicting less important jobs, and never waits on a hold while another machine could
+   start it at once with no victims.
 7. I'm told why each job was evicted, and why each job that's still waiting waits.
+8. Whatever the network does, a move evicts nobody, my job is never lost or started twice by it, and
+   the space it's moving to never goes to a less important job.
+9. With no loss or delay, a job placed to start in time does, unless a more important job gets in
+   its way.
 
 ## Other rules
 - Jobs are placed by priority, and then by when they first arrived. One that fits nowhere doesn't
   hold up the rest, and no space is saved up for it.
 - The scheduler weighs all the jobs and reports that reach it at one instant together. So with no
   loss and no delay, a job that ends as another arrives has made room for it.
-- A machine with room is always preferred to an eviction, even if that room is still being freed.
-  Among such machines, the shortest wait wins, and then the tightest fit.
+- Of the machines that count, one with room is preferred to an eviction, even if that room is still
+  being freed. Among such machines, the shortest wait wins, and then the tightest fit.
 - Otherwise the machine whose most important victim matters least wins, then the one that stops the
   fewest jobs, then the shortest wait, the tightest fit, and the first in the scenario.
+- All machines count, unless the job has a start limit and has never started. Then its victims must
+  be gone by its due time, which a hold is at once, and only machines where its wait ends by then
+  count, ignoring message delays. Nobody is evicted just to get ahead of a job that's shutting down
+  on the same machine. If none counts, the earliest later time, from now on, for which one does is
+  used. A limit changes neither a job's priority nor its place in the queue.
+- Each time that such a job is placed, the timeline says if its limit changed the machine or the
+  victims, and if it would start late. It also says that the limit can't be met if the job stays
+  queued, although room may yet appear in time.
 - On a machine, the most important jobs are spared first. Among equals, a running job is spared before
   a hold, a slow shutdown before a quick one, and then the one that has been there longest.
 - A machine starts its held jobs strictly by priority, and then in the order that they were admitted.
   So a small job may wait behind a hold although its own space is idle.
 - A job's wait ends with the first exit that leaves enough space for it and the holds ahead of it.
   It's said to wait for each victim that exits by then. Jobs that may finish meanwhile aren't counted.
-- A hold stays on its machine, even if room appears elsewhere.
+- A hold moves when the scheduler knows that another machine could start it at once with no victims.
+  The tightest fit wins, and then the first in the scenario. Held and queued jobs get such room in one
+  order. The hold's victims go on shutting down, and the space that it gives up is free for others.
+- The scheduler looks for moves whenever a job or a new report reaches it. It then takes a shutdown
+  whose time is up to be over, so a hold that has nothing else to wait for doesn't move.
+- A moving job that starts on its old machine, before that hears of the move, stays there. It's placed
+  afresh if a more important job takes its new space, or goes ahead of it there so that it must wait.
+- Space that's reserved for a moving job is a hold that can't start yet, so others wait behind it.
 - A victim is placed again only after the scheduler hears that it has exited. It does no work while
   it shuts down, and its running time starts over. A job that finishes needs no shutdown time.
 - A message that isn't acknowledged is sent again after twice `--delay` plus 100ms, without limit.
