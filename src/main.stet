@@ -7,12 +7,13 @@ import ./explain
 import ./network { Conditions, Percent }
 import ./scenario { Scenario, Span, end_of_time }
 import ./summary
+import ./waits { Waits }
 
 // Simulates a cluster whose scheduler evicts less important jobs to fit urgent ones.
 // FILE, or else standard input, has a line for each machine and each job:
 //
 //   machine NAME cpu=N memory=N
-//   job NAME cpu=N memory=N priority=N [shutdown=TIME] [at=TIME] [runs=TIME]
+//   job NAME cpu=N memory=N priority=N [shutdown=TIME] [at=TIME] [runs=TIME] [within=TIME]
 data Options {
   file: cli.FileOrDash?,
   loss: Percent = 10,   // how many messages in 100 are lost
@@ -20,6 +21,7 @@ data Options {
   delay: Span = 50ms,   // the longest that a message takes
   seed: Int = 1,        // picks the network's faults
   until: Span?,         // stop at this time, and not when nothing more can happen
+  waits: Bool,          // print only how long each job waited, and whether it met its limit
 } where loss < 100 or until is not none, "with --loss 100 a run never settles, so it needs --until"
 
 Options is cli.Cli {
@@ -45,12 +47,17 @@ fn print_run(given: Scenario, options: Options, add: fn([u8]) fails io.Error) {
     seed: options.seed,
   }
 
-  var simulated = Cluster.new(given, conditions)
+  var simulated = Cluster.new(given, conditions), waited = Waits.new(given)
   simulated.run(options.until else end_of_time, (now, event) => {
-    if explain.timeline_line(given, now, event) is some(line) { add("{line}\n") }
+    waited.record(now, event)
+    if not options.waits and explain.timeline_line(given, now, event) is some(line) {
+      add("{line}\n")
+    }
   })
 
-  add(summary.describe(given, simulated))
+  add(
+    if options.waits { waited.report(given, simulated) } else { summary.describe(given, simulated) }
+  )
 }
 
 fn complain(exit_code: u8, message: Str) -> u8 {

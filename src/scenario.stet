@@ -1,7 +1,7 @@
 // Reads the machines and jobs that the user gives, one on each line:
 //
 //     machine north cpu=8 memory=32
-//     job payments cpu=6 memory=16 priority=100 shutdown=30s at=10s runs=5m  # a comment
+//     job payments cpu=6 memory=16 priority=100 shutdown=30s at=10s runs=5m within=1m  # a comment
 import time
 import ./jobs { Amount, Job, Resources }
 
@@ -12,7 +12,13 @@ pub const end_of_time = 24h * 365 * 10_000
 pub type Span = Duration where 0s <= it <= end_of_time, "must be from 0s to 10000y"
 
 pub data NamedMachine { name: Text, capacity: Resources }
-pub data NamedJob { name: Text, job: Job, arrives_at: Duration }
+
+pub data NamedJob {
+  name: Text,
+  job: Job,
+  arrives_at: Duration,
+  due: Duration? = none,  // The latest first start that meets its limit, if it has one.
+}
 
 // Each machine's and job's id is its position here.
 pub data Scenario { machines: List<NamedMachine> = [], jobs: List<NamedJob> = [] }
@@ -61,7 +67,9 @@ fn Scenario.add_line(edit self, line: Str, edit declared: Set<(Text, Text)>) {
     fields = Fields.read(words[2..], known: ["cpu", "memory"])
     @machines.push(NamedMachine { name, capacity: fields.resources() })
   } else {
-    fields = Fields.read(words[2..], known: ["cpu", "memory", "priority", "shutdown", "at", "runs"])
+    fields = Fields.read(words[2..], known: [
+      "cpu", "memory", "priority", "shutdown", "at", "runs", "within",
+    ])
     job = Job {
       id: @jobs.size,
       needs: fields.resources(),
@@ -70,7 +78,9 @@ fn Scenario.add_line(edit self, line: Str, edit declared: Set<(Text, Text)>) {
       run_time: fields.span("runs"),
     }
 
-    @jobs.push(NamedJob { name, job, arrives_at: fields.span("at") else 0s })
+    arrives_at = fields.span("at") else 0s
+    due = fields.span("within").map(limit => arrives_at + limit)
+    @jobs.push(NamedJob { name, job, arrives_at, due })
   }
 }
 

@@ -2,13 +2,13 @@ import ./samples { job, space }
 
 test "machines and jobs are read, with comments, blank lines and fields in any order" {
   text = "# a cluster\r\nmachine a memory=32\tcpu=8\n\njob a cpu=2 memory=1 priority=-3 # cheap\n"
-    + "job b runs=1h30m at=1.5s shutdown=30s priority=7 cpu=0 memory=1"
+    + "job b runs=1h30m at=1.5s shutdown=30s priority=7 cpu=0 memory=1 within=2s"
   later = Job { ..job(1, cpu: 0, priority: 7, shutdown: 30s), run_time: 90m }
   expect parse(text) == Scenario {
     machines: [NamedMachine { name: "a", capacity: space(8, 32) }],
     jobs: [
       NamedJob { name: "a", job: job(0, cpu: 2, priority: -3), arrives_at: 0s },
-      NamedJob { name: "b", job: later, arrives_at: 1.5s },
+      NamedJob { name: "b", job: later, arrives_at: 1.5s, due: 3.5s },
     ],
   }
 }
@@ -40,6 +40,9 @@ test "each mistake is named, with its line" {
   expect complaint("job j cpu=1 memory=1 priority=1 at={each("", "5", "-1s", "10001y")}")
     == "at must be a time from 0s to 10000y, such as 500ms, 30s or 2h"
   expect complaint("job j cpu=1 memory=1 priority=1 at=10000y") == "accepted"
+  expect complaint("job j cpu=1 memory=1 priority=1 within={each("", "5", "-1s", "10001y")}")
+    == "within must be a time from 0s to 10000y, such as 500ms, 30s or 2h"
+  expect complaint("job j cpu=1 memory=1 priority=1 at=10000y within=10000y") == "accepted"
 }
 
 test "damaged text is read or refused, and never panics" (position: u8, inserted: Text) {
