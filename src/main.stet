@@ -56,7 +56,11 @@ fn print_run(given: Scenario, options: Options, add: fn([u8]) fails io.Error) {
   })
 
   add(
-    if options.waits { waited.report(given, simulated) } else { summary.describe(given, simulated) }
+    if options.waits {
+      waited.report(given, simulated)
+    } else {
+      summary.describe(given, simulated, waited)
+    }
   )
 }
 

@@ -1,11 +1,13 @@
-// The end of a run's output: what each machine runs, and why any job is still waiting.
+// The end of a run's output: what each machine runs, why any job is still waiting, and which
+// start limits were missed.
 import unicode
 import ./cluster { Cluster }
 import ./explain { clock, names, ranked }
 import ./scenario { Scenario }
 import ./status { Hold, Wait }
+import ./waits { Waits }
 
-pub fn describe(given: Scenario, cluster: Cluster) -> Text {
+pub fn describe(given: Scenario, cluster: Cluster, waited: Waits) -> Text {
   statuses = status.of_jobs(given, cluster)
   var reasons = List<Text>()
   for id, standing in statuses {
@@ -21,6 +23,27 @@ pub fn describe(given: Scenario, cluster: Cluster) -> Text {
     + "\n{machine_table(given, cluster)}"
     + "\nJobs: {running} running, {cluster.finished.size} finished, {reasons.size} waiting.\n"
     + reasons.join("")
+    + limits(given, cluster, waited)
+}
+
+fn limits(given: Scenario, cluster: Cluster, waited: Waits) -> Text {
+  verdicts = waited.verdicts(given, cluster)
+  if verdicts.all(verdict => verdict is none) { return "" }
+
+  met = verdicts.count(verdict => verdict == :met)
+  missed = verdicts.count(verdict => verdict == :missed)
+  open = verdicts.count(verdict => verdict == :open)
+  var text = "\nLimits: {met} met, {missed} missed, {open} open.\n"
+  for id, named in given.jobs {
+    if named.due is some(due) and verdicts[id] == :missed {
+      start = waited.jobs[id].first_start.map(
+        first => "started on {given.machines[first.machine].name} at {clock(first.at)}"
+      )
+      text.add("  {ranked(given, id)} was due at {clock(due)}, and {start else "hasn't started"}\n")
+    }
+  }
+
+  text
 }
 
 // The amounts are those in use, which includes jobs that are shutting down.

@@ -11,11 +11,11 @@ const squeeze = """
   job late cpu=1 memory=1 priority=0 at=1h
   """
 
-fn summary_at(until: Duration, conditions: Conditions) -> Text {
-  given = scenario.parse(squeeze)
-  var stopped = Cluster.new(given, conditions)
-  stopped.run(until, (_, _) => {})
-  describe(given, stopped)
+fn summary_at(until: Duration, conditions: Conditions, input: Str = squeeze) -> Text {
+  given = scenario.parse(input)
+  var stopped = Cluster.new(given, conditions), waited = Waits.new(given)
+  stopped.run(until, (now, event) => waited.record(now, event))
+  describe(given, stopped, waited)
 }
 
 test "each waiting job is given its reason" {
@@ -45,16 +45,14 @@ test "a message that's missing is named as the reason" {
 }
 
 test "a hold isn't said to wait for a victim that exits after it starts" {
-  given = scenario.parse("""
+  input = """
     machine m cpu=8 memory=8
     job slow cpu=4 memory=1 priority=1 shutdown=1h
     job quick cpu=4 memory=1 priority=2 shutdown=5s
     job first cpu=4 memory=1 priority=5 at=1s
     job second cpu=4 memory=1 priority=9 at=2s
-    """)
-  var stopped = Cluster.new(given, Conditions {})
-  stopped.run(3s, (_, _) => {})
-  expect describe(given, stopped).lines().last_items(2) == [
+    """
+  expect summary_at(3s, Conditions {}, input).lines().last_items(2) == [
     "  first (priority 5) has space held on m, behind second, and waits for slow and quick to shut down, by 3601.000s",
     "  second (priority 9) has space held on m, and waits for quick to shut down, by 7.000s",
   ]
@@ -69,4 +67,24 @@ test "each reason names its own machine" {
     == "was evicted, and is shutting down on n until 4.000s"
   expect reason(given, 2, :held(1, Hold { leavers: [0], clear_at: 4s, ahead: [3] }))
     == "has space held on n, behind rival, and waits for old to shut down, by 4.000s"
+}
+
+test "limits are counted, and each missed one is named" {
+  input = """
+    machine small cpu=1 memory=1
+    machine m cpu=8 memory=8
+    job old cpu=8 memory=1 priority=1 shutdown=30s within=0s
+    job late cpu=8 memory=1 priority=9 at=10s within=29s
+    job stuck cpu=8 memory=1 priority=5 at=20s within=40s
+    job hopeful cpu=8 memory=1 priority=5 at=20s within=41s
+    job plain cpu=8 memory=1 priority=5 at=20s
+    job future cpu=1 memory=1 priority=5 at=1h within=0s
+    job distant cpu=1 memory=1 priority=5 at=10000y within=10000y
+    """
+  expect summary_at(1m, Conditions {}, input).lines().last_items(4) == [
+    "",
+    "Limits: 1 met, 2 missed, 3 open.",
+    "  late (priority 9) was due at 39.000s, and started on m at 40.000s",
+    "  stuck (priority 5) was due at 60.000s, and hasn't started",
+  ]
 }
