@@ -28,6 +28,7 @@ pub data Audit {
   versions_heard: List<Size>,
   unanswered: List<Eviction> = [],
   unexplained: List<Int> = [],  // Queued jobs that the scheduler has said nothing about yet.
+  have_started: Set<Int> = Set(),
   latest: Duration = 0s,
 }
 
@@ -159,13 +160,32 @@ fn Audit.record_placement(edit self, now: Duration, job: Job, decision: Decision
     if @rank(other) < @rank(job) { expect not @seems_to_fit(other) }
   }
 
-  offers = model.offers(@views, job, now)
-  check_decision(decision, offers)
-
-  Offer { host, victims, .. } = offers[0]
+  Offer { host, victims, .. } = @check_choice(now, job, decision, @views)
   @move(job.id, from: :queued, to: :ordered(host))
   @orders[host].push(Order { number: @orders[host].size, job, victims })
   expect @views[host].admit(job, now, id => victims.has(id)) is not none
+}
+
+// The job's due time, for as long as that has a say in where it goes.
+fn Audit.due(self, id: Int) -> Duration? {
+  if @have_started.has(id) { none } else { @given.jobs[id].due }
+}
+
+// Returns the offer that should have been taken.
+fn Audit.check_choice(
+  self,
+  now: Duration,
+  job: Job,
+  decision: Decision,
+  machines: [Model],
+) -> Offer {
+  aim = if @due(job.id) is some(due) { model.aim(machines, job, now, due) } else { none }
+  expect decision.limit?.aim == aim
+  if decision.limit is some(limit) { check_plan(limit.usual, model.offers(machines, job, now)[0]) }
+
+  offers = model.offers(machines, job, now, aim)
+  check_decision(decision, offers)
+  offers[0]
 }
 
 // Checks a decision against the real machines, and not against what the scheduler has heard. That's
@@ -186,7 +206,7 @@ pub fn Audit.check_against_truth(self, now: Duration, event: scheduler.Event) {
   })
 
   if event is :placed(id, decision) {
-    check_decision(decision, model.offers(machines, @given.jobs[id].job, now))
+    _ = @check_choice(now, @given.jobs[id].job, decision, machines)
   } else if event is :blocked(id, _) {
     expect model.offers(machines, @given.jobs[id].job, now).is_empty()
   }
@@ -288,6 +308,7 @@ fn Audit.record_admission(edit self, host: Int, id: Int) {
 fn Audit.record_start(edit self, now: Duration, host: Int, id: Int) {
   expect @places[id] == :held(host)
   @places[id] = :running(host, now)
+  _ = @have_started.add(id)
 
   // All that's using the machine fits, and so does every more important hold on top of it.
   using = @jobs_where((_, place) => place is :running(at, _) | :stopping(at, _) and at == host)

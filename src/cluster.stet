@@ -136,7 +136,7 @@ fn Cluster.step(edit self) -> List<Event> {
 fn Cluster.submit_next(edit self) -> JobId? {
   if (try @arrivals.last()).arrives_at > @now { return none }
   next = try @arrivals.pop()
-  @scheduler.submit(next.job)
+  @scheduler.submit(next.job, next.due)
   next.job.id
 }
 

@@ -221,7 +221,7 @@ fn Machine.carry_out(edit self, order: Order, now: Duration, edit events: List<E
       shortfall,
     }))
 
-    if tenant.is_held() { @note_departure(tenant.job.id, :evicted) }
+    if tenant.is_held() { @note_departure(tenant.job.id, :lost_hold) }
   }
 
   events.push(:admitted(urgent))

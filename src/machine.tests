@@ -38,7 +38,7 @@ test "a job whose order comes together with its eviction never starts" {
   eviction = Eviction { victim: 0, urgent: 1, was_held: true, shortfall: space(2, 0) }
   expect machine.obey(0s, [batch, urgent])
     == [:admitted(0), :evicted(eviction), :admitted(1), :started(1)]
-  expect machine.wake(1s)?.departures == [Departure { job: 0, outcome: :evicted, version: 1 }]
+  expect machine.wake(1s)?.departures == [Departure { job: 0, outcome: :lost_hold, version: 1 }]
 }
 
 test "a job that ends just as the order comes saves the victim" {

@@ -111,12 +111,32 @@ pub data Offer {
   spare: (Int, Int),
 }
 
-// The offer of each machine that could fit the job, with the best first.
-pub fn offers(machines: [Model], job: Job, now: Duration) -> List<Offer> {
+// The due time that's used for a job with a limit. Every time at which anything could exit is
+// tried.
+pub fn aim(machines: [Model], job: Job, now: Duration, due: Duration) -> Duration? {
+  exits = machines.flat_map(
+    machine => machine.exits.map(exit => exit.1)
+      + machine.residents.map(resident => now + resident.job.shutdown)
+  )
+  for time in (exits + [due, now]).sorted() {
+    if time >= due and time >= now and not offers(machines, job, now, time).is_empty() {
+      return time
+    }
+  }
+
+  none
+}
+
+// The offer of each machine that could fit the job, by `due` if that's given, with the best first.
+pub fn offers(machines: [Model], job: Job, now: Duration, due: Duration? = none) -> List<Offer> {
   var found = List<Offer>()
   for host, before in machines {
     var after = copy before
-    gone = after.admit(job, now, _ => true) else continue
+    slow = before.jobs_where(
+      other => due is some(time) and not other.is_held and now + other.job.shutdown > time
+    )
+    gone = after.admit(job, now, id => slow.all(other => other.id != id)) else continue
+    if due is some(time) and after.start_time(job, now) > time { continue }
     found.push(Offer {
       host,
       victims: gone.map(victim => victim.job.id).sorted(),

@@ -15,6 +15,14 @@ pub data Plan {
 pub data Decision {
   plan: Plan,
   runner_up: Plan?,  // If the plan evicts, this is the next best machine's, to explain the choice.
+  limit: Limit? = none,
+}
+
+// What a job's start limit had to do with a decision.
+pub data Limit {
+  // The due time that was used, which is later than the job's if no machine met that.
+  aim: Duration,
+  usual: Plan,  // What a job without a limit would have got.
 }
 
 // What counts when plans are compared, from the most to the least.
@@ -97,7 +105,10 @@ pub fn decide(rooms: [Room], job: Job, now: Duration) -> Decision? {
     return Decision { plan, runner_up: none }
   }
 
-  var plans = plans_with_evictions(rooms, job, now)
+  gentlest(plans_with_evictions(rooms, job, now))
+}
+
+fn gentlest(take plans: List<Plan>) -> Decision? {
   best = plans.remove(try plans.find_min_by(plan => plan.cost()))
   Decision { plan: best, runner_up: plans.min_by(plan => plan.cost()) }
 }
@@ -131,13 +142,88 @@ fn plans_with_evictions(rooms: [Room], job: Job, now: Duration) -> List<Plan> {
 
   var plans = List<Plan>()
   for machine, room in rooms {
-    if victims.choose(room.capacity, room.tenants, job, _ => true) is some(choice) {
-      wait = longest_wait(room, job, choice.victims, now)
-      plans.push(Plan { machine, victims: choice.victims, wait, left_over: choice.left_over })
-    }
+    if plan_on(machine, room, job, now, _ => true) is some(plan) { plans.push(plan) }
   }
 
   plans
+}
+
+fn plan_on(
+  machine: MachineId,
+  room: Room,
+  job: Job,
+  now: Duration,
+  is_offered: pure fn(Tenant) -> Bool,
+) -> Plan? {
+  choice = try victims.choose(room.capacity, room.tenants, job, is_offered)
+  wait = longest_wait(room, job, choice.victims, now)
+  Plan { machine, victims: choice.victims, wait, left_over: choice.left_over }
+}
+
+// Like `decide`, for a job whose first start is due at `due`.
+pub fn decide_by(rooms: [Room], job: Job, now: Duration, due: Duration) -> Decision? {
+  usual = (try decide(rooms, job, now)).plan
+  from = max(due, now)
+
+  // If any machine has room in time, the usual one does, as its wait is the shortest.
+  if usual.victims.is_empty() and now + usual.wait <= from {
+    return Decision { plan: usual, runner_up: none, limit: Limit { aim: from, usual } }
+  }
+
+  (aim, plans) = try earliest_plans(rooms, job, now, from)
+  limit = Limit { aim, usual }
+  if usual.victims.is_empty() and now + usual.wait <= aim {
+    return Decision { plan: usual, runner_up: none, limit }
+  }
+
+  Decision { ..try gentlest(plans), limit }
+}
+
+// The earliest due time, from `from` on, that some machine can meet, and the plan of each that can.
+fn earliest_plans(
+  rooms: [Room],
+  job: Job,
+  now: Duration,
+  from: Duration,
+) -> (Duration, List<Plan>)? {
+  var aim: Duration? = none, plans = List<Plan>()
+  for machine, room in rooms {
+    if not within_reach(room, job).covers(job.needs) { continue }
+    (due, plan) = earliest_plan(machine, room, job, now, from)
+    if due < (aim else due) { plans.clear() }
+    if due <= (aim else due) {
+      aim = due
+      plans.push(plan)
+    }
+  }
+
+  (try aim, plans)
+}
+
+// A machine that meets one due time may miss a later one, when it offers a cheaper victim and the
+// job has to wait for an earlier eviction as well. So the times are tried in order, and not by
+// halving.
+fn earliest_plan(
+  machine: MachineId,
+  room: Room,
+  job: Job,
+  now: Duration,
+  from: Duration,
+) -> (Duration, Plan) {
+  lesser = room.tenants.filter(tenant => tenant.job.priority < job.priority)
+  var due = max(from, now + wait_for_exits(room, job, lesser, now))
+  loop {
+    plan = plan_on(machine, room, job, now, tenant => now + tenant.time_to_leave() <= due)
+      else panic("the jobs that are gone by the soonest possible start make enough room")
+    if now + plan.wait <= due { return (due, plan) }
+
+    // A slower job is spared before these victims, and changes nothing, unless it's less important.
+    top = plan.top_priority() else Int.min_value()
+    changes = lesser
+      .filter(tenant => tenant.job.priority < top and now + tenant.time_to_leave() > due)
+      .map(tenant => tenant.time_to_leave())
+    due = now + min(plan.wait, changes.min() else plan.wait)
+  }
 }
 
 fn longest_wait(room: Room, job: Job, evicted: [Tenant], now: Duration) -> Duration {
@@ -146,6 +232,10 @@ fn longest_wait(room: Room, job: Job, evicted: [Tenant], now: Duration) -> Durat
     return evicted.map(victim => victim.time_to_leave()).max() else 0s
   }
 
+  wait_for_exits(room, job, evicted, now)
+}
+
+fn wait_for_exits(room: Room, job: Job, evicted: [Tenant], now: Duration) -> Duration {
   ahead = room.tenants.filter(tenant => tenant.is_held() and tenant.job.priority >= job.priority)
   missing = room.lacks(job, ahead)
   if missing == Resources { cpu: 0, memory: 0 } { return 0s }

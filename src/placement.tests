@@ -1,3 +1,5 @@
+import random
+import ./model { Model }
 import ./samples { job, room_running, space }
 
 const urgent = job(9, cpu: 4, priority: 5)
@@ -66,4 +68,59 @@ test "a job that fits nowhere is told which machine came closest" {
     == :outranked(NearMiss { machine: 2, shortfall: space(1, 0), blockers: [1] })
   expect obstacle(rooms, job(9, cpu: 9, priority: 5)) == :too_large
   expect obstacle([], urgent) == :too_large
+}
+
+// The due time that's used for the urgent job, with its machine and its victims.
+fn pick_by(rooms: [Room], now: Duration, due: Duration) -> (Duration?, MachineId, List<JobId>) {
+  decision = decide_by(rooms, urgent, now, due) else panic("the job should fit")
+  plan = decision.plan
+  (decision.limit?.aim, plan.machine, plan.victims.map(victim => victim.job.id))
+}
+
+test "exactly the due time is in time, and one that has passed counts from now" {
+  rooms: List<Room> = [full(priority: 1, shutdown: 9s), full(priority: 2, shutdown: 0s)]
+  expect pick_by(rooms, 1s, due: 10s) == (10s, 0, [0])
+  expect pick_by(rooms, 1s, due: 9999ms) == (9999ms, 1, [0])
+  expect pick_by(rooms, 1s, due: 0s) == (1s, 1, [0])
+}
+
+test "a machine can meet one due time, miss a later one, and meet a later one again" {
+  var room = room_running([
+    job(0, cpu: 3, priority: 0, shutdown: 1h, memory: 6),
+    job(1, cpu: 4, priority: 2, shutdown: 1s),
+    job(2, cpu: 1, priority: 1, shutdown: 5s),
+  ])
+  expect room.admit(job(3, cpu: 0, priority: 3), [0], 0s) is not none
+  expect pick_by([room], 0s, due: 0s) == (1s, 0, [1])
+  expect pick_by([room], 0s, due: 5s) == (1h, 0, [2])
+}
+
+// A machine with many small jobs, some of them held or shutting down.
+fn busy_room(edit rng: random.Rng) -> Room {
+  var room = Room.new(space(12, 12))
+  for id in 0..14 {
+    drawn = job(id, rng.below(5), rng.below(id / 2 + 2), rng.below(9) * 1s, rng.below(5))
+    _ = room.admit(drawn, room.tenants.map(tenant => tenant.job.id), 0s)
+    while room.start_next(0s) is not none {}
+  }
+
+  room
+}
+
+test "no earlier due time could have been met, on machines with many shutdowns" (seed: Int) {
+  var rng = random.new(seed)
+  for _ in 0..20 {
+    rooms = List.filled_by(1 + rng.below(2), _ => busy_room(edit rng))
+    wanted = job(99, rng.below(9), rng.below(9), memory: rng.below(9))
+    now = rng.below(3) * 1s
+    due = rng.below(6) * 1s
+    models = rooms.map(room => Model.reported(room))
+    decision = decide_by(rooms, wanted, now, due)
+    expect decision?.limit?.aim == model.aim(models, wanted, now, due)
+    if decision is some(made) {
+      best = model.offers(models, wanted, now, made.limit?.aim)[0]
+      expect (made.plan.machine, made.plan.wait) == (best.host, best.wait)
+      expect made.plan.victims.map(victim => victim.job.id).sorted() == best.victims
+    }
+  }
 }

@@ -18,7 +18,11 @@ pub data Dispatch {
   version_seen: Size,  // This acknowledges the machine's reports up to that one.
 }
 
-pub type Outcome = finished | evicted | refused
+pub type Outcome =
+  | finished
+  | evicted    // It was running.
+  | lost_hold  // It never started here.
+  | refused
 
 // Says that a job has wholly left a machine. Only then may the scheduler place it again.
 pub data Departure {

@@ -49,5 +49,9 @@ pub fn crowded_scenario(seed: Int, machine_count: Size, job_count: Size) -> Scen
     made.jobs.push(NamedJob { name: "j{id}", job: drawn, arrives_at: rng.below(20) * 500ms })
   }
 
+  for edit named in made.jobs {
+    if rng.below(2) == 0 { named.due = named.arrives_at + rng.below(6) * 500ms }
+  }
+
   made
 }

@@ -11,11 +11,17 @@ pub type Event = placed(JobId, Decision) | blocked(JobId, Obstacle) | requeued(J
 
 data Waiting {
   job: Job,
-  seniority: Size,           // Counts up as jobs are submitted. An evicted job keeps its own.
+  seniority: Size,  // Counts up as jobs are submitted. An evicted job keeps its own.
+  due: Duration?,  // When its first start is due. This is none once it's known to have run.
   is_blocked: Bool = false,  // No machine could take it when the queue was last served.
 }
 
 fn Waiting.rank(self) -> (Int, Int) { (~@job.priority, @seniority) }
+
+fn Waiting.decide(self, views: [Room], now: Duration) -> Decision? {
+  due = @due else return placement.decide(views, @job, now)
+  placement.decide_by(views, @job, now, due)
+}
 
 pub type Scheduler {
   pub readonly views: List<Room>,
@@ -55,7 +61,7 @@ pub fn Scheduler.new(capacities: [Resources], retry_after: Duration) -> Schedule
 }
 
 // Takes a new job. The next `step` tries to place it.
-pub fn Scheduler.submit(edit self, job: Job) {
+pub fn Scheduler.submit(edit self, job: Job, due: Duration? = none) {
   require not @submitted.has(job.id)
   claim every id: JobId {
     @times_queued(id) == (old self).times_queued(id) + Int(job.id == id)
@@ -63,7 +69,7 @@ pub fn Scheduler.submit(edit self, job: Job) {
 
   claim @links == old @links
 
-  @submitted[job.id] = Waiting { job, seniority: @submitted.size }
+  @submitted[job.id] = Waiting { job, seniority: @submitted.size, due }
   @enqueue(job.id)
 }
 
@@ -107,6 +113,7 @@ pub fn Scheduler.receive(
     }
 
     if departure.version > already_seen and departure.outcome != :finished {
+      if departure.outcome == :evicted { @drop_limit(departure.job) }
       @enqueue(departure.job)
       events.push(:requeued(departure.job, machine))
     }
@@ -160,6 +167,11 @@ pub fn Scheduler.unconfirmed(self, machine: MachineId) -> [Order] { @links[machi
 
 pub fn Scheduler.version_seen(self, machine: MachineId) -> Size { @links[machine].version_seen }
 
+fn Scheduler.drop_limit(edit self, id: JobId) {
+  edit waiting = @submitted.get(id) else panic("machines only report jobs that were submitted")
+  waiting.due = none
+}
+
 fn Scheduler.enqueue(edit self, id: JobId) {
   claim every other: JobId {
     copies_in(@queue, other) == copies_in(old @queue, other) + Int(other == id)
@@ -186,7 +198,7 @@ fn Scheduler.serve_queue(edit self, now: Duration, edit events: List<Event>) {
   var from = 0
   while @next_to_try(from) is some(at) {
     job = @queue[at].job
-    if placement.decide(@views, job, now) is some(decision) {
+    if @queue[at].decide(@views, now) is some(decision) {
       _ = @queue.remove(at)
       @place(job, decision.plan, now)
       events.push(:placed(job.id, decision))
