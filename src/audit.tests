@@ -28,6 +28,7 @@ pub data Audit {
   versions_heard: List<Size>,
   unanswered: List<Eviction> = [],
   unexplained: List<Int> = [],  // Queued jobs that the scheduler has said nothing about yet.
+  warning_due: scheduler.Event? = none,  // What the scheduler has to say next, about a limit.
   have_started: Set<Int> = Set(),
   latest: Duration = 0s,
 }
@@ -82,6 +83,10 @@ pub fn Audit.record(edit self, now: Duration, event: cluster.Event) {
   expect now >= @latest
   if now > @latest { @end_instant() }
   @latest = now
+  if @warning_due.take() is some(warning) {
+    expect event == :at_scheduler(warning)
+    return
+  }
 
   match event {
     :arrived(id) => {
@@ -105,7 +110,7 @@ fn Audit.move(edit self, id: Int, from: Place, to: Place) {
 
 // The scheduler acts as soon as it could know of room, and says why if it finds none.
 pub fn Audit.end_instant(self) {
-  expect @unanswered.is_empty() and @unexplained.is_empty()
+  expect @unanswered.is_empty() and @unexplained.is_empty() and @warning_due is none
   for job in @jobs_where((_, place) => place == :queued) { expect not @seems_to_fit(job) }
 }
 
@@ -149,7 +154,11 @@ fn Audit.record_scheduler(edit self, now: Duration, event: scheduler.Event) {
   if event is :placed(id, _) | :blocked(id, _) { @unexplained.retain(other => other != id) }
   match event {
     :placed(id, decision) => @record_placement(now, @given.jobs[id].job, decision)
-    :blocked(id, obstacle) => @check_obstacle(@given.jobs[id].job, obstacle)
+    :blocked(id, obstacle) => {
+      @check_obstacle(@given.jobs[id].job, obstacle)
+      if @due(id) is some(due) { @warning_due = :late(id, due, none) }
+    }
+    :late(_, _, _) => panic("no warning was called for")
     :requeued(id, host) => @move(id, from: :departed(host), to: :queued)
   }
 }
@@ -160,7 +169,11 @@ fn Audit.record_placement(edit self, now: Duration, job: Job, decision: Decision
     if @rank(other) < @rank(job) { expect not @seems_to_fit(other) }
   }
 
-  Offer { host, victims, .. } = @check_choice(now, job, decision, @views)
+  Offer { host, victims, wait, .. } = @check_choice(now, job, decision, @views)
+  if @due(job.id) is some(due) and now + wait > due {
+    @warning_due = :late(job.id, due, now + wait)
+  }
+
   @move(job.id, from: :queued, to: :ordered(host))
   @orders[host].push(Order { number: @orders[host].size, job, victims })
   expect @views[host].admit(job, now, id => victims.has(id)) is not none
@@ -181,10 +194,19 @@ fn Audit.check_choice(
 ) -> Offer {
   aim = if @due(job.id) is some(due) { model.aim(machines, job, now, due) } else { none }
   expect decision.limit?.aim == aim
-  if decision.limit is some(limit) { check_plan(limit.usual, model.offers(machines, job, now)[0]) }
 
   offers = model.offers(machines, job, now, aim)
   check_decision(decision, offers)
+
+  // The timeline mentions the limit if it changed the choice, which it only does by an eviction.
+  usual = model.offers(machines, job, now)[0]
+  if decision.passed_over() is some(plan) {
+    expect usual != offers[0] and not offers[0].victims.is_empty()
+    check_plan(plan, usual)
+  } else {
+    expect usual == offers[0]
+  }
+
   offers[0]
 }
 

@@ -26,6 +26,10 @@ fn scheduler_action(given: Scenario, event: scheduler.Event) -> Text {
   match event {
     :placed(id, decision) => placing(given, id, decision)
     :blocked(id, found) => "can't place {given.jobs[id].name}: {obstacle(given, found)}"
+    :late(id, due, starts_at) => {
+      outlook = starts_at.map(time => "should start at {clock(time)}") else "has no place yet"
+      "can't meet the limit of {given.jobs[id].name} as things stand: it's due at {clock(due)}, and {outlook}"
+    }
     :requeued(id, host) =>
       "hears that {given.jobs[id].name} is off {given.machines[host].name}, and queues it again"
   }
@@ -44,12 +48,26 @@ fn placing(given: Scenario, id: JobId, decision: Decision) -> Text {
 
   why_here = if decision.runner_up is some(other) {
     comparison(given, plan, other)
+  } else if decision.limit is some(limit) {
+    "no other could make it by {clock(limit.aim)}"
   } else {
     "no other could make it"
   }
 
-  victims = names(given, plan.victims.map(victim => victim.job.id))
-  "{sending}, in place of {victims}: no machine has room, and {why_here}"
+  evicting = "{sending}, in place of {victim_names(given, plan)}"
+  usual = decision.passed_over() else return "{evicting}: no machine has room, and {why_here}"
+  host = given.machines[usual.machine].name
+  wait = time.format_duration(usual.wait)
+  if usual.victims.is_empty() {
+    "{evicting}: room is freed too late, and {why_here}. Without its limit, it would wait {wait} on {host}"
+  } else {
+    "{evicting}: no machine has room, and {why_here}. "
+      + "Without its limit, it would replace {victim_names(given, usual)} on {host}, and wait {wait}"
+  }
+}
+
+fn victim_names(given: Scenario, plan: Plan) -> Text {
+  names(given, plan.victims.map(victim => victim.job.id))
 }
 
 fn comparison(given: Scenario, plan: Plan, other: Plan) -> Text {

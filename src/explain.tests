@@ -1,5 +1,5 @@
 import ./jobs { Tenant }
-import ./placement { NearMiss }
+import ./placement { Limit, NearMiss }
 import ./samples { space }
 import ./scenario
 
@@ -29,6 +29,26 @@ test "the choice of machine is explained by what's wrong with the next best" {
   }
 }
 
+test "a limit is mentioned where it changed the choice, and late room isn't called no room" {
+  plan = plan_evicting(0, [1])
+  for (usual, why) in [
+    (plan, "no machine has room, and no other could make it by 5.000s"),
+    (
+      Plan { ..plan_evicting(1, []), wait: 1h },
+      "room is freed too late, and no other could make it by 5.000s. "
+        + "Without its limit, it would wait 1h0m0s on n",
+    ),
+    (
+      Plan { ..plan_evicting(0, [0]), wait: 9s },
+      "no machine has room, and no other could make it by 5.000s. "
+        + "Without its limit, it would replace j0 on m, and wait 9s",
+    ),
+  ] {
+    decision = Decision { plan, runner_up: none, limit: Limit { aim: 5s, usual } }
+    expect placing(sample(), 6, decision) == "sends j6 to m, in place of j1: {why}"
+  }
+}
+
 test "a lost hold, a spared victim and a refusal are explained" {
   eviction = Eviction { victim: 1, urgent: 2, was_held: true, shortfall: space(0, 3) }
   expect machine_action(sample(), :evicted(eviction))
@@ -48,6 +68,14 @@ test "each line names its own machine and job" {
       :at_scheduler(:blocked(3, :outranked(near))),
       "scheduler can't place j3: jobs at least as important leave no room. "
         + "The closest is n, 2 cpu and 3 memory short beside j4 and j5",
+    ),
+    (
+      :at_scheduler(:late(3, 2s, 4s)),
+      "scheduler can't meet the limit of j3 as things stand: it's due at 2.000s, and should start at 4.000s",
+    ),
+    (
+      :at_scheduler(:late(3, 2s, none)),
+      "scheduler can't meet the limit of j3 as things stand: it's due at 2.000s, and has no place yet",
     ),
     (:orders_lost(1, [2, 3]), "network loses n's order for j2 and j3"),
     (:report_lost(1), "network loses a report from n"),

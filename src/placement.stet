@@ -46,6 +46,13 @@ pub fn Plan.merit_over(self, other: Plan) -> Merit? {
   none
 }
 
+// The plan that the job would have got without its limit, if that has another machine or other
+// victims.
+pub fn Decision.passed_over(self) -> Plan? {
+  usual = (try @limit).usual
+  if usual.machine == @plan.machine and usual.victims == @plan.victims { none } else { usual }
+}
+
 // Whether the job would fit if every less important one were gone.
 pub spec fn could_fit(job: Job, room: Room) -> Bool {
   fits_beside(

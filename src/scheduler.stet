@@ -7,7 +7,11 @@ import ./placement { Decision, Obstacle }
 import ./protocol { Dispatch, MachineId, Order, Report, orders_for, returns_of }
 import ./room { Room }
 
-pub type Event = placed(JobId, Decision) | blocked(JobId, Obstacle) | requeued(JobId, MachineId)
+pub type Event =
+  | placed(JobId, Decision)
+  | blocked(JobId, Obstacle)
+  | late(JobId, due: Duration, starts_at: Duration?)  // This follows either of those.
+  | requeued(JobId, MachineId)
 
 data Waiting {
   job: Job,
@@ -21,6 +25,11 @@ fn Waiting.rank(self) -> (Int, Int) { (~@job.priority, @seniority) }
 fn Waiting.decide(self, views: [Room], now: Duration) -> Decision? {
   due = @due else return placement.decide(views, @job, now)
   placement.decide_by(views, @job, now, due)
+}
+
+fn Waiting.warn_if_late(self, starts_at: Duration?, edit events: List<Event>) {
+  due = @due else return
+  if not (starts_at is some(time) and time <= due) { events.push(:late(@job.id, due, starts_at)) }
 }
 
 pub type Scheduler {
@@ -197,15 +206,18 @@ fn Scheduler.serve_queue(edit self, now: Duration, edit events: List<Event>) {
 
   var from = 0
   while @next_to_try(from) is some(at) {
-    job = @queue[at].job
-    if @queue[at].decide(@views, now) is some(decision) {
+    waiting = @queue[at]
+    job = waiting.job
+    if waiting.decide(@views, now) is some(decision) {
       _ = @queue.remove(at)
       @place(job, decision.plan, now)
       events.push(:placed(job.id, decision))
+      waiting.warn_if_late(now + decision.plan.wait, edit events)
       from = at
     } else {
       @queue[at].is_blocked = true
       events.push(:blocked(job.id, placement.obstacle(@views, job)))
+      waiting.warn_if_late(none, edit events)
       from = at + 1
     }
   }
