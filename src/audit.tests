@@ -289,6 +289,7 @@ fn Audit.record_machine(edit self, now: Duration, host: Int, event: machine.Even
       @places[id] = :done
     }
     :refused(id) => @record_refusal(host, id)
+    :move_step(_, _, _) => panic("the scheduler makes no moves")
     :holding(id) => expect @places[id] == :held(host)
     :spared(id, _) => expect @staying(host).has(@given.jobs[id].job)
   }

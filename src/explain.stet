@@ -4,6 +4,7 @@ import ./cluster
 import ./jobs { JobId, Resources }
 import ./machine { Eviction }
 import ./placement { Decision, Obstacle, Plan }
+import ./protocol { Action }
 import ./scenario { Scenario }
 import ./scheduler
 
@@ -96,6 +97,7 @@ fn machine_action(given: Scenario, event: machine.Event) -> Text? {
     :admitted(_) => none
     :refused(id) =>
       "refuses {given.jobs[id].name}: the order rests on old news, and doesn't make enough room"
+    :move_step(id, action, is_done) => move_step(given, id, action, is_done)
     :evicted(eviction) => evicting(given, eviction)
     :spared(victim, urgent) =>
       "spares {given.jobs[victim].name}: {given.jobs[urgent].name} now fits beside it"
@@ -103,6 +105,18 @@ fn machine_action(given: Scenario, event: machine.Event) -> Text? {
     :started(id) => "starts {given.jobs[id].name}"
     :finished(id) => "finishes {given.jobs[id].name}"
     :exited(id) => "has shut down {given.jobs[id].name}"
+  }
+}
+
+fn move_step(given: Scenario, id: JobId, action: Action, is_done: Bool) -> Text? {
+  named = given.jobs[id]
+  match (action, is_done) {
+    (:reserve, true) => "reserves {amounts(named.job.needs)} for {named.name}"
+    (:reserve, false) => "has no space to reserve for {named.name}: the order rests on old news"
+    (:withdraw, true) => "gives up its hold for {named.name}"
+    (:withdraw, false) => "can't give up {named.name}, which is no longer held there"
+    (:release, true) => "frees the space that it reserved for {named.name}"
+    (:release, false) | (:place | :move_in, _) => none
   }
 }
 

@@ -77,6 +77,17 @@ test "each line names its own machine and job" {
       :at_scheduler(:late(3, 2s, none)),
       "scheduler can't meet the limit of j3 as things stand: it's due at 2.000s, and has no place yet",
     ),
+    (:at_machine(1, :move_step(3, :reserve, true)), "n reserves 1 cpu and 1 memory for j3"),
+    (
+      :at_machine(1, :move_step(3, :reserve, false)),
+      "n has no space to reserve for j3: the order rests on old news",
+    ),
+    (:at_machine(1, :move_step(3, :withdraw, true)), "n gives up its hold for j3"),
+    (
+      :at_machine(1, :move_step(3, :withdraw, false)),
+      "n can't give up j3, which is no longer held there",
+    ),
+    (:at_machine(1, :move_step(3, :release, true)), "n frees the space that it reserved for j3"),
     (:orders_lost(1, [2, 3]), "network loses n's order for j2 and j3"),
     (:report_lost(1), "network loses a report from n"),
   ]

@@ -39,6 +39,8 @@ pub data Tenant {
   job: Job,
   turn: Size,          // Counts up as the machine admits jobs.
   started: Duration?,  // This is none while the space is only held.
+  // A reservation holds space for a job that's still on another machine, so it can't start.
+  is_reservation: Bool = false,
 }
 
 pub fn Tenant.is_held(self) -> Bool { @started is none }

@@ -1,8 +1,8 @@
 // The rules that a machine follows. The scheduler's orders rest on old news, so the machine checks
 // each against what it really has, and may spare a victim or refuse the job.
 import ./jobs { JobId, Resources }
-import ./protocol { Departure, Dispatch, Order, Outcome, Report, orders_for, returns_of }
-import ./room { Room }
+import ./protocol { Action, Departure, Dispatch, Order, Outcome, Report, orders_for, returns_of }
+import ./room { Room, holds_of }
 
 pub data Eviction {
   victim: JobId,
@@ -14,6 +14,7 @@ pub data Eviction {
 pub type Event =
   | admitted(JobId)
   | refused(JobId)
+  | move_step(JobId, Action, is_done: Bool)  // This answers an order that doesn't carry the job.
   | evicted(Eviction)
   | spared(victim: JobId, urgent: JobId)
   | holding(JobId)  // It was admitted, but couldn't start at once.
@@ -68,7 +69,11 @@ pub spec fn extends(after: [Departure], before: [Departure], version: Int) -> Bo
 
 // The jobs whose orders these events answer.
 spec fn answered(events: [Event]) -> [JobId] {
-  events.flat_map(event => if event is :admitted(id) | :refused(id) { [id] } else { [] })
+  events.flat_map(event => if event is :admitted(id) | :refused(id) | :move_step(id, _, _) {
+    [id]
+  } else {
+    []
+  })
 }
 
 pub spec fn finishes_of(id: JobId, events: [Event]) -> Int {
@@ -190,13 +195,41 @@ fn Machine.take_orders(edit self, orders: [Order], now: Duration, edit events: L
 fn Machine.carry_out(edit self, order: Order, now: Duration, edit events: List<Event>) {
   claim @has_taken([order], events, old self, old events)
 
-  @orders_done += 1
-  urgent = order.job.id
-  choice = @room.admit(order.job, order.victims, now) else {
-    events.push(:refused(urgent))
-    @note_departure(urgent, :refused)
-    return
+  id = order.job.id
+  is_done = match order.action {
+    :place => @admit(order, now, edit events)
+    :reserve => @room.reserve(order.job)
+    :withdraw => @room.give_up(id, is_reservation: false)
+    :move_in => @room.move_in(id)
+    :release => @room.give_up(id, is_reservation: true)
   }
+
+  @orders_done += 1
+  if not order.carries_job() {
+    events.push(:move_step(id, order.action, is_done))
+    if is_done and order.action == :withdraw { @note_departure(id, :lost_hold) }
+  } else if is_done {
+    events.push(:admitted(id))
+  } else {
+    events.push(:refused(id))
+    @note_departure(id, :refused)
+  }
+}
+
+// Returns false if the order doesn't make enough room.
+fn Machine.admit(edit self, order: Order, now: Duration, edit events: List<Event>) -> Bool {
+  claim @version == old @version and @resend_at == old @resend_at
+  claim @orders_done == old @orders_done and only_remarks(events, old events)
+  claim extends(@departures, old @departures, @version + 1)
+  claim every id: JobId {
+    @room.copies(id) + returns_of(id, @departures)
+      == (old @room).copies(id)
+        + returns_of(id, old @departures)
+        + Int(result and order.job.id == id)
+  }
+
+  urgent = order.job.id
+  choice = @room.admit(order.job, order.victims, now) else return false
 
   for tenant in choice.kept {
     invariant only_remarks(events, old events)
@@ -209,8 +242,7 @@ fn Machine.carry_out(edit self, order: Order, now: Duration, edit events: List<E
     invariant extends(@departures, old @departures, @version + 1)
     invariant every id: JobId {
       returns_of(id, @departures)
-        == returns_of(id, old @departures)
-          + choice.victims[..at].count(victim => victim.is_held() and victim.job.id == id)
+        == returns_of(id, old @departures) + holds_of(id, choice.victims[..at])
     }
 
     shortfall = choice.left_over.shortfall(tenant.job.needs)
@@ -221,10 +253,10 @@ fn Machine.carry_out(edit self, order: Order, now: Duration, edit events: List<E
       shortfall,
     }))
 
-    if tenant.is_held() { @note_departure(tenant.job.id, :lost_hold) }
+    if tenant.is_held() and not tenant.is_reservation { @note_departure(tenant.job.id, :lost_hold) }
   }
 
-  events.push(:admitted(urgent))
+  true
 }
 
 fn Machine.release_space(edit self, now: Duration, edit events: List<Event>) {

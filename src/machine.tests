@@ -72,3 +72,55 @@ test "a departure is reported once the victim has exited, until it's acknowledge
   _ = machine.obey(6s, [], version_seen: 3)
   expect machine.wakes_at() is none
 }
+
+// An order that's part of the urgent job's move.
+fn move_order(number: Size, action: Action) -> Order {
+  Order { number, job: urgent.job, victims: [], action }
+}
+
+test "a hold is handed back, and its victim goes on shutting down" {
+  var machine = new_machine()
+  _ = machine.obey(0s, [batch])
+  _ = machine.obey(1s, [urgent])
+  expect machine.obey(2s, [move_order(2, :withdraw)]) == [:move_step(1, :withdraw, true)]
+  expect machine.departures == [Departure { job: 1, outcome: :lost_hold, version: 3 }]
+  expect machine.room.unpromised == space(8, 8)
+  expect machine.obey(6s, []) == [:exited(0)]
+}
+
+test "a job that has started isn't handed back" {
+  var machine = new_machine()
+  _ = machine.obey(0s, [move_order(0, :place)])
+  expect machine.obey(1s, [move_order(1, :withdraw)]) == [:move_step(1, :withdraw, false)]
+  expect machine.departures == [] and machine.room.idle == space(4, 7)
+}
+
+test "reserved space is kept from a less important job, until the move ends" {
+  var machine = new_machine()
+  expect machine.obey(0s, [move_order(0, :reserve)]) == [:move_step(1, :reserve, true)]
+  expect machine.obey(0s, [Order { ..batch, number: 1, victims: [1] }]) == [:refused(0)]
+  small = Order { number: 2, job: job(2, cpu: 1, priority: 9), victims: [] }
+  expect machine.obey(0s, [small]) == [:admitted(2), :holding(2)]
+
+  var called_off = copy machine
+  expect machine.obey(1h, [move_order(3, :move_in)]) == [:admitted(1), :started(1), :started(2)]
+  expect called_off.obey(1h, [move_order(3, :release)])
+    == [:move_step(1, :release, true), :started(2)]
+}
+
+test "a move evicts nobody, even if its order names a victim" {
+  var machine = new_machine()
+  _ = machine.obey(0s, [batch])
+  expect machine.obey(0s, [Order { ..urgent, action: :reserve }])
+    == [:move_step(1, :reserve, false)]
+  expect machine.obey(0s, [Order { ..urgent, number: 2, action: :move_in }]) == [:refused(1)]
+}
+
+test "a reservation that's taken by a more important job hands nothing back" {
+  var machine = new_machine()
+  _ = machine.obey(0s, [move_order(0, :reserve)])
+  top = Order { number: 1, job: job(2, cpu: 8, priority: 10), victims: [1] }
+  eviction = Eviction { victim: 1, urgent: 2, was_held: true, shortfall: space(4, 0) }
+  expect machine.obey(0s, [top]) == [:evicted(eviction), :admitted(2), :started(2)]
+  expect machine.departures == []
+}

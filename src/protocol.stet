@@ -6,11 +6,21 @@ import ./room { Room }
 // A machine's position in the scenario.
 pub type MachineId = Size
 
-// Tells a machine to run a job, and which jobs it may evict for it.
+// A held job moves by a `reserve` to its new machine, a `withdraw` to its old one, and a `move_in`
+// once it's known to have left. A move that's called off ends with a `release`.
+pub type Action =
+  | place     // Run the job. This is the only order that evicts.
+  | reserve   // Keep space for the job, but don't start it.
+  | withdraw  // Hand the job back, if it hasn't started.
+  | move_in   // Run the job in its reserved space.
+  | release   // Free its reserved space.
+
+// Tells a machine what to do about a job, and which jobs it may evict for it.
 pub data Order {
   number: Size,  // Each machine's orders count up from 0, and it carries them out in that order.
   job: Job,
   victims: List<JobId>,
+  action: Action = :place,
 }
 
 pub data Dispatch {
@@ -38,9 +48,12 @@ pub data Report {
   departures: List<Departure>,
 }
 
-// How many of these orders are for one job.
+// Whether the order hands the job itself to the machine.
+pub fn Order.carries_job(self) -> Bool { @action is :place | :move_in }
+
+// How many of these orders carry one job.
 pub spec fn orders_for(id: JobId, orders: [Order]) -> Int {
-  orders.count(order => order.job.id == id)
+  orders.count(order => order.carries_job() and order.job.id == id)
 }
 
 // How many of these departures hand one job back to the scheduler.

@@ -67,6 +67,8 @@ pub type Room {
   // Nor does it promise the same space twice.
   claim @unpromised.cpu == @capacity.cpu - cpu_of(@tenants)
   claim @unpromised.memory == @capacity.memory - memory_of(@tenants)
+  // A job never starts in space that's only reserved for it.
+  claim every tenant in @tenants { tenant.is_held() or not tenant.is_reservation }
   claim every method { @capacity == old @capacity }
   // No job starts while space is held for a more important one.
   claim every method {
@@ -95,12 +97,19 @@ spec fn shutting_down(evicted: [Tenant], now: Duration) -> [Leaver] {
     .map(victim => Leaver { job: victim.job, exits_at: now + victim.job.shutdown })
 }
 
-// How many times a job is here, whether it's held, running or shutting down.
+// How many times a job is here, whether it's held, running or shutting down. A reservation isn't
+// the job.
 pub spec fn Room.copies(self, id: JobId) -> Int { copies_among(@tenants, @leavers, id) }
 
 spec fn copies_among(tenants: [Tenant], leavers: [Leaver], id: JobId) -> Int {
   opaque
-  tenants.count(tenant => tenant.job.id == id) + leavers.count(leaver => leaver.job.id == id)
+  tenants.count(tenant => tenant.job.id == id and not tenant.is_reservation)
+    + leavers.count(leaver => leaver.job.id == id)
+}
+
+// How many of these tenants are the job itself, waiting to start.
+pub spec fn holds_of(id: JobId, tenants: [Tenant]) -> Int {
+  tenants.count(tenant => tenant.is_held() and not tenant.is_reservation and tenant.job.id == id)
 }
 
 pub fn Room.new(capacity: Resources) -> Room {
@@ -141,8 +150,7 @@ pub fn Room.admit(edit self, job: Job, named: [JobId], now: Duration) -> Choice?
   // Only a victim that never started is gone at once.
   claim if result is some(choice) {
     every id: JobId {
-      @copies(id) + choice.victims.count(victim => victim.is_held() and victim.job.id == id)
-        == (old self).copies(id) + Int(job.id == id)
+      @copies(id) + holds_of(id, choice.victims) == (old self).copies(id) + Int(job.id == id)
     }
   }
 
@@ -162,6 +170,66 @@ pub fn Room.admit(edit self, job: Job, named: [JobId], now: Duration) -> Choice?
   @unpromised = choice.left_over
   @admitted += 1
   choice
+}
+
+// Holds space for a job that's moving here, if that takes nobody else's.
+pub fn Room.reserve(edit self, job: Job) -> Bool {
+  claim result == (old @unpromised).covers(job.needs)
+  claim if not result { identical(self, old self) }
+  spec reservation = Tenant { job, turn: old @admitted, started: none, is_reservation: true }
+  claim if result {
+    @tenants == old @tenants + [reservation] and @leavers == old @leavers
+  }
+
+  claim every id: JobId { @copies(id) == (old self).copies(id) }
+
+  @unpromised = @unpromised.minus(job.needs) else return false
+  @tenants.push(Tenant { job, turn: @admitted, started: none, is_reservation: true })
+  @admitted += 1
+  true
+}
+
+// Turns a job's reservation into an ordinary hold, in the same place in line, if it still has one.
+pub fn Room.move_in(edit self, id: JobId) -> Bool {
+  claim result == any tenant in old @tenants { tenant.is_reservation and tenant.job.id == id }
+  claim if not result { identical(self, old self) }
+  claim @tenants.size == (old @tenants).size and @leavers == old @leavers
+  claim every at, tenant in old @tenants {
+    @tenants[at] == tenant
+      or (tenant.job.id == id and @tenants[at] == Tenant { ..tenant, is_reservation: false })
+  }
+
+  claim every other: JobId {
+    @copies(other) == (old self).copies(other) + Int(result and other == id)
+  }
+
+  at = @tenants.find_where(tenant => tenant.is_reservation and tenant.job.id == id)
+    else return false
+  @tenants[at].is_reservation = false
+  true
+}
+
+// Gives up a job's hold, or its reservation, if it has one. A job that has started stays.
+pub fn Room.give_up(edit self, id: JobId, is_reservation: Bool) -> Bool {
+  claim result == any tenant in old @tenants {
+    tenant.is_held() and tenant.job.id == id and tenant.is_reservation == is_reservation
+  }
+
+  claim if not result { identical(self, old self) }
+  claim @leavers == old @leavers
+  claim every tenant in old @tenants {
+    @tenants.has(tenant) or (tenant.is_held() and tenant.job.id == id)
+  }
+
+  claim every other: JobId {
+    @copies(other) + Int(result and not is_reservation and other == id) == (old self).copies(other)
+  }
+
+  at = @tenants.find_where(
+    tenant => tenant.is_held() and tenant.job.id == id and tenant.is_reservation == is_reservation
+  ) else return false
+  @unpromised = @unpromised.plus(@tenants.remove(at).job.needs)
+  true
 }
 
 // The position of the held job that starts next: the most important, and then the longest held.
@@ -200,12 +268,13 @@ pub fn Room.start_next(edit self, now: Duration) -> Job? {
         and @tenants[at] == Tenant { ..tenant, started: now })
   }
 
-  // A hold only ever waits for victims to exit.
-  claim if result is none and @leavers.is_empty() {
+  // A hold only ever waits for victims to exit, or for a move to end.
+  claim if result is none and @leavers.is_empty() and not @tenants.any(t => t.is_reservation) {
     every tenant in @tenants { not tenant.is_held() }
   }
 
   at = try @next_in_line()
+  if @tenants[at].is_reservation { return none }
   job = @tenants[at].job
   @idle = try @idle.minus(job.needs)
   @tenants[at].started = now

@@ -71,10 +71,11 @@ proof fn eviction_loses_nobody(
   hold: Tenant,
   now: Duration,
 ) {
-  require is_permutation(choice.kept + choice.victims, tenants)
+  require is_permutation(choice.kept + choice.victims, tenants), not hold.is_reservation
+  require every tenant in tenants { tenant.is_held() or not tenant.is_reservation }
   claim every id: JobId {
     copies_among(choice.kept + [hold], leavers + shutting_down(choice.victims, now), id)
-        + choice.victims.count(victim => victim.is_held() and victim.job.id == id)
+        + holds_of(id, choice.victims)
       == copies_among(tenants, leavers, id) + Int(hold.job.id == id)
   } by {
     each_victim_leaves(choice.victims, now, id)
@@ -82,9 +83,9 @@ proof fn eviction_loses_nobody(
 }
 
 proof fn each_victim_leaves(evicted: [Tenant], now: Duration, id: JobId) {
-  claim shutting_down(evicted, now).count(leaver => leaver.job.id == id)
-      + evicted.count(victim => victim.is_held() and victim.job.id == id)
-    == evicted.count(tenant => tenant.job.id == id)
+  require every victim in evicted { victim.is_held() or not victim.is_reservation }
+  claim shutting_down(evicted, now).count(leaver => leaver.job.id == id) + holds_of(id, evicted)
+    == evicted.count(tenant => tenant.job.id == id and not tenant.is_reservation)
 
   if evicted.size > 0 { each_victim_leaves(evicted[..evicted.size - 1], now, id) }
 }
