@@ -3,7 +3,7 @@
 import ./jobs { Job, JobId, Resources }
 import ./room { Room }
 
-pub data Resident { job: Job, is_held: Bool }
+pub data Resident { job: Job, is_held: Bool, is_reservation: Bool = false }
 
 pub data Model {
   capacity: Resources,
@@ -14,9 +14,11 @@ pub data Model {
 pub fn Model.reported(room: Room) -> Model {
   Model {
     capacity: room.capacity,
-    residents: room.tenants
-      .sorted_by(tenant => tenant.turn)
-      .map(tenant => Resident { job: tenant.job, is_held: tenant.started is none }),
+    residents: room.tenants.sorted_by(tenant => tenant.turn).map(tenant => Resident {
+      job: tenant.job,
+      is_held: tenant.started is none,
+      is_reservation: tenant.is_reservation,
+    }),
     exits: room.leavers.map(leaver => (leaver.job, leaver.exits_at)),
   }
 }
@@ -53,14 +55,17 @@ fn Model.start_holds(edit self) {
     using = @jobs_where(resident => not resident.is_held) + @exits.map(exit => exit.0)
     if not @fits(using + [job]) { return }
     for edit resident in @residents {
-      if resident.job == job { resident.is_held = false }
+      if resident.job != job { continue }
+      if resident.is_reservation { return }
+      resident.is_held = false
     }
   }
 }
 
-// When a held job starts, if no other job arrives or finishes.
+// When a held job starts, if no other job arrives or finishes, and moves take no time.
 pub fn Model.start_time(self, job: Job, now: Duration) -> Duration {
   var future = copy self, time = now
+  for edit resident in future.residents { resident.is_reservation = false }
   loop {
     future.start_holds()
     if not future.line().has(job) { return time }
@@ -156,4 +161,23 @@ pub fn offers(machines: [Model], job: Job, now: Duration, due: Duration? = none)
       offer.spare,
     )
   )
+}
+
+pub data Opening { job: Job, from: Int, to: Int }
+
+// Each hold that has to wait although another machine could start it at once, with the best of
+// those.
+pub fn openings(machines: [Model], now: Duration) -> List<Opening> {
+  var found = List<Opening>()
+  for from, machine in machines {
+    for job in machine.jobs_where(resident => resident.is_held and not resident.is_reservation) {
+      if machine.start_time(job, now) == now { continue }
+      best = offers(machines, job, now)
+        .filter(offer => offer.host != from and offer.victims.is_empty() and offer.wait == 0s)
+        .min_by(offer => (offer.spare, offer.host))
+      if best is some(offer) { found.push(Opening { job, from, to: offer.host }) }
+    }
+  }
+
+  found
 }

@@ -1,6 +1,6 @@
 import random
 import ./model { Model }
-import ./samples { job, room_running, space }
+import ./samples { busy_room, job, room_running, space }
 
 const urgent = job(9, cpu: 4, priority: 5)
 
@@ -93,18 +93,6 @@ test "a machine can meet one due time, miss a later one, and meet a later one ag
   expect room.admit(job(3, cpu: 0, priority: 3), [0], 0s) is not none
   expect pick_by([room], 0s, due: 0s) == (1s, 0, [1])
   expect pick_by([room], 0s, due: 5s) == (1h, 0, [2])
-}
-
-// A machine with many small jobs, some of them held or shutting down.
-fn busy_room(edit rng: random.Rng) -> Room {
-  var room = Room.new(space(12, 12))
-  for id in 0..14 {
-    drawn = job(id, rng.below(5), rng.below(id / 2 + 2), rng.below(9) * 1s, rng.below(5))
-    _ = room.admit(drawn, room.tenants.map(tenant => tenant.job.id), 0s)
-    while room.start_next(0s) is not none {}
-  }
-
-  room
 }
 
 test "no earlier due time could have been met, on machines with many shutdowns" (seed: Int) {

@@ -27,6 +27,19 @@ pub fn room_running(residents: [Job]) -> Room {
   room
 }
 
+// A machine with many small jobs, some of them held or shutting down.
+pub fn busy_room(edit rng: random.Rng, first_id: JobId = 0) -> Room {
+  var room = Room.new(space(12, 12))
+  for count in 0..14 {
+    drawn =
+      job(first_id + count, rng.below(5), rng.below(count / 2 + 2), rng.below(9) * 1s, rng.below(5))
+    _ = room.admit(drawn, room.tenants.map(tenant => tenant.job.id), 0s)
+    while room.start_next(0s) is not none {}
+  }
+
+  room
+}
+
 // An overfull cluster, with few sizes, priorities and times, so that ties and races are common.
 pub fn crowded_scenario(seed: Int, machine_count: Size, job_count: Size) -> Scenario {
   var rng = random.new(seed), made = Scenario {}

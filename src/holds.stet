@@ -1,0 +1,113 @@
+// Finds the holds that wait for a shutdown, and the machines that could start each of them at once.
+import ./jobs { Job, JobId, Resources, Tenant }
+import ./protocol { MachineId }
+import ./room { Room }
+
+// The space that's idle once the shutdowns whose time is up are over.
+fn free_space(room: Room, now: Duration) -> Resources {
+  var free = room.idle
+  for leaver in room.leavers {
+    if leaver.exits_at <= now { free = free.plus(leaver.job.needs) }
+  }
+
+  free
+}
+
+// The holds and reservations that have to wait for a shutdown.
+fn stalled(room: Room, now: Duration) -> List<Tenant> {
+  if room.leavers.is_empty() { return [] }
+
+  var line = room.tenants.filter(tenant => tenant.is_held()), free = free_space(room, now)
+  line.sort_by(tenant => (~tenant.job.priority, tenant.turn))
+  for at, tenant in line {
+    free = free.minus(tenant.job.needs) else return line.split_off(at)
+  }
+
+  []
+}
+
+// Whether a job has a reservation here, in which it could start at once.
+pub fn is_ready_for(id: JobId, room: Room, now: Duration) -> Bool {
+  room.tenants.any(tenant => tenant.is_reservation and tenant.job.id == id)
+    and stalled(room, now).all(tenant => tenant.job.id != id)
+}
+
+// Whether a new job would need no victims, and would fit in `free` after the holds ahead of it.
+fn could_start(job: Job, room: Room, free: Resources) -> Bool {
+  if not room.unpromised.covers(job.needs) { return false }
+  if room.leavers.is_empty() { return true }
+
+  var left = free.minus(job.needs) else return false
+  for tenant in room.tenants {
+    if tenant.is_held() and tenant.job.priority >= job.priority {
+      left = left.minus(tenant.job.needs) else return false
+    }
+  }
+
+  true
+}
+
+data Hold {
+  job: Job,
+  host: MachineId,
+  openings: Set<MachineId>,  // The machines that could start it at once.
+}
+
+pub data Route { from: MachineId, to: MachineId }
+
+// Every stalled hold in the scheduler's views. It's kept up to date a machine at a time, since
+// trying each hold on each machine after each report would make a large run crawl.
+pub type Holds { by_job: Map<JobId, Hold> = Map(), checked_at: Duration = 0s }
+
+pub fn Holds.new() -> Holds { Holds {} }
+
+// This has to follow each change to a machine's view.
+pub fn Holds.update(edit self, views: [Room], machine: MachineId, now: Duration) {
+  room = views[machine]
+  here = stalled(room, now).filter(tenant => not tenant.is_reservation)
+  ids = Set.of(here.map(tenant => tenant.job.id))
+  @by_job.retain((id, hold) => hold.host != machine or ids.has(id))
+
+  free = free_space(room, now)
+  for _, edit hold in @by_job {
+    if hold.host != machine and could_start(hold.job, room, free) {
+      _ = hold.openings.add(machine)
+    } else if not hold.openings.is_empty() {
+      _ = hold.openings.swap_remove(machine)
+    }
+  }
+
+  for tenant in here {
+    if @by_job.get(tenant.job.id)?.host == machine { continue }
+    var openings = Set<MachineId>()
+    for other, view in views {
+      if other != machine and could_start(tenant.job, view, free_space(view, now)) {
+        _ = openings.add(other)
+      }
+    }
+
+    @by_job[tenant.job.id] = Hold { job: tenant.job, host: machine, openings }
+  }
+}
+
+// Takes in the shutdowns whose time has run out since the last call.
+pub fn Holds.catch_up(edit self, views: [Room], now: Duration) {
+  since = replace(edit @checked_at, now)
+  if @by_job.is_empty() or since == now { return }
+  for machine, view in views {
+    if view.leavers.any(leaver => since < leaver.exits_at <= now) { @update(views, machine, now) }
+  }
+}
+
+// The holds that some other machine could start at once.
+pub fn Holds.movable(self) -> List<JobId> {
+  @by_job.filter_map((id, hold) => if hold.openings.is_empty() { none } else { id })
+}
+
+// Where a hold should move, if it can. The tightest fit wins, and then the first in the scenario.
+pub fn Holds.route(self, id: JobId, views: [Room]) -> Route? {
+  hold = try @by_job.get(id)
+  to = try hold.openings.keys()
+    .min_by(machine => (views[machine].unpromised.cpu, views[machine].unpromised.memory, machine))
+  Route { from: hold.host, to }
+}
