@@ -1,13 +1,14 @@
 // Checks a run against the rules in NOTES.md. It keeps its own books, from the scenario and from
 // what the nodes say that they did, and calls none of the program's arithmetic.
 import ./cluster
+import ./holds { Route }
 import ./jobs { Job }
 import ./machine { Eviction }
 import ./model { Model, Offer, Resident }
 import ./placement { Decision, Merit, Obstacle, Plan }
-import ./protocol { Order, Report }
+import ./protocol { Action, Order, Report }
 import ./scenario { Scenario }
-import ./scheduler
+import ./scheduler { Progress }
 
 pub type Place =
   | absent
@@ -18,6 +19,15 @@ pub type Place =
   | stopping(Int, since: Duration)
   | departed(Int)  // It has left that machine, and the scheduler hasn't heard.
   | done
+
+pub data Move {
+  route: Route,
+  order_number: Size,       // That of its reservation.
+  was_ready: Bool? = none,  // What the new machine's answer showed, once that has been heard.
+  has_begun: Bool = false,
+  has_stayed: Bool = false,    // Whether the scheduler has heard that the job started.
+  is_outranked: Bool = false,  // Whether a more important job has been sent to the new machine.
+}
 
 pub data Audit {
   given: Scenario,
@@ -30,6 +40,10 @@ pub data Audit {
   unexplained: List<Int> = [],  // Queued jobs that the scheduler has said nothing about yet.
   warning_due: scheduler.Event? = none,  // What the scheduler has to say next, about a limit.
   have_started: Set<Int> = Set(),
+  // Those that machines really have, as a machine and a job.
+  reservations: Set<(Int, Int)> = Set(),
+  moves: Map<Int, Move> = Map(),
+  latest_news: Duration = 0s,  // When a job or a new report last reached the scheduler.
   latest: Duration = 0s,
 }
 
@@ -49,15 +63,26 @@ fn Audit.jobs_where(self, is_wanted: fn(Job, Place) -> Bool) -> List<Job> {
 }
 
 fn Audit.staying(self, host: Int) -> List<Job> {
-  @jobs_where((_, place) => place is :held(at) | :running(at, _) and at == host)
+  @jobs_where(
+    (job, place) => (place is :held(at) | :running(at, _) and at == host)
+      or @has_reserved(host, job)
+  )
 }
+
+fn Audit.has_reserved(self, host: Int, job: Job) -> Bool { @reservations.has((host, job.id)) }
 
 // What's really on a machine.
 pub fn Audit.actual(self, host: Int) -> Model {
   var found = Model { capacity: @given.machines[host].capacity }
-  for order in @orders[host] {
-    is_latest = @orders[host][order.number + 1..].all(later => later.job != order.job)
+  admissions =
+    @orders[host][..@orders_done[host]].filter(order => order.action is :place | :reserve)
+  for position, order in admissions {
+    is_latest = admissions[position + 1..].all(later => later.job != order.job)
     if not is_latest { continue }
+    if @has_reserved(host, order.job) {
+      found.residents.push(Resident { job: order.job, is_held: true, is_reservation: true })
+    }
+
     match @places[order.job.id] {
       :held(at) if at == host => found.residents.push(Resident { job: order.job, is_held: true })
       :running(at, _) if at == host =>
@@ -92,6 +117,7 @@ pub fn Audit.record(edit self, now: Duration, event: cluster.Event) {
     :arrived(id) => {
       expect now == @given.jobs[id].arrives_at
       @move(id, from: :absent, to: :queued)
+      @latest_news = now
     }
     :at_scheduler(action) => @record_scheduler(now, action)
     :at_machine(host, action) => @record_machine(now, host, action)
@@ -112,6 +138,16 @@ fn Audit.move(edit self, id: Int, from: Place, to: Place) {
 pub fn Audit.end_instant(self) {
   expect @unanswered.is_empty() and @unexplained.is_empty() and @warning_due is none
   for job in @jobs_where((_, place) => place == :queued) { expect not @seems_to_fit(job) }
+  expect @openings(@latest_news).is_empty()
+  for id, move in @moves {
+    expect not move.has_stayed and move.has_begun == (move.was_ready is not none)
+    expect @places[id] != :queued
+  }
+}
+
+// The moves that the scheduler should know to be possible, and hasn't proposed.
+fn Audit.openings(self, now: Duration) -> List<model.Opening> {
+  model.openings(@views, now).filter(opening => not @moves.has(opening.job.id))
 }
 
 // What the job would lack on a machine, as the scheduler should see it, after every eviction.
@@ -142,16 +178,33 @@ pub fn Audit.check_obstacle(self, job: Job, obstacle: Obstacle) {
 
 // The scheduler should believe the newest report, plus the orders that it doesn't yet cover.
 fn Audit.record_report(edit self, now: Duration, host: Int, report: Report) {
-  if report.version <= @versions_heard[host] { return }
+  heard = @versions_heard[host]
+  if report.version <= heard { return }
   @versions_heard[host] = report.version
   @views[host] = Model.reported(report.room)
-  for order in @orders[host][report.orders_done..] {
-    _ = @views[host].admit(order.job, now, id => order.victims.has(id))
+  @latest_news = now
+  for id, edit move in @moves {
+    job = @given.jobs[id].job
+    if host == move.route.to and move.was_ready is none and move.order_number < report.orders_done {
+      move.was_ready = @views[host].is_ready_for(job, now)
+    }
+
+    move.has_stayed = move.has_stayed
+      or @views[host].residents.has(Resident { job, is_held: false })
+      or @views[host].exits.any(exit => exit.0 == job)
+      or report.departures.any(
+        gone => gone.job == id and gone.version > heard and gone.outcome is :finished | :evicted
+      )
   }
+
+  for order in @orders[host][report.orders_done..] { _ = @views[host].obey(order, now) }
 }
 
 fn Audit.record_scheduler(edit self, now: Duration, event: scheduler.Event) {
-  if event is :placed(id, _) | :blocked(id, _) { @unexplained.retain(other => other != id) }
+  if event is :placed(id, _) | :blocked(id, _) | :moving(id, _, :completed) {
+    @unexplained.retain(other => other != id)
+  }
+
   match event {
     :placed(id, decision) => @record_placement(now, @given.jobs[id].job, decision)
     :blocked(id, obstacle) => {
@@ -160,14 +213,83 @@ fn Audit.record_scheduler(edit self, now: Duration, event: scheduler.Event) {
     }
     :late(_, _, _) => panic("no warning was called for")
     :requeued(id, host) => @move(id, from: :departed(host), to: :queued)
+    :moving(id, route, progress) => @record_move(now, @given.jobs[id].job, route, progress)
   }
 }
 
-fn Audit.record_placement(edit self, now: Duration, job: Job, decision: Decision) {
-  // No job that could be placed is passed over for one that ranks behind it.
+// No job that could be placed or moved is passed over for one that ranks behind it.
+fn Audit.check_turn(self, now: Duration, job: Job) {
   for other in @jobs_where((_, place) => place == :queued) {
-    if @rank(other) < @rank(job) { expect not @seems_to_fit(other) }
+    if @rank(other) < @rank(job) { expect not @seems_to_fit(other) and not @moves.has(other.id) }
   }
+
+  for opening in @openings(now) { expect @rank(opening.job) >= @rank(job) }
+}
+
+// Returns whether the order should work, as far as the scheduler knows.
+fn Audit.add_order(
+  edit self,
+  now: Duration,
+  host: Int,
+  action: Action,
+  job: Job,
+  victims: [Size] = [],
+) -> Bool {
+  order = Order { number: @orders[host].size, job, victims: copy victims, action }
+  @orders[host].push(order)
+  for id, edit move in @moves {
+    if move.route.to == host
+        and action is :place | :reserve
+        and @given.jobs[id].job.priority < job.priority {
+      move.is_outranked = true
+    }
+  }
+
+  @views[host].obey(order, now)
+}
+
+fn Audit.record_move(edit self, now: Duration, job: Job, route: Route, progress: Progress) {
+  if progress == :proposed {
+    @check_turn(now, job)
+    expect @openings(now).has(model.Opening { job, from: route.from, to: route.to })
+    @moves[job.id] = Move { route, order_number: @orders[route.to].size }
+  }
+
+  move = @moves.get(job.id) else panic("the move was never proposed")
+  expect move.route == route
+  is_ready = @views[route.to].is_ready_for(job, now)
+  if progress != :left { expect move.has_stayed == (progress == :stayed) }
+  match progress {
+    :proposed => expect @add_order(now, route.to, :reserve, job)
+    :begun => {
+      expect move.was_ready == true and is_ready and not move.has_begun
+      @moves[job.id] = Move { ..move, has_begun: true }
+      _ = @add_order(now, route.from, :withdraw, job)
+    }
+    :left => @move(job.id, from: :departed(route.from), to: :queued)
+    :completed => {
+      @check_turn(now, job)
+      @move(job.id, from: :queued, to: :ordered(route.to))
+      expect is_ready and @add_order(now, route.to, :move_in, job)
+    }
+    :abandoned => expect move.was_ready is some(was_ready)
+      and not (was_ready and is_ready)
+      and not move.has_begun
+    :stayed => expect @have_started.has(job.id)
+    // Once a job has been told to give up its hold, only a more important one can cost it the new
+    // space.
+    :displaced => expect @places[job.id] == :queued
+      and not is_ready
+      and (move.is_outranked or not move.has_begun)
+  }
+
+  if progress is :abandoned | :stayed | :displaced { _ = @add_order(now, route.to, :release, job) }
+  if progress is :abandoned | :stayed | :displaced | :completed { _ = @moves.swap_remove(job.id) }
+}
+
+fn Audit.record_placement(edit self, now: Duration, job: Job, decision: Decision) {
+  @check_turn(now, job)
+  expect not @moves.has(job.id)
 
   Offer { host, victims, wait, .. } = @check_choice(now, job, decision, @views)
   if @due(job.id) is some(due) and now + wait > due {
@@ -175,8 +297,7 @@ fn Audit.record_placement(edit self, now: Duration, job: Job, decision: Decision
   }
 
   @move(job.id, from: :queued, to: :ordered(host))
-  @orders[host].push(Order { number: @orders[host].size, job, victims })
-  expect @views[host].admit(job, now, id => victims.has(id)) is not none
+  expect @add_order(now, host, :place, job, victims)
 }
 
 // The job's due time, for as long as that has a say in where it goes.
@@ -213,7 +334,7 @@ fn Audit.check_choice(
 // Checks a decision against the real machines, and not against what the scheduler has heard. That's
 // only fair on a network that never loses or delays a message.
 pub fn Audit.check_against_truth(self, now: Duration, event: scheduler.Event) {
-  if event is :requeued(_, _) { return }
+  if event is not :placed(_, _) | :blocked(_, _) | :moving(_, _, :proposed) { return }
 
   // No job that has left a machine is missing from the queue.
   expect @places.all(place => place is not :departed(_))
@@ -221,7 +342,7 @@ pub fn Audit.check_against_truth(self, now: Duration, event: scheduler.Event) {
   machines = @hosts().map(host => {
     var truth = @actual(host)
     for order in @orders[host][@orders_done[host]..] {
-      expect truth.admit(order.job, now, id => order.victims.has(id)) is not none
+      expect truth.obey(order, now) or order.action is :withdraw | :release
     }
 
     truth
@@ -231,6 +352,9 @@ pub fn Audit.check_against_truth(self, now: Duration, event: scheduler.Event) {
     _ = @check_choice(now, @given.jobs[id].job, decision, machines)
   } else if event is :blocked(id, _) {
     expect model.offers(machines, @given.jobs[id].job, now).is_empty()
+  } else if event is :moving(id, route, _) {
+    opening = model.Opening { job: @given.jobs[id].job, from: route.from, to: route.to }
+    expect model.openings(machines, now).has(opening)
   }
 }
 
@@ -289,9 +413,27 @@ fn Audit.record_machine(edit self, now: Duration, host: Int, event: machine.Even
       @places[id] = :done
     }
     :refused(id) => @record_refusal(host, id)
-    :move_step(_, _, _) => panic("the scheduler makes no moves")
+    :move_step(id, action, is_done) => @record_move_step(host, id, action, is_done)
     :holding(id) => expect @places[id] == :held(host)
     :spared(id, _) => expect @staying(host).has(@given.jobs[id].job)
+  }
+}
+
+fn Audit.record_move_step(edit self, host: Int, id: Int, action: Action, is_done: Bool) {
+  order = @answer_order(host, id)
+  expect order.action == action and @unanswered.is_empty()
+  match action {
+    :reserve => {
+      expect not @staying(host).has(order.job)
+      expect is_done == (@excess(host, @staying(host) + [order.job]) == (0, 0))
+      if is_done { _ = @reservations.add((host, id)) }
+    }
+    :withdraw => {
+      expect is_done == (@places[id] == :held(host))
+      if is_done { @places[id] = :departed(host) }
+    }
+    :release => expect is_done == @reservations.swap_remove((host, id))
+    :place | :move_in => panic("an order that carries a job is admitted or refused")
   }
 }
 
@@ -299,8 +441,13 @@ fn Audit.record_eviction(edit self, now: Duration, host: Int, eviction: Eviction
   victim = @given.jobs[eviction.victim].job
   expect victim.priority < @given.jobs[eviction.urgent].job.priority
   expect @staying(host).has(victim)
-  expect eviction.was_held == (@places[victim.id] == :held(host))
-  @places[victim.id] = if eviction.was_held { :departed(host) } else { :stopping(host, now) }
+  if @reservations.swap_remove((host, victim.id)) {
+    expect eviction.was_held
+  } else {
+    expect eviction.was_held == (@places[victim.id] == :held(host))
+    @places[victim.id] = if eviction.was_held { :departed(host) } else { :stopping(host, now) }
+  }
+
   @unanswered.push(eviction)
 }
 
@@ -310,13 +457,19 @@ fn Audit.record_refusal(edit self, host: Int, id: Int) {
   @move(id, from: :ordered(host), to: :departed(host))
   protected = @staying(host)
     .filter(other => other.priority >= order.job.priority or not order.victims.has(other.id))
-  expect @excess(host, protected + [order.job]) != (0, 0)
+  if order.action == :move_in {
+    expect not @has_reserved(host, order.job)
+  } else {
+    expect order.action == :place and @excess(host, protected + [order.job]) != (0, 0)
+  }
+
   expect @unanswered.is_empty()
 }
 
 fn Audit.record_admission(edit self, host: Int, id: Int) {
   order = @answer_order(host, id)
   @move(id, from: :ordered(host), to: :held(host))
+  expect order.action == if @reservations.swap_remove((host, id)) { Action.move_in } else { :place }
   expect @excess(host, @staying(host)) == (0, 0)
 
   // No victim could have stayed, and the explanation says by how much.
@@ -336,13 +489,16 @@ fn Audit.record_start(edit self, now: Duration, host: Int, id: Int) {
   // All that's using the machine fits, and so does every more important hold on top of it.
   using = @jobs_where((_, place) => place is :running(at, _) | :stopping(at, _) and at == host)
   priority = @given.jobs[id].job.priority
-  holds = @jobs_where((job, place) => place == :held(host) and job.priority > priority)
+  holds = @jobs_where(
+    (job, place) => (place == :held(host) or @has_reserved(host, job)) and job.priority > priority
+  )
   expect @excess(host, using + holds) == (0, 0)
 }
 
 // Checks a run that has settled. Returns the jobs that are left waiting.
 pub fn Audit.close(self) -> List<Job> {
   @end_instant()
+  expect @moves.is_empty() and @reservations.is_empty()
   expect @places.all(place => place is :queued | :running(_, _) | :done)
   expect @jobs_where((job, place) => place is :running(_, _) and job.run_time is not none)
     .is_empty()

@@ -45,7 +45,10 @@ test "on a perfect network, the scheduler never acts on old news" (
   var books = Audit.new(given)
   cluster.run(end_of_time, (now, event) => {
     if event is :at_scheduler(action) { books.check_against_truth(now, action) }
-    expect event is not :at_machine(_, :refused(_) | :spared(_, _))
+    expect event is not :at_machine(
+      _,
+      :refused(_) | :spared(_, _) | :move_step(_, :reserve | :withdraw, false),
+    )
     books.record(now, event)
   })
 }
@@ -60,6 +63,8 @@ test "the audited runs reach the rare cases" {
   actions = events.filter_map(event => if event is :at_machine(_, action) { action } else { none })
   expect actions.any(action => action is :spared(_, _))
   expect actions.any(action => action is :refused(_))
+  expect actions.any(action => action is :move_step(_, :reserve, false))
+  expect actions.any(action => action is :move_step(_, :withdraw, false))
   expect actions.any(action => action is :evicted(eviction) and eviction.was_held)
   expect actions.any(action => action is :evicted(eviction) and not eviction.was_held)
 
@@ -74,6 +79,10 @@ test "the audited runs reach the rare cases" {
   expect decisions.any(made => made.passed_over() is some(usual) and not usual.victims.is_empty())
   expect events.any(event => event is :at_scheduler(:late(_, _, some(_))))
   expect events.any(event => event is :at_scheduler(:late(_, _, none)))
+  for progress in scheduler.Progress.all {
+    expect events.any(event => event is :at_scheduler(:moving(_, _, step)) and step == progress)
+  }
+
   for merit in Merit.all {
     expect decisions.any(
       made => made.runner_up is some(other) and made.plan.merit_over(other) == merit

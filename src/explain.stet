@@ -1,12 +1,13 @@
 // Puts a run's events into words.
 import time
 import ./cluster
+import ./holds { Route }
 import ./jobs { JobId, Resources }
 import ./machine { Eviction }
 import ./placement { Decision, Obstacle, Plan }
 import ./protocol { Action }
 import ./scenario { Scenario }
-import ./scheduler
+import ./scheduler { Progress }
 
 // One line of the timeline, or none for an event that the next ones make plain.
 pub fn timeline_line(given: Scenario, now: Duration, event: cluster.Event) -> Text? {
@@ -15,7 +16,7 @@ pub fn timeline_line(given: Scenario, now: Duration, event: cluster.Event) -> Te
     :at_scheduler(step) => "scheduler {scheduler_action(given, step)}"
     :at_machine(host, step) => "{given.machines[host].name} {try machine_action(given, step)}"
     :orders_lost(host, ids) =>
-      "network loses {given.machines[host].name}'s order for {names(given, ids)}"
+      "network loses {given.machines[host].name}'s order for {names(given, Set.of(ids).keys())}"
     :report_lost(host) => "network loses a report from {given.machines[host].name}"
     :report_delivered(_, _) => return none
   }
@@ -33,6 +34,23 @@ fn scheduler_action(given: Scenario, event: scheduler.Event) -> Text {
     }
     :requeued(id, host) =>
       "hears that {given.jobs[id].name} is off {given.machines[host].name}, and queues it again"
+    :moving(id, route, progress) => moving(given, id, route, progress)
+  }
+}
+
+fn moving(given: Scenario, id: JobId, route: Route, progress: Progress) -> Text {
+  name = given.jobs[id].name
+  from = given.machines[route.from].name
+  to = given.machines[route.to].name
+  match progress {
+    :proposed => "asks {to} to reserve space for {name}, which could start there at once"
+    :abandoned => "won't move {name} from {from} to {to}: the space there has gone"
+    :begun => "moves {name} from {from} to {to}"
+    :stayed => "calls off the move of {name} to {to}: it has started on {from}"
+    :left => "hears that {name} is off {from}"
+    :displaced =>
+      "calls off the move of {name} to {to}: the space there has gone, so it's placed afresh"
+    :completed => "sends {name} to {to}, where its space is reserved"
   }
 }
 

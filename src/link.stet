@@ -1,6 +1,6 @@
 // The scheduler's side of its conversation with one machine.
 import ./jobs { Job, JobId }
-import ./protocol { Departure, Dispatch, Order, Report }
+import ./protocol { Action, Departure, Dispatch, Order, Report }
 
 pub type Link {
   pub readonly unconfirmed: List<Order> = [],
@@ -26,11 +26,19 @@ pub spec fn Link.adds_to(self, before: Link) -> Bool {
     and @version_seen == before.version_seen
 }
 
-pub fn Link.add_order(edit self, job: Job, take victims: List<JobId>, now: Duration) -> Order {
-  claim result.job == job and @unconfirmed == old @unconfirmed + [result]
+pub fn Link.add_order(
+  edit self,
+  action: Action,
+  job: Job,
+  take victims: List<JobId>,
+  now: Duration,
+) -> Order {
+  claim result.action == action
+    and result.job == job
+    and @unconfirmed == old @unconfirmed + [result]
   claim @adds_to(old self) and @send_at == now
 
-  order = Order { number: @orders_made, job, victims }
+  order = Order { number: @orders_made, job, victims, action }
   @orders_made += 1
   @unconfirmed.push(order)
   @send_at = now

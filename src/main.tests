@@ -249,3 +249,24 @@ test "a job that has started is placed like any other" with scenarios {
       """,
   )
 }
+
+test "a hold moves to a machine that has emptied, ahead of a less important job" with scenarios {
+  input = """
+    machine a cpu=4 memory=4
+    machine b cpu=4 memory=4
+    job keeper cpu=4 memory=4 priority=95 runs=1m
+    job slow cpu=4 memory=4 priority=5 shutdown=1h
+    job pay cpu=4 memory=4 priority=90 at=10s
+    job filler cpu=4 memory=4 priority=5 at=20s
+    """
+  check_waits(
+    input,
+    "",
+    """
+      keeper a 0.000s 0 -
+      slow b 0.000s 1 -
+      pay a 50.000s 0 -
+      filler b 3590.000s 0 -
+      """,
+  )
+}

@@ -1,6 +1,7 @@
 // A slow, plain machine, written from NOTES.md. It calls none of the program's arithmetic, and it
 // finds how long a job waits by playing the exits forward.
 import ./jobs { Job, JobId, Resources }
+import ./protocol { Order }
 import ./room { Room }
 
 pub data Resident { job: Job, is_held: Bool, is_reservation: Bool = false }
@@ -104,6 +105,37 @@ pub fn Model.admit(
 
   @start_holds()
   gone
+}
+
+// Carries out an order. Returns false if it can't.
+pub fn Model.obey(edit self, order: Order, now: Duration) -> Bool {
+  job = order.job
+  reservation = Resident { job, is_held: true, is_reservation: true }
+  match order.action {
+    :place => return @admit(job, now, id => order.victims.has(id)) is not none
+    :reserve => {
+      if not @fits(@jobs_where(_ => true) + [job]) { return false }
+      @residents.push(reservation)
+    }
+    :move_in => {
+      at = @residents.find(reservation) else return false
+      @residents[at].is_reservation = false
+    }
+    :withdraw | :release => {
+      at = @residents.find(Resident { ..reservation, is_reservation: order.action == :release })
+        else return false
+      _ = @residents.remove(at)
+    }
+  }
+
+  @start_holds()
+  true
+}
+
+// Whether a job has space reserved, in which it could start now.
+pub fn Model.is_ready_for(self, job: Job, now: Duration) -> Bool {
+  @residents.has(Resident { job, is_held: true, is_reservation: true })
+    and @start_time(job, now) == now
 }
 
 // What it would take to put a job on one machine.

@@ -234,8 +234,8 @@ fn earliest_plan(
 }
 
 fn longest_wait(room: Room, job: Job, evicted: [Tenant], now: Duration) -> Duration {
-  // With nobody leaving yet, nothing is held, and the job needs the space of all of its victims.
-  if room.leavers.is_empty() {
+  // With nobody leaving yet and no space held, the job needs the space of all of its victims.
+  if room.leavers.is_empty() and room.idle == room.unpromised {
     return evicted.map(victim => victim.time_to_leave()).max() else 0s
   }
 

@@ -1,10 +1,13 @@
 // The rules that the scheduler follows. It plans against its own view of each machine, which is
 // that machine's latest report with the orders that are still on their way played on top. So space
 // counts as taken from the moment that it's ordered, however often the order is lost.
+part moves
+
+import ./holds { Holds, Route, is_ready_for }
 import ./jobs { Job, JobId, Resources }
 import ./link { Link }
 import ./placement { Decision, Obstacle }
-import ./protocol { Dispatch, MachineId, Order, Report, orders_for, returns_of }
+import ./protocol { Action, Departure, Dispatch, MachineId, Order, Report, orders_for, returns_of }
 import ./room { Room }
 
 pub type Event =
@@ -12,6 +15,7 @@ pub type Event =
   | blocked(JobId, Obstacle)
   | late(JobId, due: Duration, starts_at: Duration?)  // This follows either of those.
   | requeued(JobId, MachineId)
+  | moving(JobId, Route, Progress)
 
 data Waiting {
   job: Job,
@@ -39,6 +43,9 @@ pub type Scheduler {
   queue: List<Waiting> = [],    // This is sorted by rank.
   freed: List<MachineId> = [],  // The views that have lost a tenant since the queue was served.
   has_newcomers: Bool = false,  // Whether a job has joined the queue since then.
+  serve_at: Duration? = none,   // This is set while there's news that it hasn't acted on.
+  holds: Holds = Holds.new(),
+  pub readonly moves: Map<JobId, Move> = Map(),
   retry_after: Duration,
 }
   claim every id, waiting in @submitted { waiting.job.id == id }
@@ -121,17 +128,49 @@ pub fn Scheduler.receive(
         == copies_in(old @queue, id) + returns_of(id, before.unheard(report.departures[..at]))
     }
 
-    if departure.version > already_seen and departure.outcome != :finished {
-      if departure.outcome == :evicted { @drop_limit(departure.job) }
-      @enqueue(departure.job)
-      events.push(:requeued(departure.job, machine))
-    }
+    if departure.version > already_seen { @hear_departure(machine, departure, edit events) }
   }
+
+  @follow_moves(machine, report, now)
 
   var view = report.room
   for order in @links[machine].unconfirmed { foresee(edit view, order, now) }
   if has_lost_a_tenant(@views[machine], view) { @freed.push_unique(machine) }
   @views[machine] = view
+  @holds.update(@views, machine, now)
+  @serve_at = now
+}
+
+fn Scheduler.hear_departure(
+  edit self,
+  machine: MachineId,
+  departure: Departure,
+  edit events: List<Event>,
+) {
+  claim every id: JobId {
+    copies_in(@queue, id) == copies_in(old @queue, id) + returns_of(id, [departure])
+  }
+
+  claim @links == old @links
+
+  id = departure.job
+  if departure.outcome is :finished | :evicted { @note_start(id) }
+  if departure.outcome == :finished { return }
+
+  @enqueue(id)
+  if edit @moves.get(id) is some(move) and move.stage != :has_started {
+    move.stage = :has_left
+    events.push(:moving(id, move.route, :left))
+  } else {
+    events.push(:requeued(id, machine))
+  }
+}
+
+// A job that has run has no more use for its limit, or for a move.
+fn Scheduler.note_start(edit self, id: JobId) {
+  edit waiting = @submitted.get(id) else panic("machines only report jobs that were submitted")
+  waiting.due = none
+  if edit @moves.get(id) is some(move) { move.stage = :has_started }
 }
 
 fn has_lost_a_tenant(before: Room, after: Room) -> Bool {
@@ -139,7 +178,7 @@ fn has_lost_a_tenant(before: Room, after: Room) -> Bool {
   before.tenants.any(tenant => not remaining.has(tenant.job.id))
 }
 
-// Places every job that can be placed, and returns the messages to send.
+// Places or moves the jobs that it can, and returns the messages to send.
 pub fn Scheduler.step(
   edit self,
   now: Duration,
@@ -155,7 +194,7 @@ pub fn Scheduler.step(
   // Each message has all of its own machine's unconfirmed orders.
   claim every sent in result { sent.0 < @links.size and @links[sent.0].is_stated_by(sent.1) }
 
-  @serve_queue(now, edit events)
+  @serve(now, edit events)
 
   var outgoing = List<(MachineId, Dispatch)>()
   for machine, edit link in @links {
@@ -166,7 +205,9 @@ pub fn Scheduler.step(
 }
 
 // When `step` next has to be called, if no report or job comes first.
-pub fn Scheduler.wakes_at(self) -> Duration? { @links.filter_map(link => link.send_at).min() }
+pub fn Scheduler.wakes_at(self) -> Duration? {
+  @serve_at else @links.filter_map(link => link.send_at).min()
+}
 
 // The jobs that have no machine, with the most important first.
 pub fn Scheduler.queued(self) -> List<Job> { @queue.map(waiting => waiting.job) }
@@ -176,11 +217,6 @@ pub fn Scheduler.unconfirmed(self, machine: MachineId) -> [Order] { @links[machi
 
 pub fn Scheduler.version_seen(self, machine: MachineId) -> Size { @links[machine].version_seen }
 
-fn Scheduler.drop_limit(edit self, id: JobId) {
-  edit waiting = @submitted.get(id) else panic("machines only report jobs that were submitted")
-  waiting.due = none
-}
-
 fn Scheduler.enqueue(edit self, id: JobId) {
   claim every other: JobId {
     copies_in(@queue, other) == copies_in(old @queue, other) + Int(other == id)
@@ -188,37 +224,53 @@ fn Scheduler.enqueue(edit self, id: JobId) {
 
   claim @links == old @links
 
-  waiting = @submitted.get(id) else panic("machines only report jobs that were submitted")
+  waiting = @known(id)
   @queue.insert(@queue.partition_point(other => other.rank() < waiting.rank()), waiting)
   @has_newcomers = true
 }
 
-// One pass is enough, because placing a job can only free space for less important ones, and they
-// come later in the queue.
-fn Scheduler.serve_queue(edit self, now: Duration, edit events: List<Event>) {
-  claim only_add_orders(@links, old @links)
-  claim every id: JobId {
-    @times_queued(id) + on_order(@links, id)
-      == (old self).times_queued(id) + on_order(old @links, id)
+// Whether jobs have only left the queue by orders that carry them, and no order was dropped.
+spec fn Scheduler.only_orders_from(self, before: Scheduler) -> Bool {
+  only_add_orders(@links, before.links) and every id: JobId {
+    @times_queued(id) + on_order(@links, id) == before.times_queued(id) + on_order(before.links, id)
+  }
+}
+
+// Serves the queued jobs and the holds that could move, in one order.
+fn Scheduler.serve(edit self, now: Duration, edit events: List<Event>) {
+  claim @only_orders_from(old self)
+
+  if @serve_at.take() is none and not @has_newcomers { return }
+  @holds.catch_up(@views, now)
+  for id in @moves.keys() {
+    invariant @only_orders_from(old self)
+
+    @advance_move(id, now, edit events)
   }
 
-  if @freed.is_empty() and not @has_newcomers { return }
-
   var from = 0
-  while @next_to_try(from) is some(at) {
-    waiting = @queue[at]
-    job = waiting.job
-    if waiting.decide(@views, now) is some(decision) {
-      _ = @queue.remove(at)
-      @place(job, decision.plan, now)
-      events.push(:placed(job.id, decision))
-      waiting.warn_if_late(now + decision.plan.wait, edit events)
-      from = at
+  loop {
+    invariant @only_orders_from(old self)
+
+    next = @next_to_try(from)
+    if @next_to_move() is some(held)
+        and (next.map(at => held.rank() < @queue[at].rank()) else true) {
+      @propose_move(held.job, now, edit events)
+
+      // The rest wait for another step in this instant. If messages take no time, the answer is
+      // back by then, and nobody is evicted for want of the space that this job is about to give
+      // up.
+      @serve_at = now
+      return
+    }
+
+    at = next else break
+    id = @queue[at].job.id
+    if not @moves.has(id) {
+      // Placing a job can only free space for the queued jobs that come after it.
+      from = if @try_to_place(at, now, edit events) { at } else { at + 1 }
     } else {
-      @queue[at].is_blocked = true
-      events.push(:blocked(job.id, placement.obstacle(@views, job)))
-      waiting.warn_if_late(none, edit events)
-      from = at + 1
+      from = if @finish_move(at, now, edit events) { at } else { 0 }
     }
   }
 
@@ -226,8 +278,35 @@ fn Scheduler.serve_queue(edit self, now: Duration, edit events: List<Event>) {
   @has_newcomers = false
 }
 
+// Returns false if the job stays in the queue.
+fn Scheduler.try_to_place(edit self, at: Int, now: Duration, edit events: List<Event>) -> Bool {
+  claim @only_orders_from(old self)
+
+  waiting = @queue[at]
+  job = waiting.job
+  decision = waiting.decide(@views, now) else {
+    @queue[at].is_blocked = true
+    events.push(:blocked(job.id, placement.obstacle(@views, job)))
+    waiting.warn_if_late(none, edit events)
+    return false
+  }
+
+  plan = decision.plan
+  _ = @queue.remove(at)
+  @order(plan.machine, :place, job, plan.victims.map(victim => victim.job.id), now)
+  events.push(:placed(job.id, decision))
+  waiting.warn_if_late(now + plan.wait, edit events)
+  true
+}
+
+fn Scheduler.known(self, id: JobId) -> Waiting {
+  @submitted.get(id) else panic("machines only report jobs that were submitted")
+}
+
 // The position of the next job that's new to the queue, or that a freed machine could now take.
 fn Scheduler.next_to_try(self, from: Int) -> Int? {
+  if @freed.is_empty() and not @has_newcomers { return none }
+
   // The space within reach only shrinks down the queue, so what one job could reach rules out most
   // of those behind it, without a look at any machine's tenants.
   var reach = @freed.map(machine => @views[machine].capacity)
@@ -244,22 +323,38 @@ fn Scheduler.next_to_try(self, from: Int) -> Int? {
   none
 }
 
-fn Scheduler.place(edit self, job: Job, plan: placement.Plan, now: Duration) {
+fn Scheduler.order(
+  edit self,
+  machine: MachineId,
+  action: Action,
+  job: Job,
+  take victims: List<JobId>,
+  now: Duration,
+) {
   claim only_add_orders(@links, old @links)
   claim every id: JobId {
-    on_order(@links, id) == on_order(old @links, id) + Int(job.id == id)
+    on_order(@links, id)
+      == on_order(old @links, id) + Int(action is :place | :move_in and job.id == id)
   }
 
   claim @queue == old @queue
 
-  order = @links[plan.machine].add_order(job, plan.victims.map(victim => victim.job.id), now)
-  foresee(edit @views[plan.machine], order, now)
-  if not plan.victims.is_empty() { @freed.push_unique(plan.machine) }
+  if action is :withdraw | :release or not victims.is_empty() { @freed.push_unique(machine) }
+  order = @links[machine].add_order(action, job, victims, now)
+  foresee(edit @views[machine], order, now)
+  @holds.update(@views, machine, now)
 }
 
-// Does to a view what the machine will do with the order. If that's to refuse it, the job comes
+// Does to a view what the machine will do with the order. If that's to refuse the job, it comes
 // back to the queue when the machine says so.
 fn foresee(edit view: Room, order: Order, now: Duration) {
-  _ = view.admit(order.job, order.victims, now)
+  _ = match order.action {
+    :place => view.admit(order.job, order.victims, now) is not none
+    :reserve => view.reserve(order.job)
+    :withdraw => view.give_up(order.job.id, is_reservation: false)
+    :move_in => view.move_in(order.job.id)
+    :release => view.give_up(order.job.id, is_reservation: true)
+  }
+
   while view.start_next(now) is not none {}
 }

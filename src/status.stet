@@ -18,9 +18,10 @@ pub type Wait =
   | report_missing(MachineId)
 
 pub data Hold {
-  leavers: List<JobId>,  // The victims that exit before it can start.
-  clear_at: Duration,    // When the last of them exits.
-  ahead: List<JobId>,    // The holds that start first.
+  leavers: List<JobId>,      // The victims that exit before it can start.
+  clear_at: Duration?,       // When the last of them exits, if there are any.
+  ahead: List<JobId>,        // The holds that start first.
+  movers: List<JobId> = [],  // Those of them that are still reservations.
 }
 
 // Returns each job's status, by id. Panics if a job is in two places or in none.
@@ -50,6 +51,7 @@ pub fn of_jobs(given: Scenario, cluster: Cluster) -> List<Status> {
 
 fn add_on_machine(host: MachineId, room: Room, edit found: List<(JobId, Status)>) {
   for tenant in room.tenants {
+    if tenant.is_reservation { continue }
     found.push(
       (
         tenant.job.id,
@@ -65,21 +67,29 @@ fn add_on_machine(host: MachineId, room: Room, edit found: List<(JobId, Status)>
 
 fn hold(room: Room, tenant: Tenant) -> Hold {
   ahead = room.tenants.filter(other => other.is_held() and other.starts_before(tenant))
-  clear_at = freed_at(room.lacks(tenant.job, ahead), room.leavers)
-    else panic("a hold only waits for victims")
+  movers = ahead.filter(other => other.is_reservation).map(other => other.job.id)
+  missing = room.lacks(tenant.job, ahead)
+  clear_at = if missing.cpu == 0 and missing.memory == 0 {
+    none
+  } else {
+    freed_at(missing, room.leavers)
+  }
+
+  if clear_at is none and movers.is_empty() { panic("a hold only waits for victims or for a move") }
   Hold {
     leavers: room.leavers
-      .filter(leaver => leaver.exits_at <= clear_at)
+      .filter(leaver => clear_at is some(time) and leaver.exits_at <= time)
       .map(leaver => leaver.job.id),
     clear_at,
     ahead: ahead.map(other => other.job.id),
+    movers,
   }
 }
 
 fn add_in_transit(host: MachineId, cluster: Cluster, edit found: List<(JobId, Status)>) {
   node = cluster.machines[host]
   for order in cluster.scheduler.unconfirmed(host) {
-    if order.number >= node.orders_done {
+    if order.carries_job() and order.number >= node.orders_done {
       found.push((order.job.id, :waiting(:order_missing(host))))
     }
   }

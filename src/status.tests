@@ -6,12 +6,16 @@ import ./samples { crowded_scenario }
 
 fn check_hold(reason: Hold, job: Job, actual: Model, now: Duration) {
   starts_at = actual.start_time(job, now)
-  expect reason.clear_at == starts_at and starts_at > now
+  expect reason.clear_at == if starts_at > now { starts_at } else { none }
   expect reason.leavers.sorted()
     == actual.exits.filter(exit => exit.1 <= starts_at).map(exit => exit.0.id).sorted()
 
   line = actual.line().map(other => other.id)
   expect line.find(job.id) is some(at) and reason.ahead.sorted() == line[..at].sorted()
+
+  reserved = actual.residents.filter(other => other.is_reservation).map(other => other.job.id)
+  expect reason.movers.sorted() == reason.ahead.filter(id => reserved.has(id)).sorted()
+  expect starts_at > now or not reason.movers.is_empty()
 }
 
 // Stops a run partway, checks each status against the audit's books, and returns them.
@@ -59,6 +63,7 @@ test "the stopped runs reach every reason for waiting" {
   expect seen.any(standing => standing is :waiting(:held(_, _)))
   expect seen.any(standing => standing is :waiting(:held(_, reason)) and reason.ahead.size > 1)
   expect seen.any(standing => standing is :waiting(:held(_, reason)) and reason.leavers.size > 1)
+  expect seen.any(standing => standing is :waiting(:held(_, reason)) and reason.clear_at is none)
   expect seen.any(standing => standing is :waiting(:shutting_down(_, _)))
   expect seen.any(standing => standing is :waiting(:report_missing(_)))
 }

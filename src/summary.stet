@@ -80,5 +80,14 @@ fn reason(given: Scenario, id: Int, wait: Wait) -> Text {
 
 fn holdup(given: Scenario, hold: Hold) -> Text {
   behind = if hold.ahead.is_empty() { "" } else { "behind {names(given, hold.ahead)}, " }
-  "{behind}and waits for {names(given, hold.leavers)} to shut down, by {clock(hold.clear_at)}"
+  var causes = List<Text>()
+  if hold.clear_at is some(time) {
+    causes.push("{names(given, hold.leavers)} to shut down, by {clock(time)}")
+  }
+
+  if not hold.movers.is_empty() {
+    causes.push("the move of {names(given, hold.movers)} to end")
+  }
+
+  "{behind}and waits for {causes.join(", and for ")}"
 }
