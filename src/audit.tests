@@ -40,6 +40,7 @@ pub data Audit {
   unexplained: List<Int> = [],  // Queued jobs that the scheduler has said nothing about yet.
   warning_due: scheduler.Event? = none,  // What the scheduler has to say next, about a limit.
   have_started: Set<Int> = Set(),
+  ran_since_queued: Set<Int> = Set(),
   // Those that machines really have, as a machine and a job.
   reservations: Set<(Int, Int)> = Set(),
   moves: Map<Int, Move> = Map(),
@@ -131,7 +132,10 @@ pub fn Audit.record(edit self, now: Duration, event: cluster.Event) {
 fn Audit.move(edit self, id: Int, from: Place, to: Place) {
   expect @places[id] == from
   @places[id] = to
-  if to == :queued { @unexplained.push(id) }
+  if to == :queued {
+    @unexplained.push(id)
+    _ = @ran_since_queued.swap_remove(id)
+  }
 }
 
 // The scheduler acts as soon as it could know of room, and says why if it finds none.
@@ -485,6 +489,7 @@ fn Audit.record_start(edit self, now: Duration, host: Int, id: Int) {
   expect @places[id] == :held(host)
   @places[id] = :running(host, now)
   _ = @have_started.add(id)
+  _ = @ran_since_queued.add(id)
 
   // All that's using the machine fits, and so does every more important hold on top of it.
   using = @jobs_where((_, place) => place is :running(at, _) | :stopping(at, _) and at == host)

@@ -1,3 +1,4 @@
+import ./holds { Route }
 import ./jobs { Tenant }
 import ./placement { Limit, NearMiss }
 import ./samples { space }
@@ -94,6 +95,24 @@ test "each line names its own machine and job" {
   for (event, sentence) in lines {
     expect timeline_line(sample(), 1.5s, event) == "    1.500s  {sentence}"
   }
+}
+
+test "each step of a move is shown" {
+  steps: List<(Progress, Text)> = [
+    (:proposed, "asks m to reserve space for j3, which could start there at once"),
+    (:abandoned, "won't move j3 from n to m: the space there has gone"),
+    (:begun, "moves j3 from n to m"),
+    (:stayed, "calls off the move of j3 to m: it has started on n"),
+    (:left, "hears that j3 is off n"),
+    (:displaced, "calls off the move of j3 to m: the space there has gone, so it's placed afresh"),
+    (:completed, "sends j3 to m, where its space is reserved"),
+  ]
+  for (step, sentence) in steps {
+    expect scheduler_action(sample(), :moving(3, Route { from: 1, to: 0 }, step)) == sentence
+  }
+
+  expect timeline_line(sample(), 0s, :orders_lost(0, [3, 3]))
+    == "    0.000s  network loses m's order for j3"
 }
 
 expect names(sample(), [0, 1, 2]) == "j0, j1 and j2"

@@ -1,6 +1,7 @@
 // Finds where each job stands, and what each waiting job is waiting for. Unlike any one node, this
 // looks at the whole cluster, so it can tell when a message is the only thing missing.
 import ./cluster { Cluster }
+import ./holds { Route, is_ready_for }
 import ./jobs { JobId, Tenant }
 import ./placement { Obstacle }
 import ./protocol { MachineId }
@@ -16,6 +17,19 @@ pub type Wait =
   | held(MachineId, Hold)
   | shutting_down(MachineId, exits_at: Duration)
   | report_missing(MachineId)
+  | moving(Wait, Moving)  // Where it stands on its old machine, and how far the move has got.
+
+// The message that a move waits for.
+pub type Awaited =
+  | reservation  // The scheduler hasn't had the new machine's answer.
+  | withdrawal   // The old machine hasn't had the order to give the job up.
+  | departure    // The scheduler hasn't heard that it has.
+
+pub data Moving {
+  route: Route,
+  awaited: Awaited,
+  is_outranked: Bool = false,  // A more important job has taken the new space since it set out.
+}
 
 pub data Hold {
   leavers: List<JobId>,      // The victims that exit before it can start.
@@ -46,7 +60,30 @@ pub fn of_jobs(given: Scenario, cluster: Cluster) -> List<Status> {
     panic("a job is in two places, or in none")
   }
 
-  found.map(entry => entry.1)
+  found.map(((id, standing)) => {
+    if standing is :waiting(wait) and moving(id, wait, cluster) is some(move) {
+      :waiting(:moving(wait, move))
+    } else {
+      standing
+    }
+  })
+}
+
+// A job that has started on its old machine isn't moving, even if the scheduler doesn't know it
+// yet.
+fn moving(id: JobId, wait: Wait, cluster: Cluster) -> Moving? {
+  move = try cluster.scheduler.moves.get(id)
+  route = move.route
+  departure = cluster.machines[route.from].departures.last_where(gone => gone.job == id)
+  is_off = wait is :report_missing(_)
+  if wait is :shutting_down(_, _) or (is_off and departure?.outcome == :evicted) { return none }
+  if move.stage is :reserving(_) { return Moving { route, awaited: :reservation } }
+
+  Moving {
+    route,
+    awaited: if is_off { :departure } else { :withdrawal },
+    is_outranked: not is_ready_for(id, cluster.scheduler.views[route.to], cluster.now),
+  }
 }
 
 fn add_on_machine(host: MachineId, room: Room, edit found: List<(JobId, Status)>) {

@@ -18,6 +18,40 @@ fn check_hold(reason: Hold, job: Job, actual: Model, now: Duration) {
   expect starts_at > now or not reason.movers.is_empty()
 }
 
+fn check_move(reason: Moving, job: Job, books: Audit, now: Duration) {
+  move = books.moves.get(job.id) else panic("the job isn't moving")
+  expect reason.route == move.route
+  expect move.has_begun == (reason.awaited != :reservation)
+  expect reason.is_outranked
+    == (move.has_begun and not books.views[move.route.to].is_ready_for(job, now))
+  expect move.is_outranked or not reason.is_outranked
+  if move.has_begun {
+    expect (reason.awaited == :departure) == (books.places[job.id] == :departed(move.route.from))
+  }
+}
+
+fn check_status(standing: Status, job: Job, books: Audit, now: Duration) {
+  place = books.places[job.id]
+  match standing {
+    :running(host) => expect place is :running(at, _) and at == host
+    :finished => expect place == :done
+    :waiting(:held(host, reason)) => {
+      expect place == :held(host)
+      check_hold(reason, job, books.actual(host), now)
+    }
+    :waiting(:shutting_down(host, exits_at)) =>
+      expect place == :stopping(host, exits_at - job.shutdown)
+    :waiting(:not_arrived) => expect place == :absent and books.given.jobs[job.id].arrives_at > now
+    :waiting(:order_missing(host)) => expect place == :ordered(host)
+    :waiting(:report_missing(host)) => expect place == :departed(host)
+    :waiting(:no_room(obstacle)) => books.check_obstacle(job, obstacle)
+    :waiting(:moving(wait, reason)) => {
+      check_status(:waiting(wait), job, books, now)
+      check_move(reason, job, books, now)
+    }
+  }
+}
+
 // Stops a run partway, checks each status against the audit's books, and returns them.
 fn checked_statuses(seed: Int, until: Duration) -> List<Status> {
   given = crowded_scenario(seed, 3, 25)
@@ -28,22 +62,11 @@ fn checked_statuses(seed: Int, until: Duration) -> List<Status> {
 
   statuses = of_jobs(given, stopped)
   for id, standing in statuses {
-    place = books.places[id]
-    job = given.jobs[id].job
-    match standing {
-      :running(host) => expect place is :running(at, _) and at == host
-      :finished => expect place == :done
-      :waiting(:held(host, reason)) => {
-        expect place == :held(host)
-        check_hold(reason, job, books.actual(host), until)
-      }
-      :waiting(:shutting_down(host, exits_at)) =>
-        expect place == :stopping(host, exits_at - job.shutdown)
-      :waiting(:not_arrived) => expect place == :absent and given.jobs[id].arrives_at > until
-      :waiting(:order_missing(host)) => expect place == :ordered(host)
-      :waiting(:report_missing(host)) => expect place == :departed(host)
-      :waiting(:no_room(obstacle)) => books.check_obstacle(job, obstacle)
-    }
+    check_status(standing, given.jobs[id].job, books, until)
+
+    // A job is called moving for as long as its move could still succeed.
+    is_moving = books.moves.has(id) and not books.ran_since_queued.has(id)
+    expect (standing is :waiting(:moving(_, _))) == is_moving
   }
 
   statuses
@@ -55,7 +78,7 @@ test "wherever a run is stopped, each job has one status, and it's true" (seed: 
 
 test "the stopped runs reach every reason for waiting" {
   var seen = List<Status>()
-  for seed in 0..300 { seen.append(checked_statuses(seed, 6s)) }
+  for seed in 0..1000 { seen.append(checked_statuses(seed, 6s)) }
   expect seen.any(standing => standing is :waiting(:not_arrived))
   expect seen.any(standing => standing is :waiting(:no_room(:too_large)))
   expect seen.any(standing => standing is :waiting(:no_room(:outranked(_))))
@@ -66,4 +89,9 @@ test "the stopped runs reach every reason for waiting" {
   expect seen.any(standing => standing is :waiting(:held(_, reason)) and reason.clear_at is none)
   expect seen.any(standing => standing is :waiting(:shutting_down(_, _)))
   expect seen.any(standing => standing is :waiting(:report_missing(_)))
+  for awaited in Awaited.all {
+    expect seen.any(standing => standing is :waiting(:moving(_, move)) and move.awaited == awaited)
+  }
+
+  expect seen.any(standing => standing is :waiting(:moving(_, move)) and move.is_outranked)
 }

@@ -4,7 +4,7 @@ import unicode
 import ./cluster { Cluster }
 import ./explain { clock, names, ranked }
 import ./scenario { Scenario }
-import ./status { Hold, Wait }
+import ./status { Hold, Moving, Wait }
 import ./waits { Waits }
 
 pub fn describe(given: Scenario, cluster: Cluster, waited: Waits) -> Text {
@@ -75,7 +75,21 @@ fn reason(given: Scenario, id: Int, wait: Wait) -> Text {
       "was evicted, and is shutting down on {given.machines[host].name} until {clock(exits_at)}"
     :report_missing(host) =>
       "is off {given.machines[host].name}, but the scheduler hasn't heard that yet"
+    :moving(standing, move) => "{reason(given, id, standing)}. {moving(given, move)}"
   }
+}
+
+fn moving(given: Scenario, move: Moving) -> Text {
+  from = given.machines[move.route.from].name
+  to = given.machines[move.route.to].name
+  awaited = match move.awaited {
+    :reservation => "word that {to} has reserved its space"
+    :withdrawal => "{from} to get the order to give it up"
+    :departure => "word that {from} has given it up"
+  }
+
+  setback = if move.is_outranked { ", where a more important job has taken its space" } else { "" }
+  "It's moving to {to}{setback}, and waits for {awaited}"
 }
 
 fn holdup(given: Scenario, hold: Hold) -> Text {

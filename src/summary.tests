@@ -1,3 +1,4 @@
+import ./holds { Route }
 import ./network { Conditions }
 import ./scenario
 
@@ -87,4 +88,28 @@ test "limits are counted, and each missed one is named" {
     "  late (priority 9) was due at 39.000s, and started on m at 40.000s",
     "  stuck (priority 5) was due at 60.000s, and hasn't started",
   ]
+}
+
+test "a moving job says what it waits for" {
+  given = scenario.parse("{squeeze}\nmachine n cpu=8 memory=8")
+  route = Route { from: 1, to: 0 }
+  held: Wait = :held(1, Hold { leavers: [0], clear_at: 4s, ahead: [] })
+  holding = "has space held on n, and waits for old to shut down, by 4.000s"
+  expect reason(given, 1, :moving(held, Moving { route, awaited: :reservation }))
+    == "{holding}. It's moving to m, and waits for word that m has reserved its space"
+  expect reason(given, 1, :moving(held, Moving { route, awaited: :withdrawal }))
+    == "{holding}. It's moving to m, and waits for n to get the order to give it up"
+
+  outranked = Moving { route, awaited: :departure, is_outranked: true }
+  expect reason(given, 1, :moving(:report_missing(1), outranked))
+    == "is off n, but the scheduler hasn't heard that yet. It's moving to m, "
+      + "where a more important job has taken its space, and waits for word that n has given it up"
+}
+
+test "a hold behind a moving job waits for that move" {
+  given = scenario.parse(squeeze)
+  behind = Hold { leavers: [], clear_at: none, ahead: [1], movers: [1] }
+  expect holdup(given, behind) == "behind urgent, and waits for the move of urgent to end"
+  expect holdup(given, Hold { ..behind, leavers: [0], clear_at: 4s })
+    == "behind urgent, and waits for old to shut down, by 4.000s, and for the move of urgent to end"
 }
