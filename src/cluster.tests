@@ -1,4 +1,5 @@
 import ./audit { Audit }
+import ./model
 import ./placement { Merit }
 import ./samples { crowded_scenario }
 import ./scenario { end_of_time }
@@ -31,7 +32,7 @@ test "the rules hold, and every run settles, whatever the network does" (
   repeat: network.Percent,
 ) {
   conditions = Conditions { loss, repeat, max_delay: each(0s, 20ms, 2s), seed }
-  _ = audited_run(crowded_scenario(seed, machine_count, job_count), conditions)
+  _ = audited_run(crowded_scenario(seed, machine_count, job_count, each(1s, 5s)), conditions)
 }
 
 test "on a perfect network, the scheduler never acts on old news" (
@@ -40,7 +41,7 @@ test "on a perfect network, the scheduler never acts on old news" (
   job_count: JobCount,
   repeat: network.Percent,
 ) {
-  given = crowded_scenario(seed, machine_count, job_count)
+  given = crowded_scenario(seed, machine_count, job_count, each(1s, 5s))
   var cluster = Cluster.new(given, Conditions { repeat, seed })
   var books = Audit.new(given)
   cluster.run(end_of_time, (now, event) => {
@@ -51,6 +52,62 @@ test "on a perfect network, the scheduler never acts on old news" (
     )
     books.record(now, event)
   })
+}
+
+// These two look only at what happens on the machines, and not at how the scheduler decides.
+test "on a perfect network, only a more important job makes a job start later than planned" (
+  seed: Int,
+  machine_count: MachineCount,
+  job_count: JobCount,
+) {
+  given = crowded_scenario(seed, machine_count, job_count, each(1s, 5s))
+  var cluster = Cluster.new(given, Conditions { repeat: 20, seed })
+  var promises = Map<JobId, Promise>()
+  cluster.run(end_of_time, (now, event) => {
+    for _, promise in promises { expect now <= promise.starts_by }
+    if event is :at_machine(_, :started(id)) { _ = promises.swap_remove(id) }
+    (id, host) = match event {
+      :at_scheduler(:placed(placed, decision)) => {
+        expect not promises.has(placed)
+        promises[placed] = Promise {
+          starts_by: now + decision.plan.wait,
+          host: decision.plan.machine,
+        }
+
+        (placed, decision.plan.machine)
+      }
+      :at_scheduler(:moving(mover, route, :proposed)) => (mover, route.to)
+      :at_scheduler(:moving(mover, route, :begun)) => {
+        promises[mover] = Promise { starts_by: now, host: route.to }
+        return
+      }
+      else => return
+    }
+
+    priority = given.jobs[id].job.priority
+    promises.retain(
+      (other, promise) => promise.host != host or given.jobs[other].job.priority >= priority
+    )
+  })
+
+  expect promises.is_empty()
+}
+
+data Promise { starts_by: Duration, host: MachineId }
+
+test "once messages are through, no hold waits while another machine could start it" (
+  seed: Int,
+  machine_count: MachineCount,
+  job_count: JobCount,
+  loss: Loss,
+) {
+  // By the time that the run is stopped, all that's left is shutdowns of a week or more.
+  given = crowded_scenario(seed, machine_count, job_count, shutdown_step: 24h * 7)
+  var cluster = Cluster.new(given, Conditions { loss, repeat: 20, max_delay: 300ms, seed })
+  cluster.run(24h, (_, _) => {})
+  machines = cluster.machines.map(node => model.Model.reported(node.room))
+  expect model.openings(machines, 24h).is_empty()
+  expect machines.all(host => host.residents.all(resident => not resident.is_reservation))
 }
 
 test "the audited runs reach the rare cases" {

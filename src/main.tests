@@ -250,23 +250,81 @@ test "a job that has started is placed like any other" with scenarios {
   )
 }
 
+const emptied = """
+  machine a cpu=4 memory=4
+  machine b cpu=4 memory=4
+  job keeper cpu=4 memory=4 priority=95 runs=1m
+  job slow cpu=4 memory=4 priority=5 shutdown=1h
+  job pay cpu=4 memory=4 priority=90 at=10s
+  job filler cpu=4 memory=4 priority=5 at=20s
+  """
+
 test "a hold moves to a machine that has emptied, ahead of a less important job" with scenarios {
-  input = """
-    machine a cpu=4 memory=4
-    machine b cpu=4 memory=4
-    job keeper cpu=4 memory=4 priority=95 runs=1m
-    job slow cpu=4 memory=4 priority=5 shutdown=1h
-    job pay cpu=4 memory=4 priority=90 at=10s
-    job filler cpu=4 memory=4 priority=5 at=20s
-    """
   check_waits(
-    input,
+    emptied,
     "",
     """
       keeper a 0.000s 0 -
       slow b 0.000s 1 -
       pay a 50.000s 0 -
       filler b 3590.000s 0 -
+      """,
+  )
+}
+
+test "the timeline shows a move" with scenarios {
+  with_tool(() => {
+    expect run_command(perfect, input: emptied).stdout
+        .lines()
+        .filter(line => line.starts_with("   60.000s"))
+      == [
+        "   60.000s  a finishes keeper",
+        "   60.000s  scheduler asks a to reserve space for pay, which could start there at once",
+        "   60.000s  a reserves 4 cpu and 4 memory for pay",
+        "   60.000s  scheduler moves pay from b to a",
+        "   60.000s  scheduler sends filler to b, where room is being freed",
+        "   60.000s  b gives up its hold for pay",
+        "   60.000s  b holds 4 cpu and 4 memory for filler",
+        "   60.000s  scheduler hears that pay is off b",
+        "   60.000s  scheduler sends pay to a, where its space is reserved",
+        "   60.000s  a starts pay",
+      ]
+  })
+}
+
+test "on a bad network too, the emptied machine goes to the held job" with scenarios {
+  // The jobs arrive far enough apart for each to be placed before the next.
+  input =
+    emptied.replace("runs=1m", "runs=30m").replace("at=10s", "at=10m").replace("at=20s", "at=20m")
+  with_tool(() => {
+    for seed in 0..30 {
+      output = run_command("--waits --loss 60 --repeat 30 --delay 2s --seed {seed}", input: input)
+      homes = output.stdout.lines().map(line => line.words().list()[..2].join(" "))
+      expect homes == ["job machine", "keeper a", "slow b", "pay a", "filler b"]
+    }
+  })
+}
+
+test "nobody is evicted for want of the space that a hold is just giving up" with scenarios {
+  input = """
+    machine a cpu=4 memory=4
+    machine b cpu=4 memory=4
+    machine c cpu=4 memory=4
+    job keeper cpu=4 memory=4 priority=95 runs=1m
+    job bystander cpu=4 memory=4 priority=6
+    job slow cpu=4 memory=4 priority=5 shutdown=1h
+    job pay cpu=4 memory=4 priority=90 at=10s
+    job mail cpu=4 memory=4 priority=50 at=1m
+    """
+  check_waits(
+    input,
+    "",
+    """
+      keeper a 0.000s 0 -
+      bystander b 0.000s 0 -
+      slow c 0.000s 1 -
+      pay a 50.000s 0 -
+      mail c 3550.000s 0 -
       """,
   )
 }

@@ -41,7 +41,13 @@ pub fn busy_room(edit rng: random.Rng, first_id: JobId = 0) -> Room {
 }
 
 // An overfull cluster, with few sizes, priorities and times, so that ties and races are common.
-pub fn crowded_scenario(seed: Int, machine_count: Size, job_count: Size) -> Scenario {
+// Slow shutdowns make holds outlast the jobs around them, and so lead to many moves.
+pub fn crowded_scenario(
+  seed: Int,
+  machine_count: Size,
+  job_count: Size,
+  shutdown_step: Duration = 1s,
+) -> Scenario {
   var rng = random.new(seed), made = Scenario {}
   for id in 0..machine_count {
     made.machines.push(NamedMachine {
@@ -55,7 +61,7 @@ pub fn crowded_scenario(seed: Int, machine_count: Size, job_count: Size) -> Scen
       id,
       needs: space(rng.below(7), rng.below(7)),
       priority: rng.below(6),
-      shutdown: rng.below(4) * 1s,
+      shutdown: rng.below(4) * shutdown_step,
       run_time: if rng.below(4) > 0 { rng.below(8) * 500ms } else { none },
     }
 

@@ -108,3 +108,88 @@ test "the view starts every hold that an order unblocks, as the machine will" {
   expect bench.scheduler.views[0].tenants.map(tenant => (Int(tenant.job.id), tenant.is_held()))
     == [(2, false), (3, false)]
 }
+
+// Has the scheduler and these machines exchange messages until they've nothing more to say. The
+// other machines' orders are lost. Returns how far each move got meanwhile.
+fn Bench.talk(
+  edit self,
+  now: Duration,
+  reachable: [MachineId],
+  arrivals: [Job] = [],
+) -> List<Progress> {
+  var events = List<Event>(), ignored = List<machine.Event>()
+  for arrival in arrivals { @scheduler.submit(arrival) }
+  for id in reachable {
+    if @machines[id].step(now, none, edit ignored) is some(report) {
+      @scheduler.receive(id, report, now, edit events)
+    }
+  }
+
+  loop {
+    for (id, dispatch) in @scheduler.step(now, edit events) {
+      if reachable.has(id) and @machines[id].step(now, dispatch, edit ignored) is some(report) {
+        @scheduler.receive(id, report, now, edit events)
+      }
+    }
+
+    if @scheduler.wakes_at() != now { break }
+  }
+
+  events.filter_map(event => if event is :moving(_, _, step) { step } else { none })
+}
+
+// Each machine's running jobs.
+fn Bench.running(self) -> List<List<Int>> {
+  @machines.map(
+    node => node.room.tenants
+      .filter(tenant => not tenant.is_held())
+      .map(tenant => Int(tenant.job.id))
+  )
+}
+
+// Job 2 is held on machine 1 until 1m, and machine 0 empties at 10s.
+fn Bench.about_to_move() -> Bench {
+  var bench = Bench(2)
+  keeper = Job { ..job(0, cpu: 8, priority: 9), run_time: 10s }
+  _ = bench.talk(0s, [0, 1], [keeper, job(1, cpu: 8, priority: 1, shutdown: 1m)])
+  _ = bench.talk(0s, [0, 1], [job(2, cpu: 8, priority: 5)])
+  bench
+}
+
+test "a job that starts before its old machine hears of the move stays there" {
+  var bench = Bench.about_to_move()
+  expect bench.talk(10s, [0]) == [:proposed, :begun]
+  expect bench.talk(1m, [0, 1]) == [:stayed]
+  expect bench.running() == [[1], [2]]
+}
+
+test "the new space is kept from a less important job, however long the move takes" {
+  var bench = Bench.about_to_move()
+  expect bench.talk(10s, [0]) == [:proposed, :begun]
+  expect bench.talk(20s, [0], [job(3, cpu: 1, priority: 4)]) == []
+  expect bench.running() == [[], []]
+  expect bench.talk(30s, [0, 1]) == [:left, :completed]
+  expect bench.running() == [[2], []]
+}
+
+test "a job whose new space is taken by a more important one is placed afresh" {
+  var bench = Bench.about_to_move()
+  expect bench.talk(10s, [0]) == [:proposed, :begun]
+
+  // The first takes the space that's being given up, so that the second needs the reservation.
+  _ = bench.talk(20s, [0], [job(3, cpu: 8, priority: 7), job(4, cpu: 8, priority: 6)])
+  expect bench.talk(30s, [0, 1]) == [:left, :displaced]
+  expect bench.running() == [[4], []]
+  expect bench.scheduler.queued().map(waiting => waiting.id) == [2]
+}
+
+test "a job keeps its hold if the new space has gone before it's reserved" {
+  var bench = Bench.about_to_move()
+  _ = bench.hear(10s, 0, bench.report(10s, 0))
+  expect bench.talk(10s, []) == [:proposed]
+  _ = bench.talk(10s, [], [job(3, cpu: 8, priority: 7)])
+  expect bench.talk(20s, [0, 1]) == [:abandoned]
+  expect bench.running() == [[3], []]
+  _ = bench.talk(1m, [0, 1])
+  expect bench.running() == [[3], [2]]
+}
