@@ -19,31 +19,21 @@ pub type Event =
 
 data Waiting {
   job: Job,
-  seniority: Size,  // Counts up as jobs are submitted. An evicted job keeps its own.
-  due: Duration?,  // When its first start is due. This is none once it's known to have run.
+  seniority: Size,           // Counts up as jobs are submitted. An evicted job keeps its own.
   is_blocked: Bool = false,  // No machine could take it when the queue was last served.
 }
 
 fn Waiting.rank(self) -> (Int, Int) { (~@job.priority, @seniority) }
 
-fn Waiting.decide(self, views: [Room], now: Duration) -> Decision? {
-  due = @due else return placement.decide(views, @job, now)
-  placement.decide_by(views, @job, now, due)
-}
-
-fn Waiting.warn_if_late(self, starts_at: Duration?, edit events: List<Event>) {
-  due = @due else return
-  if not (starts_at is some(time) and time <= due) { events.push(:late(@job.id, due, starts_at)) }
-}
-
 pub type Scheduler {
   pub readonly views: List<Room>,
   pub readonly links: List<Link>,
   submitted: Map<JobId, Waiting> = Map(),
-  queue: List<Waiting> = [],    // This is sorted by rank.
+  due_times: Map<JobId, Duration> = Map(),  // Only those of jobs that aren't known to have run.
+  queue: List<Waiting> = [],  // This is sorted by rank.
   freed: List<MachineId> = [],  // The views that have lost a tenant since the queue was served.
   has_newcomers: Bool = false,  // Whether a job has joined the queue since then.
-  serve_at: Duration? = none,   // This is set while there's news that it hasn't acted on.
+  serve_at: Duration? = none,  // This is set while there's news that it hasn't acted on.
   holds: Holds = Holds.new(),
   pub readonly moves: Map<JobId, Move> = Map(),
   retry_after: Duration,
@@ -85,7 +75,8 @@ pub fn Scheduler.submit(edit self, job: Job, due: Duration? = none) {
 
   claim @links == old @links
 
-  @submitted[job.id] = Waiting { job, seniority: @submitted.size, due }
+  @submitted[job.id] = Waiting { job, seniority: @submitted.size }
+  if due is some(time) { @due_times[job.id] = time }
   @enqueue(job.id)
 }
 
@@ -168,8 +159,7 @@ fn Scheduler.hear_departure(
 
 // A job that has run has no more use for its limit, or for a move.
 fn Scheduler.note_start(edit self, id: JobId) {
-  edit waiting = @submitted.get(id) else panic("machines only report jobs that were submitted")
-  waiting.due = none
+  _ = @due_times.swap_remove(id)
   if edit @moves.get(id) is some(move) { move.stage = :has_started }
 }
 
@@ -282,12 +272,11 @@ fn Scheduler.serve(edit self, now: Duration, edit events: List<Event>) {
 fn Scheduler.try_to_place(edit self, at: Int, now: Duration, edit events: List<Event>) -> Bool {
   claim @only_orders_from(old self)
 
-  waiting = @queue[at]
-  job = waiting.job
-  decision = waiting.decide(@views, now) else {
+  job = @queue[at].job
+  decision = @decide(job, now) else {
     @queue[at].is_blocked = true
     events.push(:blocked(job.id, placement.obstacle(@views, job)))
-    waiting.warn_if_late(none, edit events)
+    @warn_if_late(job.id, none, edit events)
     return false
   }
 
@@ -295,8 +284,18 @@ fn Scheduler.try_to_place(edit self, at: Int, now: Duration, edit events: List<E
   _ = @queue.remove(at)
   @order(plan.machine, :place, job, plan.victims.map(victim => victim.job.id), now)
   events.push(:placed(job.id, decision))
-  waiting.warn_if_late(now + plan.wait, edit events)
+  @warn_if_late(job.id, now + plan.wait, edit events)
   true
+}
+
+fn Scheduler.decide(self, job: Job, now: Duration) -> Decision? {
+  due = @due_times.get(job.id) else return placement.decide(@views, job, now)
+  placement.decide_by(@views, job, now, due)
+}
+
+fn Scheduler.warn_if_late(self, id: JobId, starts_at: Duration?, edit events: List<Event>) {
+  due = @due_times.get(id) else return
+  if not (starts_at is some(time) and time <= due) { events.push(:late(id, due, starts_at)) }
 }
 
 fn Scheduler.known(self, id: JobId) -> Waiting {
