@@ -32,3 +32,32 @@ awk 'BEGIN {
 expect_line ' evicts '
 expect_line 'Settled at '
 expect_line 'Jobs: 0 running, 5000 finished, 0 waiting.'
+
+# The same jobs, with start limits and slow shutdowns, so that holds move and limits cost evictions.
+awk '$1 == "job" { $6 = "shutdown=" (NR * 7 % 3600) "s"; $9 = "within=" (NR % 60) "s" } 1' large > limited
+"$PROGRAM" limited --loss 30 > out
+expect_line 'scheduler moves '
+expect_line 'Without its limit, '
+expect_line 'Jobs: 0 running, 5000 finished, 0 waiting.'
+expect_line ' missed, 0 open.'
+
+# A thousand holds all move, one after another, when a machine empties.
+awk 'BEGIN {
+  print "machine a cpu=1000 memory=1000\nmachine b cpu=1000 memory=1000"
+  print "job keeper cpu=1000 memory=1000 priority=99 runs=1m"
+  print "job slow cpu=1000 memory=1000 priority=1 shutdown=1h"
+  for (i = 0; i < 1000; i++) print "job j" i " cpu=1 memory=1 priority=" (5 + i % 50) " at=10s within=1m"
+}' > crowd
+"$PROGRAM" crowd --waits > out
+[ "$(grep -c '^j[0-9]* a 5[0-9.]*s 0 met$' out)" -eq 1000 ] || { tail out; exit 1; }
+
+# Due times, shutdowns and arrivals at their limits stay exact.
+cat > distant <<END
+machine m cpu=$most memory=$most
+job low cpu=$most memory=$most priority=-9223372036854775808 shutdown=10000y
+job high cpu=$most memory=1 priority=$most at=9999y within=10000y
+job higher cpu=0 memory=$most priority=$most at=9999y within=0s
+END
+"$PROGRAM" distant --waits > out
+expect_line 'high - - 0 open'
+expect_line 'higher - - 0 missed'
