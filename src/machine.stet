@@ -195,6 +195,13 @@ fn Machine.take_orders(edit self, orders: [Order], now: Duration, edit events: L
 fn Machine.carry_out(edit self, order: Order, now: Duration, edit events: List<Event>) {
   claim @has_taken([order], events, old self, old events)
 
+  // A move evicts nobody. It shuts nothing down, and touches no hold but the moving job's.
+  claim if order.action != :place {
+    @room.leavers == old @room.leavers and every tenant in old @room.tenants {
+      @room.tenants.has(tenant) or (tenant.is_held() and tenant.job.id == order.job.id)
+    }
+  }
+
   id = order.job.id
   is_done = match order.action {
     :place => @admit(order, now, edit events)

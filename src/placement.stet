@@ -76,7 +76,10 @@ pub fn within_reach(room: Room, job: Job) -> Resources {
 
 // Whether the victims are less important jobs on the plan's machine, and make enough room there.
 spec fn works(plan: Plan, rooms: [Room], job: Job) -> Bool {
-  room = rooms.get(plan.machine) else return false
+  rooms.get(plan.machine) is some(room) and works_on(plan, room, job)
+}
+
+spec fn works_on(plan: Plan, room: Room, job: Job) -> Bool {
   job.needs.cpu + plan.left_over.cpu == room.unpromised.cpu + cpu_of(plan.victims)
     and job.needs.memory + plan.left_over.memory == room.unpromised.memory + memory_of(plan.victims)
     and every victim in plan.victims {
@@ -167,8 +170,38 @@ fn plan_on(
   Plan { machine, victims: choice.victims, wait, left_over: choice.left_over }
 }
 
+// Whether the plan's wait ends by `due`, and all of its victims are gone by then.
+spec fn is_in_time(plan: Plan, now: Duration, due: Duration) -> Bool {
+  now + plan.wait <= due and every victim in plan.victims { now + victim.time_to_leave() <= due }
+}
+
 // Like `decide`, for a job whose first start is due at `due`.
 pub fn decide_by(rooms: [Room], job: Job, now: Duration, due: Duration) -> Decision? {
+  // A limit never leaves a job in the queue.
+  claim (result is not none) == any room in rooms { could_fit(job, room) }
+
+  // Both plans would work, by a due time that's the job's own or a later one.
+  claim if result is some(decision) {
+    decision.limit is some(limit)
+      and limit.aim >= max(due, now)
+      and works(decision.plan, rooms, job)
+      and is_in_time(decision.plan, now, limit.aim)
+      and if decision.runner_up is some(other) {
+        works(other, rooms, job)
+          and is_in_time(other, now, limit.aim)
+          and other.machine != decision.plan.machine
+      }
+  }
+
+  // An eviction while some machine has room is put down to the limit, and to that room being late.
+  claim if any room in rooms { fits_beside(job, room.tenants, room.capacity) } {
+    result is some(decision)
+      and (decision.plan.victims.is_empty()
+        or (decision.limit is some(limit)
+          and limit.usual.victims.is_empty()
+          and now + limit.usual.wait > limit.aim))
+  }
+
   usual = (try decide(rooms, job, now)).plan
   from = max(due, now)
 
@@ -186,6 +219,15 @@ pub fn decide_by(rooms: [Room], job: Job, now: Duration, due: Duration) -> Decis
   Decision { ..try gentlest(plans), limit }
 }
 
+// Whether each plan works by `due`, on a machine of its own.
+spec fn are_timely(plans: [Plan], rooms: [Room], job: Job, now: Duration, due: Duration) -> Bool {
+  every at, plan in plans {
+    works(plan, rooms, job)
+      and is_in_time(plan, now, due)
+      and every earlier in plans[..at] { earlier.machine < plan.machine }
+  }
+}
+
 // The earliest due time, from `from` on, that some machine can meet, and the plan of each that can.
 fn earliest_plans(
   rooms: [Room],
@@ -193,8 +235,21 @@ fn earliest_plans(
   now: Duration,
   from: Duration,
 ) -> (Duration, List<Plan>)? {
+  claim (result is not none) == any room in rooms { could_fit(job, room) }
+  claim if result is some((due, found)) {
+    due >= from and found.size > 0 and are_timely(found, rooms, job, now, due)
+  }
+
   var aim: Duration? = none, plans = List<Plan>()
   for machine, room in rooms {
+    invariant (aim is not none) == any earlier in rooms[..machine] { could_fit(job, earlier) }
+    invariant every plan in plans { plan.machine < machine }
+    invariant if aim is some(due) {
+      due >= from and plans.size > 0 and are_timely(plans, rooms, job, now, due)
+    } else {
+      plans.is_empty()
+    }
+
     if not within_reach(room, job).covers(job.needs) { continue }
     (due, plan) = earliest_plan(machine, room, job, now, from)
     if due < (aim else due) { plans.clear() }
@@ -217,6 +272,9 @@ fn earliest_plan(
   now: Duration,
   from: Duration,
 ) -> (Duration, Plan) {
+  claim result.0 >= from and is_in_time(result.1, now, result.0)
+  claim result.1.machine == machine and works_on(result.1, room, job)
+
   lesser = room.tenants.filter(tenant => tenant.job.priority < job.priority)
   var due = max(from, now + wait_for_exits(room, job, lesser, now))
   loop {
