@@ -193,3 +193,65 @@ test "a job keeps its hold if the new space has gone before it's reserved" {
   _ = bench.talk(1m, [0, 1])
   expect bench.running() == [[3], [2]]
 }
+
+// Two machines, of which the first is full, and has a victim of 2 cpu that takes an hour to exit.
+fn Bench.beside_slow_machine() -> Bench {
+  var bench = Bench(2)
+  _ = bench.talk(
+    0s,
+    [0, 1],
+    [job(0, cpu: 6, priority: 9, memory: 7), job(1, cpu: 2, priority: 0, shutdown: 1h)],
+  )
+  bench
+}
+
+test "a job keeps its hold if a less important one starts before the new machine hears of it" {
+  var bench = Bench.beside_slow_machine()
+  _ = bench.talk(
+    0s,
+    [0, 1],
+    [
+      Job { ..job(2, cpu: 2, priority: 9), run_time: 10s },
+      job(3, cpu: 3, priority: 2),
+      job(4, cpu: 1, priority: 1, shutdown: 20s),
+      job(5, cpu: 2, priority: 1, shutdown: 1h),
+    ],
+  )
+  _ = bench.talk(0s, [0, 1], [job(6, cpu: 2, priority: 5), job(7, cpu: 3, priority: 3)])
+  _ = bench.hear(10s, 1, bench.report(10s, 1))
+  expect bench.talk(10s, []) == [:proposed]
+
+  // Job 7 takes the idle space, and the order to reserve it only gets through afterwards.
+  _ = bench.report(20s, 1)
+  answer = bench.report(20s, 1, bench.send(20s)[0].1)
+  expect bench.running() == [[0], [3, 7]]
+
+  // Room that a later order should free isn't known to be safe, so that takes a new reservation.
+  has_later_order = each(false, true)
+  if has_later_order { _ = bench.send(20s, [job(8, cpu: 1, priority: 4)]) }
+  _ = bench.hear(20s, 1, answer)
+  expected: List<Progress> = if has_later_order { [:abandoned, :proposed] } else { [:abandoned] }
+  expect bench.talk(20s, [0]) == expected
+  expect bench.machines[0].room.tenants.any(tenant => tenant.job.id == 6)
+}
+
+test "the space of a move that's called off goes to a job that was ahead in the queue" {
+  var bench = Bench.beside_slow_machine()
+  _ = bench.talk(
+    0s,
+    [0, 1],
+    [
+      Job { ..job(2, cpu: 2, priority: 9), run_time: 10s },
+      Job { ..job(3, cpu: 2, priority: 9), run_time: 15s },
+      job(4, cpu: 4, priority: 2, shutdown: 1h, memory: 6),
+    ],
+  )
+  _ = bench.talk(0s, [0, 1], [job(5, cpu: 7, priority: 5), job(6, cpu: 2, priority: 5)])
+  expect bench.talk(10s, [1]) == [:proposed, :begun]
+
+  // This goes ahead of the reservation without taking it, and leaves too little idle memory.
+  _ = bench.talk(15s, [1], [job(7, cpu: 1, priority: 7, memory: 2)])
+  expect bench.scheduler.queued().map(waiting => waiting.id) == [5]
+  expect bench.talk(20s, [0, 1]) == [:left, :displaced]
+  expect bench.scheduler.queued().is_empty()
+}
