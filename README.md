@@ -2,8 +2,9 @@
 
 A simulated cluster scheduler that evicts less important jobs to fit urgent ones. The scheduler
 picks a machine and its victims, the machine holds their space while they shut down, and the victims
-get new homes, all over a network that loses, delays and repeats messages. The output is a timeline
-that explains each eviction, and then a summary that says why any job is still waiting.
+get new homes, all over a network that loses, delays and repeats messages. A held job moves if another
+machine could start it at once. The output is a timeline that explains each eviction and move, and
+then a summary that says why any job is still waiting, and which start limits were missed.
 
     stet build                                           # writes tmp/main
     tmp/main examples/rush.txt                           # runs until nothing more can happen
@@ -20,11 +21,21 @@ The second run prints, among other lines:
 A file, or standard input, has a line for each machine and each job. `#` starts a comment.
 
     machine north cpu=8 memory=32
-    job payments cpu=7 memory=20 priority=90 shutdown=30s at=10s runs=1m
+    job payments cpu=7 memory=20 priority=90 shutdown=30s at=10s runs=1m within=45s
 
 Amounts are whole numbers, in any unit. A higher `priority` is more important. The rest is optional:
 `shutdown` is how long the job takes to exit when it's evicted (0s), `at` is when it arrives (0s),
-and `runs` is how long it takes to finish (forever).
+`runs` is how long it takes to finish (forever), and `within` is how soon after arriving its first
+start is due (no limit). The scheduler passes over slow victims and late room to meet a limit. If it
+can't, it aims for the earliest later time that it can meet.
+
+`--waits` prints only a line for each job: where it first started, how long after arriving, how often
+it was evicted while running, and whether its limit was `met`, was `missed`, or is still `open` because
+the run was stopped before it was due. A `-` means that it hasn't started, or has no limit.
+
+    job machine waited evictions limit
+    slow a 0.000s 1 -
+    pay a 30.000s 0 met
 
 `--loss` (10%), `--repeat` (5%), `--delay` (up to 50ms) and `--seed` set the network, and the same
 options always give the same run. The exit code is 0 even if jobs are left waiting, 1 for a mistake
@@ -35,6 +46,9 @@ in the scenario, 2 for a bad option or a file that can't be read, and 3 if outpu
   the messages in src/protocol.stet, and src/cluster.stet drives them over src/network.stet.
 - The scheduler plans with src/placement.stet and src/victims.stet. Its news may be old, so a machine
   checks each order against its own account, src/room.stet, and may spare a victim or refuse the job.
+- src/holds.stet finds the holds that could move, and src/moves.stet moves them. The new machine
+  reserves the space, the old one then gives up the hold, and only then is the job sent on.
+- src/waits.stet keeps each job's first start and evictions, for `--waits` and the summary.
 
 ## What's proved
 The proofs say what can't go wrong. None says that a run makes progress, or that it can't panic.
@@ -42,17 +56,20 @@ The proofs say what can't go wrong. None says that a run makes progress, or that
 **Of the whole cluster** (src/cluster.stet, argued in src/handover.stet), whichever messages are lost,
 delayed, reordered or repeated:
 - Each job is always in exactly one place: yet to arrive, queued, on its way to one machine, on one,
-  on its way back, or finished. So none runs in two places or drops out of the books.
+  on its way back, or finished. So none runs in two places or drops out of the books, even by a
+  move. Space that's reserved for a job isn't a place, and nothing starts in it.
 
-That a job moves on, and that it only counts as finished after its whole running time, are only
-tested.
+That a job gets any further, and that it only counts as finished after its whole running time, are
+only tested.
 
 **Of a machine's account of its space** (src/room.stet), whatever orders it's given:
-- A job is only evicted, or loses its hold, for one of strictly higher priority whose order names it.
+- A job is only evicted, or has its hold or reservation taken, for one of strictly higher priority
+  whose order names it.
 - No victim could have stayed with the urgent job still fitting, at the moment of its eviction.
 - The jobs that are running or shutting down never exceed the machine's capacity.
-- No space is promised twice, and no job starts while space is held there for a more important one.
-- An order is refused exactly when the less important jobs that it names aren't enough.
+- No space is promised twice, and no job starts while space is held or reserved there for a more
+  important one.
+- An order to place a job is refused exactly when the less important jobs that it names aren't enough.
 - Each running victim is due to exit after its own shutdown time, and doesn't exit sooner. A later
   eviction doesn't change that time.
 
@@ -62,6 +79,7 @@ right time and names, wakes on time, and describes each eviction and refusal tru
 
 **Of the two nodes** (src/machine.stet, src/scheduler.stet, src/link.stet):
 - A machine answers each order once, in its turn.
+- The orders that make up a move shut nothing down, and take no other job's space.
 - It keeps each departure until that's acknowledged. It sends a true report after each change, and
   has a resend pending until that's acknowledged.
 - The scheduler keeps each order until a report confirms it, with a resend pending, and sends a
@@ -69,14 +87,20 @@ right time and names, wakes on time, and describes each eviction and refusal tru
 
 **Of the choice of a machine** (src/placement.stet), given the scheduler's view of the cluster:
 - It finds a machine whenever evicting less important jobs would make room on one.
-- It names no victims if some machine has room.
+- It names no victims if some machine has room, unless the job has a limit, and the room that it would
+  otherwise get is freed too late.
 - The chosen machine and "the next best" differ, and each one's victims are less important jobs there.
-- An eviction has no next best only if no other machine could make room.
+- For a job without a limit, an eviction has no next best only if no other machine could make room.
+- For a job with one, the planned wait ends, and the victims are gone, by the due time that's used.
+  That this is the job's own whenever it can be met, and else the earliest, is only tested.
 - A job is called too large exactly when it wouldn't fit on any empty machine.
 
 That the view is right, that a queued job is tried again when room appears, and that the best machine
 wins are only tested. Given some victims and an amount of space, the search for the first exit that
 frees it is proved. Working out those victims and that amount for a job's wait is only tested.
+
+**Of the report** (src/waits.stet): given a job's due time, its first start and when the run was
+stopped, `met`, `missed` and `open` are right. Finding those times is only tested.
 
 ## What's only tested
 Random runs on faulty networks are audited by separate bookkeeping (src/audit.tests), with a plain
@@ -84,25 +108,31 @@ model of a machine (src/model.tests). It checks the rules about evictions, space
 what the nodes say that they did. It works out what the scheduler should believe from the reports
 that reach it, and also checks that:
 - Each placement has the model's machine, victims and wait. So does "the next best", and the reason
-  that it lost is right.
+  that it lost is right. The timeline mentions a limit exactly when it changed the choice or isn't met
+  by the plan.
 - Jobs are placed by priority and seniority. At no instant is a job left queued that the scheduler
   could know to fit, or without having been told why.
-- With no loss and no delay, each decision is right for the machines as they really are.
+- Holds move in that same order, to the model's machine, as soon as the scheduler has news that they
+  could. Once a job is told to give up its hold, only a more important job costs it the new space.
+- With no loss and no delay, each decision is right for the machines as they really are, and each job
+  starts when it was planned to, unless a more important one is sent to its machine.
+- Once messages are through, no hold waits while another machine could start it at once.
 - Each refusal was called for, and each victim gets exactly its shutdown time.
 - Runs settle, the scheduler's view then matches the machines, and no job that could fit is left.
 - Wherever a run is stopped, each job's reason for waiting is right (src/status.tests): whom a hold
-  waits for, until when and behind whom, which machine a missing order or report belongs to, and
-  which machine is the closest, by how much and beside whom.
+  waits for, until when and behind whom, which machine a missing order or report belongs to, what a
+  move waits for, and which machine is the closest, by how much and beside whom.
 
 The audit reads these reasons as data. Their wording is tested by examples. The parser is only tested
 too, except that it's proved to give each job its own id.
 
 ## What's checked as it runs
-The program panics if the summary finds a job in two places or in none, or if a hold or a plan needs
-space that no victim will free.
+The program panics if the summary finds a job in two places or in none, if a plan needs space that no
+victim will free, or if a hold waits for neither a victim nor a move.
 
 ## Speed
-A run with 100 machines and 5,000 jobs takes about 1 s, and one with 1,000 and 20,000 about 10 s.
-A batch of 50,000 jobs that queue for 10 machines takes about 10 s too. The time grows with the
-square of the queue's length, and of the number of jobs that one machine runs at once: 5,000 on one
-machine take 2 s, and 20,000 about 45 s.
+A run with 100 machines and 5,000 jobs takes about 1 s, and one with 1,000 and 20,000 about 12 s. If
+all of those have tight limits and slow shutdowns, there are five times the evictions, and it takes
+about 50 s. A batch of 50,000 jobs that queue for 10 machines takes 10 to 15 s. The time grows with
+the square of the queue's length, and of the number of jobs that one machine runs at once: 5,000 on
+one machine take 2 s, and 20,000 about 45 s.

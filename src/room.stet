@@ -2,7 +2,8 @@
 //
 // Space is counted twice. What's *promised* belongs to the jobs that are running or held, and
 // what's *in use* to those that are running or shutting down. Neither ever exceeds the capacity,
-// so each held job is sure to fit once the victims have exited.
+// so each held job is sure to fit once the victims have exited. A reservation for a moving job
+// counts as a hold.
 part proofs/room
 
 import ./jobs { Job, JobId, Resources, Tenant, cpu_of, fit_together, fits_beside, memory_of }

@@ -46,7 +46,7 @@ spec fn copies_in(queue: [Waiting], id: JobId) -> Int {
   queue.count(waiting => waiting.job.id == id)
 }
 
-// How many unconfirmed orders there are for a job.
+// How many unconfirmed orders carry a job.
 pub spec fn on_order(links: [Link], id: JobId) -> Int {
   links.sum(link => orders_for(id, link.unconfirmed))
 }
@@ -174,7 +174,7 @@ pub fn Scheduler.step(
   now: Duration,
   edit events: List<Event>,
 ) -> List<(MachineId, Dispatch)> {
-  // A job leaves the queue only by one order, and no order is withdrawn.
+  // A job leaves the queue only by one order, and no order is dropped.
   claim only_add_orders(@links, old @links)
   claim every id: JobId {
     @times_queued(id) + on_order(@links, id)
@@ -248,8 +248,7 @@ fn Scheduler.serve(edit self, now: Duration, edit events: List<Event>) {
       @propose_move(held.job, now, edit events)
 
       // The rest wait for another step in this instant. If messages take no time, the answer is
-      // back by then, and nobody is evicted for want of the space that this job is about to give
-      // up.
+      // back by then, and nobody is evicted for want of the space that this job gives up.
       @serve_at = now
       return
     }
