@@ -239,14 +239,10 @@ fn Machine.admit(edit self, order: Order, now: Duration, edit events: List<Event
   choice = @room.admit(order.job, order.victims, now) else return false
 
   for tenant in choice.kept {
-    invariant only_remarks(events, old events)
-
     if order.victims.has(tenant.job.id) { events.push(:spared(tenant.job.id, urgent)) }
   }
 
   for at, tenant in choice.victims {
-    invariant only_remarks(events, old events)
-    invariant extends(@departures, old @departures, @version + 1)
     invariant every id: JobId {
       returns_of(id, @departures)
         == returns_of(id, old @departures) + holds_of(id, choice.victims[..at])

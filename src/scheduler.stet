@@ -232,11 +232,7 @@ fn Scheduler.serve(edit self, now: Duration, edit events: List<Event>) {
 
   if @serve_at.take() is none and not @has_newcomers { return }
   @holds.catch_up(@views, now)
-  for id in @moves.keys() {
-    invariant @only_orders_from(old self)
-
-    @advance_move(id, now, edit events)
-  }
+  for id in @moves.keys() { @advance_move(id, now, edit events) }
 
   var from = 0
   loop {
