@@ -57,7 +57,8 @@ The proofs say what can't go wrong. None says that a run makes progress, or that
 delayed, reordered or repeated:
 - Each job is always in exactly one place: yet to arrive, queued, on its way to one machine, on one,
   on its way back, or finished. So none runs in two places or drops out of the books, even by a
-  move. Space that's reserved for a job isn't a place, and nothing starts in it.
+  move. Space that's reserved for a job isn't a place, and the job can't start in it until it's
+  sent there.
 
 That a job gets any further, and that it only counts as finished after its whole running time, are
 only tested.
@@ -79,7 +80,8 @@ right time and names, wakes on time, and describes each eviction and refusal tru
 
 **Of the two nodes** (src/machine.stet, src/scheduler.stet, src/link.stet):
 - A machine answers each order once, in its turn.
-- The orders that make up a move shut nothing down, and take no other job's space.
+- The orders that make up a move shut nothing down, and remove no job or hold but the moving job's
+  own. That the scheduler sends only those orders for a move is only tested.
 - It keeps each departure until that's acknowledged. It sends a true report after each change, and
   has a resend pending until that's acknowledged.
 - The scheduler keeps each order until a report confirms it, with a resend pending, and sends a
