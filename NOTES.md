@@ -1,15 +1,17 @@
 # Notes
 
 ## Open questions about the spec
-- **When does a move begin?** A machine can't protect space before it hears of the job, and a less
-  important job that's already held there might start first. So the new machine is first asked to
-  reserve the space, and the job only moves once that's confirmed. If the space has gone by then, to
-  any job, it keeps its old hold. Moving at once would save a round trip, but could lose both places.
-- **Should a held job be placed again when a more important one makes it late?** Here it isn't. It
-  moves if a machine could start it at once, and else misses its limit, which the summary says.
-  Placing it again might save the limit, at the cost of a second set of victims.
-- **Is a limit open if the run settles before `--until`?** Here it's missed, even if it's due later,
-  since the run wasn't stopped and the job will never start.
+- **Which space is spare?** Here it's the idle space that a job can keep for good without making any
+  hold in front of it start later. The rest is held, so rule 4 keeps it, and a small job may still
+  wait beside it. As in every wait, jobs that may finish aren't counted. So a hold can lose the luck
+  of an early finish to a job that went ahead, and a short job can't borrow held space.
+- **May a hold take the space that an equal job was counting on to go ahead of it?** It can come to
+  fit there if another job finishes. The ticket puts the one admitted first first, but that would
+  break rule 9 if the other's limit depends on the space. So there, and for a moving job's reserved
+  space, the later job keeps it. A more important hold does take it.
+- **Should a limit still pass over a slow victim, if the job could go ahead without waiting for it?**
+  Here it does, since victims must be gone by the due time, as before. Allowing it would meet a few
+  more limits.
 
 ### Settled by the owner
 - "Could have been spared" is judged on the machine, at the moment of eviction. Jobs that are already
@@ -17,7 +19,10 @@
   afterwards. Room elsewhere only counts if the scheduler knows of it, as rule 2 says.
 - Urgent jobs that come together are each judged alone, and don't share their victims. So a job can
   be shut down and then started again where it was, or evicted for a hold that's taken back at once.
-- A small job never starts ahead of a hold, even in idle space.
+- A move begins once its new machine has confirmed the space. If that has gone by then, to any job,
+  the moving job keeps its old hold.
+- A held job that a more important one makes late isn't placed again. It moves if it can.
+- A job that never started in a settled run has missed its limit, even if that's due later.
 - Processors count before memory in naming "the closest" machine.
 - A more important job may take held space. The job that loses its hold is a victim like any other,
   with nothing to shut down.
@@ -42,6 +47,8 @@
    the space it's moving to never goes to a less important job.
 9. With no loss or delay, a job placed to start in time does, unless a more important job gets in
    its way.
+10. Going ahead evicts nobody.
+11. My job never waits just for its turn while its machine has the spare space to start it.
 
 ## Other rules
 - Jobs are placed by priority, and then by when they first arrived. One that fits nowhere doesn't
@@ -62,18 +69,25 @@
   queued, although room may yet appear in time.
 - On a machine, the most important jobs are spared first. Among equals, a running job is spared before
   a hold, a slow shutdown before a quick one, and then the one that has been there longest.
-- A machine starts its held jobs strictly by priority, and then in the order that they were admitted.
-  So a small job may wait behind a hold although its own space is idle.
-- A job's wait ends with the first exit that leaves enough space for it and the holds ahead of it.
-  It's said to wait for each victim that exits by then. Jobs that may finish meanwhile aren't counted.
+- A machine's holds stand in line by priority, and then in the order that they were admitted. Each
+  starts as soon as there are enough spare processors and memory for it, even if those in front of it
+  still wait. The timeline names the ones that it went ahead of.
+- A job's wait ends with the first exit that leaves it enough spare space. A hold in front of it needs
+  its own space from the end of its own wait, which may be by going ahead too. Jobs that may finish
+  meanwhile aren't counted. The scheduler uses this wait for machines, limits and moves.
+- A held job is said to wait for each victim that exits by the end of its wait, and to be behind the
+  holds in front of it that it won't go ahead of.
+- If a job is placed in time for its limit, and an equal hold there would wait past its due time, its
+  space is kept from its equals from that time on, unless a more important job makes it late anyway.
 - A hold moves when the scheduler knows that another machine could start it at once with no victims.
   The tightest fit wins, and then the first in the scenario. Held and queued jobs get such room in one
   order. The hold's victims go on shutting down, and the space that it gives up is free for others.
 - The scheduler looks for moves whenever a job or a new report reaches it. It then takes a shutdown
   whose time is up to be over, so a hold that has nothing else to wait for doesn't move.
 - A moving job that starts on its old machine, before that hears of the move, stays there. It's placed
-  afresh if a more important job takes its new space, or goes ahead of it there so that it must wait.
-- Space that's reserved for a moving job is a hold that can't start yet, so others wait behind it.
+  afresh if a more important job takes its new space, or comes to need it so that it must wait.
+- Space that's reserved for a moving job is a hold that can't start yet. Others may go ahead of it in
+  spare space. While the job could start there, its equals can't take that space.
 - A victim is placed again only after the scheduler hears that it has exited. It does no work while
   it shuts down, and its running time starts over. A job that finishes needs no shutdown time.
 - A message that isn't acknowledged is sent again after twice `--delay` plus 100ms, without limit.
