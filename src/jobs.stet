@@ -23,6 +23,11 @@ pub fn Resources.shortfall(self, needs: Resources) -> Resources {
   Resources { cpu: max(needs.cpu - @cpu, 0), memory: max(needs.memory - @memory, 0) }
 }
 
+// Returns the most that both of them cover.
+pub fn Resources.least(self, other: Resources) -> Resources {
+  Resources { cpu: min(@cpu, other.cpu), memory: min(@memory, other.memory) }
+}
+
 // A job's position in the scenario.
 pub type JobId = Size
 

@@ -51,6 +51,30 @@ pub fn Model.line(self) -> List<Job> {
   @jobs_where(resident => resident.is_held).sorted_by(job => -job.priority)
 }
 
+// Whether the machine is never overfull from `now` on, if held jobs start at these times.
+pub fn Model.allows(self, starts: [(Job, Duration)], now: Duration) -> Bool {
+  running = @jobs_where(resident => not resident.is_held)
+  ([now] + starts.map(start => start.1)).all(time => {
+    stopping = @exits.filter(exit => exit.1 > time).map(exit => exit.0)
+    started = starts.filter(start => start.1 <= time).map(start => start.0)
+    @fits(running + stopping + started)
+  })
+}
+
+// When each held job starts, if no other job arrives or finishes, and moves take no time. Each in
+// its turn tries every exit, and takes the first that lets those in front keep their times.
+pub fn Model.timetable(self, now: Duration) -> List<(Job, Duration)> {
+  times = [now] + @exits.map(exit => exit.1).filter(time => time > now).sorted()
+  var starts = List<(Job, Duration)>()
+  for job in @line() {
+    start = times.first_where(time => @allows(starts + [(job, time)], now))
+      else panic("the job would never start")
+    starts.push((job, start))
+  }
+
+  starts
+}
+
 fn Model.start_holds(edit self) {
   for job in @line() {
     using = @jobs_where(resident => not resident.is_held) + @exits.map(exit => exit.0)
