@@ -25,8 +25,9 @@ pub data Move {
   order_number: Size,       // That of its reservation.
   was_ready: Bool? = none,  // What the new machine's answer showed, once that has been heard.
   has_begun: Bool = false,
-  has_stayed: Bool = false,    // Whether the scheduler has heard that the job started.
-  is_outranked: Bool = false,  // Whether a more important job has been sent to the new machine.
+  has_stayed: Bool = false,  // Whether the scheduler has heard that the job started.
+  // Whether a more important job was waiting on the new machine, or has been sent there since.
+  is_outranked: Bool = false,
 }
 
 pub data Audit {
@@ -143,6 +144,11 @@ pub fn Audit.end_instant(self) {
   expect @unanswered.is_empty() and @unexplained.is_empty() and @warning_due is none
   for job in @jobs_where((_, place) => place == :queued) { expect not @seems_to_fit(job) }
   expect @openings(@latest_news).is_empty()
+  for host in @hosts() {
+    // No job is left waiting just for its turn.
+    if @places.has(:held(host)) { expect @actual(host).startable(@latest).is_empty() }
+  }
+
   for id, move in @moves {
     expect not move.has_stayed and move.has_begun == (move.was_ready is not none)
     expect @places[id] != :queued
@@ -256,7 +262,13 @@ fn Audit.record_move(edit self, now: Duration, job: Job, route: Route, progress:
   if progress == :proposed {
     @check_turn(now, job)
     expect @openings(now).has(model.Opening { job, from: route.from, to: route.to })
-    @moves[job.id] = Move { route, order_number: @orders[route.to].size }
+    view = @views[route.to]
+    @moves[job.id] = Move {
+      route,
+      order_number: @orders[route.to].size,
+      is_outranked: view.line()
+        .any(hold => hold.priority > job.priority and view.start_time(hold, now) > now),
+    }
   }
 
   move = @moves.get(job.id) else panic("the move was never proposed")
@@ -487,17 +499,21 @@ fn Audit.record_admission(edit self, host: Int, id: Int) {
 
 fn Audit.record_start(edit self, now: Duration, host: Int, id: Int) {
   expect @places[id] == :held(host)
+  job = @given.jobs[id].job
+  before = @actual(host)
+  expect before.startable(now).first() == job
+
   @places[id] = :running(host, now)
   _ = @have_started.add(id)
   _ = @ran_since_queued.add(id)
 
-  // All that's using the machine fits, and so does every more important hold on top of it.
+  // All that's using the machine fits, and no hold has to wait any longer for this start.
   using = @jobs_where((_, place) => place is :running(at, _) | :stopping(at, _) and at == host)
-  priority = @given.jobs[id].job.priority
-  holds = @jobs_where(
-    (job, place) => (place == :held(host) or @has_reserved(host, job)) and job.priority > priority
-  )
-  expect @excess(host, using + holds) == (0, 0)
+  expect @excess(host, using) == (0, 0)
+  after = @actual(host)
+  for hold in after.line() {
+    expect after.start_time(hold, now) == before.start_time(hold, now)
+  }
 }
 
 // Checks a run that has settled. Returns the jobs that are left waiting.

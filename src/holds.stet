@@ -1,5 +1,6 @@
 // Finds the holds that wait for a shutdown, and the machines that could start each of them at once.
 import ./jobs { Job, JobId, Resources, Tenant }
+import ./line { Slot }
 import ./protocol { MachineId }
 import ./room { Room }
 
@@ -13,38 +14,26 @@ fn free_space(room: Room, now: Duration) -> Resources {
   free
 }
 
-// The holds and reservations that have to wait for a shutdown.
-fn stalled(room: Room, now: Duration) -> List<Tenant> {
-  if room.leavers.is_empty() { return [] }
-
-  var line = room.tenants.filter(tenant => tenant.is_held()), free = free_space(room, now)
-  line.sort_by(tenant => (~tenant.job.priority, tenant.turn))
-  for at, tenant in line {
-    free = free.minus(tenant.job.needs) else return line.split_off(at)
-  }
-
-  []
+// The slots that matter to a move. With nobody leaving, no hold waits or keeps a new job waiting.
+fn slots_in(room: Room, now: Duration) -> List<Slot> {
+  if room.leavers.is_empty() { [] } else { room.forecast(now) }
 }
 
 // Whether a job has a reservation here, in which it could start at once.
 pub fn is_ready_for(id: JobId, room: Room, now: Duration) -> Bool {
   room.tenants.any(tenant => tenant.is_reservation and tenant.job.id == id)
-    and stalled(room, now).all(tenant => tenant.job.id != id)
+    and slots_in(room, now).all(slot => slot.hold.job.id != id or slot.starts_at == now)
 }
 
-// Whether a new job would need no victims, and would fit in `free` after the holds ahead of it.
-fn could_start(job: Job, room: Room, free: Resources) -> Bool {
-  if not room.unpromised.covers(job.needs) { return false }
-  if room.leavers.is_empty() { return true }
+// Whether a new job would need no victims, and would fit in `free` if no hold were in front of it.
+fn might_start(job: Job, room: Room, free: Resources) -> Bool {
+  room.unpromised.covers(job.needs) and free.covers(job.needs)
+}
 
-  var left = free.minus(job.needs) else return false
-  for tenant in room.tenants {
-    if tenant.is_held() and tenant.job.priority >= job.priority {
-      left = left.minus(tenant.job.needs) else return false
-    }
-  }
-
-  true
+// Whether the holds that would be in front of a new job can spare the space for it.
+fn can_spare(job: Job, slots: [Slot]) -> Bool {
+  in_front = slots.partition_point(slot => slot.hold.job.priority >= job.priority)
+  in_front == 0 or slots[in_front - 1].spare.covers(job.needs)
 }
 
 data Hold {
@@ -64,13 +53,16 @@ pub fn Holds.new() -> Holds { Holds {} }
 // This has to follow each change to a machine's view.
 pub fn Holds.update(edit self, views: [Room], machine: MachineId, now: Duration) {
   room = views[machine]
-  here = stalled(room, now).filter(tenant => not tenant.is_reservation)
+  slots = slots_in(room, now)
+  here = slots
+    .filter(slot => slot.starts_at > now and not slot.hold.is_reservation)
+    .map(slot => slot.hold)
   ids = Set.of(here.map(tenant => tenant.job.id))
   @by_job.retain((id, hold) => hold.host != machine or ids.has(id))
 
   free = free_space(room, now)
   for _, edit hold in @by_job {
-    if hold.host != machine and could_start(hold.job, room, free) {
+    if hold.host != machine and might_start(hold.job, room, free) and can_spare(hold.job, slots) {
       _ = hold.openings.add(machine)
     } else if not hold.openings.is_empty() {
       _ = hold.openings.swap_remove(machine)
@@ -81,7 +73,9 @@ pub fn Holds.update(edit self, views: [Room], machine: MachineId, now: Duration)
     if @by_job.get(tenant.job.id)?.host == machine { continue }
     var openings = Set<MachineId>()
     for other, view in views {
-      if other != machine and could_start(tenant.job, view, free_space(view, now)) {
+      if other != machine
+          and might_start(tenant.job, view, free_space(view, now))
+          and can_spare(tenant.job, slots_in(view, now)) {
         _ = openings.add(other)
       }
     }

@@ -100,12 +100,24 @@ test "reserved space is kept from a less important job, until the move ends" {
   expect machine.obey(0s, [move_order(0, :reserve)]) == [:move_step(1, :reserve, true)]
   expect machine.obey(0s, [Order { ..batch, number: 1, victims: [1] }]) == [:refused(0)]
   small = Order { number: 2, job: job(2, cpu: 1, priority: 9), victims: [] }
-  expect machine.obey(0s, [small]) == [:admitted(2), :holding(2)]
+  expect machine.obey(0s, [small]) == [:admitted(2), :started(2)]
+  expect machine.obey(1h, [move_order(3, :move_in)]) == [:admitted(1), :started(1)]
+}
+
+test "idle space that's reserved isn't spare, until the move is called off" {
+  var machine = new_machine()
+  _ = machine.obey(0s, [batch])
+  _ = machine.obey(0s, [urgent])
+  mover = job(2, cpu: 2, priority: 5)
+  _ = machine.obey(0s, [Order { number: 2, job: mover, victims: [], action: :reserve }])
+  small = Order { number: 3, job: job(3, cpu: 1, priority: each(4, 5)), victims: [] }
+  expect machine.obey(0s, [small]) == [:admitted(3), :holding(3)]
 
   var called_off = copy machine
-  expect machine.obey(1h, [move_order(3, :move_in)]) == [:admitted(1), :started(1), :started(2)]
-  expect called_off.obey(1h, [move_order(3, :release)])
-    == [:move_step(1, :release, true), :started(2)]
+  expect machine.obey(1s, [Order { number: 4, job: mover, victims: [], action: :move_in }])
+    == [:admitted(2), :started(2)]
+  expect called_off.obey(1s, [Order { number: 4, job: mover, victims: [], action: :release }])
+    == [:move_step(2, :release, true), :started(3)]
 }
 
 test "a move evicts nobody, even if its order names a victim" {

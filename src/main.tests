@@ -328,3 +328,175 @@ test "nobody is evicted for want of the space that a hold is just giving up" wit
       """,
   )
 }
+
+test "a small job starts beside a hold that waits for a slow shutdown" with scenarios {
+  input = """
+    machine a cpu=10 memory=10
+    job slow cpu=6 memory=6 priority=1 shutdown=1h
+    job big cpu=7 memory=7 priority=90 at=10s
+    job small cpu=2 memory=2 priority=10 at=20s
+    """
+  check_waits(
+    input,
+    "",
+    """
+      slow a 0.000s 1 -
+      big a 3600.000s 0 -
+      small a 0.000s 0 -
+      """,
+  )
+}
+
+test "going ahead takes both processors and memory, and one that can't holds up nobody"
+    with scenarios {
+  input = """
+    machine a cpu=12 memory=12
+    job slow cpu=8 memory=11 priority=1 shutdown=1h
+    job big cpu=8 memory=4 priority=90 at=10s
+    job fat cpu=1 memory=2 priority=20 at=20s
+    job thin cpu=1 memory=1 priority=10 at=30s
+    """
+  check_waits(
+    input,
+    "",
+    """
+      slow a 0.000s 1 -
+      big a 3600.000s 0 -
+      fat a 3590.000s 0 -
+      thin a 0.000s 0 -
+      """,
+  )
+}
+
+test "the most important goes ahead first, and then the one admitted first" with scenarios {
+  input = """
+    machine a cpu=24 memory=24
+    job slow cpu=21 memory=21 priority=1 shutdown=1h
+    job brief cpu=3 memory=3 priority=95 runs=1m
+    job big cpu=8 memory=8 priority=90 at=10s
+    job low cpu=2 memory=2 priority=10 at=20s
+    job second cpu=2 memory=2 priority=20 at=40s
+    job first cpu=2 memory=2 priority=20 at=30s runs=2m
+    """
+  check_waits(
+    input,
+    "",
+    """
+      slow a 0.000s 1 -
+      brief a 0.000s 0 -
+      big a 3600.000s 0 -
+      low a 3590.000s 0 -
+      second a 140.000s 0 -
+      first a 30.000s 0 -
+      """,
+  )
+}
+
+test "a limit is met by going ahead, with no eviction elsewhere" with scenarios {
+  input = """
+    machine a cpu=12 memory=12
+    machine b cpu=2 memory=2
+    job slow cpu=8 memory=8 priority=1 shutdown=1h
+    job web cpu=2 memory=2 priority=5 shutdown=1s
+    job big cpu=8 memory=8 priority=90 at=10s
+    job pay cpu=2 memory=2 priority=80 at=20s within=5s
+    """
+  check_waits(
+    input,
+    "",
+    """
+      slow a 0.000s 1 -
+      web b 0.000s 0 -
+      big a 3600.000s 0 -
+      pay a 0.000s 0 met
+      """,
+  )
+}
+
+test "a limit is met by going ahead after a quick shutdown" with scenarios {
+  input = """
+    machine a cpu=12 memory=12
+    machine b cpu=4 memory=4
+    job slow cpu=8 memory=8 priority=1 shutdown=1h
+    job quick cpu=4 memory=4 priority=2 shutdown=30s
+    job web cpu=4 memory=4 priority=20 shutdown=1s
+    job big cpu=6 memory=6 priority=90 at=10s
+    job pay cpu=4 memory=4 priority=80 at=20s within=1m
+    """
+  check_waits(
+    input,
+    "",
+    """
+      slow a 0.000s 1 -
+      quick a 0.000s 1 -
+      web b 0.000s 0 -
+      big a 3600.000s 0 -
+      pay a 30.000s 0 met
+      """,
+  )
+}
+
+test "a hold moves to where it can go ahead" with scenarios {
+  input = """
+    machine a cpu=10 memory=10
+    machine b cpu=2 memory=1
+    job slow cpu=8 memory=8 priority=1 shutdown=1h
+    job brief cpu=2 memory=2 priority=95 runs=1m
+    job old cpu=2 memory=1 priority=1 shutdown=30m
+    job big cpu=8 memory=8 priority=90 at=10s
+    job small cpu=2 memory=1 priority=50 at=20s
+    """
+  check_waits(
+    input,
+    "",
+    """
+      slow a 0.000s 1 -
+      brief a 0.000s 0 -
+      old b 0.000s 1 -
+      big a 3600.000s 0 -
+      small a 40.000s 0 -
+      """,
+  )
+}
+
+test "a job that went ahead is evicted like any other" with scenarios {
+  input = """
+    machine a cpu=10 memory=10
+    job slow cpu=8 memory=8 priority=1 shutdown=1h
+    job big cpu=8 memory=8 priority=90 at=10s
+    job small cpu=2 memory=2 priority=10 shutdown=5s at=20s
+    job mail cpu=2 memory=2 priority=50 at=1m
+    """
+  check_waits(
+    input,
+    "",
+    """
+      slow a 0.000s 1 -
+      big a 3600.000s 0 -
+      small a 0.000s 1 -
+      mail a 5.000s 0 -
+      """,
+  )
+}
+
+test "idle space that a hold needs isn't spare" with scenarios {
+  input = """
+    machine a cpu=12 memory=12
+    job quick cpu=4 memory=4 priority=1 shutdown=1m
+    job slow cpu=5 memory=5 priority=2 shutdown=1h
+    job big cpu=6 memory=6 priority=90 at=20s within=1m
+    job other cpu=3 memory=3 priority=50 at=30s
+    job tiny cpu=1 memory=1 priority=10 at=40s
+    """
+  check_waits(
+    input,
+    "",
+    """
+      quick a 0.000s 1 -
+      slow a 0.000s 1 -
+      big a 60.000s 0 met
+      other a 3600.000s 0 -
+      tiny a 0.000s 0 -
+      """,
+  )
+}

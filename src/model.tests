@@ -46,7 +46,7 @@ pub fn Model.blockers(self, job: Job) -> List<Job> {
   @jobs_where(other => other.job.priority >= job.priority)
 }
 
-// The held jobs, in the order that they'll start.
+// The held jobs, in the order of their turns.
 pub fn Model.line(self) -> List<Job> {
   @jobs_where(resident => resident.is_held).sorted_by(job => -job.priority)
 }
@@ -75,14 +75,25 @@ pub fn Model.timetable(self, now: Duration) -> List<(Job, Duration)> {
   starts
 }
 
-fn Model.start_holds(edit self) {
-  for job in @line() {
-    using = @jobs_where(resident => not resident.is_held) + @exits.map(exit => exit.0)
-    if not @fits(using + [job]) { return }
+// The jobs that can start now, in the order that they do.
+pub fn Model.startable(self, now: Duration) -> List<Job> {
+  var using = @jobs_where(resident => not resident.is_held) + @exits.map(exit => exit.0)
+  var found = List<Job>()
+  for (job, start) in @timetable(now) {
+    is_here = @residents.any(resident => resident.job == job and not resident.is_reservation)
+    if start == now and is_here and @fits(using + [job]) {
+      using.push(job)
+      found.push(job)
+    }
+  }
+
+  found
+}
+
+fn Model.start_holds(edit self, now: Duration) {
+  for job in @startable(now) {
     for edit resident in @residents {
-      if resident.job != job { continue }
-      if resident.is_reservation { return }
-      resident.is_held = false
+      if resident.job == job { resident.is_held = false }
     }
   }
 }
@@ -91,12 +102,14 @@ fn Model.start_holds(edit self) {
 pub fn Model.start_time(self, job: Job, now: Duration) -> Duration {
   var future = copy self, time = now
   for edit resident in future.residents { resident.is_reservation = false }
-  loop {
-    future.start_holds()
-    if not future.line().has(job) { return time }
-    next = future.exits.find_min_by(exit => exit.1) else panic("the job would never start")
-    time = max(time, future.exits.remove(next).1)
+  while future.line().has(job) {
+    future.exits.retain(exit => exit.1 > time)
+    future.start_holds(time)
+    if not future.line().has(job) { break }
+    time = future.exits.map(exit => exit.1).min() else panic("the job would never start")
   }
+
+  time
 }
 
 // Returns the victims, or none if those that `may_evict` allows aren't enough.
@@ -127,7 +140,7 @@ pub fn Model.admit(
     if not victim.is_held { @exits.push((victim.job, now + victim.job.shutdown)) }
   }
 
-  @start_holds()
+  @start_holds(now)
   gone
 }
 
@@ -152,7 +165,7 @@ pub fn Model.obey(edit self, order: Order, now: Duration) -> Bool {
     }
   }
 
-  @start_holds()
+  @start_holds(now)
   true
 }
 

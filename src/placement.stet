@@ -1,5 +1,6 @@
 // Picks a machine for a job, or says why there's none.
 import ./jobs { Job, JobId, Resources, Tenant, cpu_of, fits_beside, memory_of }
+import ./line { Slot }
 import ./protocol { MachineId }
 import ./room { Leaver, Room, freed_at }
 import ./victims
@@ -276,10 +277,10 @@ fn earliest_plan(
   claim result.1.machine == machine and works_on(result.1, room, job)
 
   lesser = room.tenants.filter(tenant => tenant.job.priority < job.priority)
-  var due = max(from, now + wait_for_exits(room, job, lesser, now))
+  var due = max(from, soonest_room(room, job, lesser, now))
   loop {
     plan = plan_on(machine, room, job, now, tenant => now + tenant.time_to_leave() <= due)
-      else panic("the jobs that are gone by the soonest possible start make enough room")
+      else panic("the jobs that are gone by `soonest_room` make enough room")
     if now + plan.wait <= due { return (due, plan) }
 
     // A slower job is spared before these victims, and changes nothing, unless it's less important.
@@ -291,26 +292,35 @@ fn earliest_plan(
   }
 }
 
+// The first time by which enough of the `lesser` jobs could be gone. Evicting all of them gives no
+// bound on the wait, since a hold in front might then start sooner, in the space that the job
+// wants.
+fn soonest_room(room: Room, job: Job, lesser: [Tenant], now: Duration) -> Duration {
+  if room.unpromised.covers(job.needs) { return now }
+  freed_at(
+    room.unpromised.shortfall(job.needs),
+    lesser.map(tenant => Leaver { job: tenant.job, exits_at: now + tenant.time_to_leave() }),
+  ) else panic("the job is within reach")
+}
+
 fn longest_wait(room: Room, job: Job, evicted: [Tenant], now: Duration) -> Duration {
   // With nobody leaving yet and no space held, the job needs the space of all of its victims.
   if room.leavers.is_empty() and room.idle == room.unpromised {
     return evicted.map(victim => victim.time_to_leave()).max() else 0s
   }
 
-  wait_for_exits(room, job, evicted, now)
+  slot = forecast_with(room, job, evicted, now).last() else panic("the job is last in line")
+  slot.starts_at - now
 }
 
-fn wait_for_exits(room: Room, job: Job, evicted: [Tenant], now: Duration) -> Duration {
-  ahead = room.tenants.filter(tenant => tenant.is_held() and tenant.job.priority >= job.priority)
-  missing = room.lacks(job, ahead)
-  if missing == Resources { cpu: 0, memory: 0 } { return 0s }
-
+// The slots of the holds that would be in front of the job, and then its own.
+fn forecast_with(room: Room, job: Job, evicted: [Tenant], now: Duration) -> List<Slot> {
+  var holds = room.tenants.filter(other => other.is_held() and other.job.priority >= job.priority)
+  holds.push(Tenant { job, turn: room.admitted, started: none })
   stopping = evicted
     .filter(victim => not victim.is_held())
     .map(victim => Leaver { job: victim.job, exits_at: now + victim.job.shutdown })
-  clear_at = freed_at(missing, room.leavers + stopping)
-    else panic("a planned job fits once every victim has exited")
-  max(clear_at - now, 0s)
+  line.forecast(room.idle, room.leavers + stopping, holds, now)
 }
 
 pub type Obstacle =

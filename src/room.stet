@@ -7,6 +7,7 @@
 part proofs/room
 
 import ./jobs { Job, JobId, Resources, Tenant, cpu_of, fit_together, fits_beside, memory_of }
+import ./line { Slot }
 import ./victims { Choice }
 
 // A victim that's shutting down.
@@ -60,7 +61,7 @@ pub type Room {
   pub readonly leavers: List<Leaver>,
   pub readonly unpromised: Resources,
   pub readonly idle: Resources,
-  admitted: Size,
+  pub readonly admitted: Size,
 }
   // The machine never runs more than its capacity allows, since `idle` can't be negative.
   claim @idle.cpu == @capacity.cpu - cpu_in_use(@tenants, @leavers)
@@ -71,16 +72,35 @@ pub type Room {
   // A job never starts in space that's only reserved for it.
   claim every tenant in @tenants { tenant.is_held() or not tenant.is_reservation }
   claim every method { @capacity == old @capacity }
-  // No job starts while space is held for a more important one.
+  // No job starts in space that more important holds need: if they'd all have had room by some
+  // time, they still do.
   claim every method {
     every tenant in @tenants {
-      if not tenant.is_held() and not (old @tenants).has(tenant) {
-        every other in old @tenants {
-          if other.is_held() { other.job.priority <= tenant.job.priority }
+      if tenant.started is some(start) and not (old @tenants).has(tenant) {
+        every time: Duration, priority: Int {
+          if time >= start
+              and priority > tenant.job.priority
+              and have_room(priority, time, old @idle, old @leavers, old @tenants) {
+            have_room(priority, time, @idle, @leavers, @tenants)
+          }
         }
       }
     }
   }
+
+// Whether the holds of at least this priority fit together in the space that's idle at `time`.
+pub spec fn have_room(
+  priority: Int,
+  time: Duration,
+  idle: Resources,
+  leavers: [Leaver],
+  tenants: [Tenant],
+) -> Bool {
+  holds = tenants.filter(tenant => tenant.is_held() and tenant.job.priority >= priority)
+  cpu_of(holds) <= idle.cpu + leavers.sum(l => if l.exits_at <= time { l.job.needs.cpu } else { 0 })
+    and memory_of(holds)
+      <= idle.memory + leavers.sum(l => if l.exits_at <= time { l.job.needs.memory } else { 0 })
+}
 
 spec fn cpu_in_use(tenants: [Tenant], leavers: [Leaver]) -> Int {
   tenants.sum(tenant => if tenant.is_held() { 0 } else { tenant.job.needs.cpu })
@@ -233,7 +253,7 @@ pub fn Room.give_up(edit self, id: JobId, is_reservation: Bool) -> Bool {
   true
 }
 
-// The position of the held job that starts next: the most important, and then the longest held.
+// The position of the hold that's first in line: the most important, and then the longest held.
 pub fn Room.next_in_line(self) -> Int? {
   claim if result is some(at) { 0 <= at < @tenants.size and @tenants[at].is_held() }
   claim every other in @tenants {
@@ -252,8 +272,29 @@ pub fn Room.next_in_line(self) -> Int? {
   next
 }
 
-// Starts the held job that's next in line, if its space is free. Nobody may pass it, and that's
-// what protects the space that its victims free one by one.
+// When each hold starts, in the order of the line.
+pub fn Room.forecast(self, now: Duration) -> List<Slot> {
+  line.forecast(@idle, @leavers, @tenants, now)
+}
+
+fn Room.has_idle_space_for(self, tenant: Tenant) -> Bool {
+  tenant.is_held() and not tenant.is_reservation and @idle.covers(tenant.job.needs)
+}
+
+// The position of the first job in line that can start now.
+fn Room.next_to_start(self, now: Duration) -> Int? {
+  // Most calls are settled without a forecast.
+  first = try @next_in_line()
+  if @has_idle_space_for(@tenants[first]) { return first }
+  if not @tenants.any(tenant => @has_idle_space_for(tenant)) { return none }
+
+  slot =
+    try @forecast(now).first_where(slot => slot.starts_at == now and @has_idle_space_for(slot.hold))
+  @tenants.find(slot.hold)
+}
+
+// Starts one held job, if there's space for it that no hold in front of it needs. That protects the
+// space that a hold's victims free one by one.
 pub fn Room.start_next(edit self, now: Duration) -> Job? {
   claim if result is none { identical(self, old self) }
   claim @tenants.map(tenant => tenant.job) == (old @tenants).map(tenant => tenant.job)
@@ -269,13 +310,12 @@ pub fn Room.start_next(edit self, now: Duration) -> Job? {
         and @tenants[at] == Tenant { ..tenant, started: now })
   }
 
-  // A hold only ever waits for victims to exit, or for a move to end.
-  claim if result is none and @leavers.is_empty() and not @tenants.any(t => t.is_reservation) {
-    every tenant in @tenants { not tenant.is_held() }
+  // A hold only ever waits for victims to exit.
+  claim if result is none and @leavers.is_empty() {
+    every tenant in @tenants { not tenant.is_held() or tenant.is_reservation }
   }
 
-  at = try @next_in_line()
-  if @tenants[at].is_reservation { return none }
+  at = try @next_to_start(now)
   job = @tenants[at].job
   @idle = try @idle.minus(job.needs)
   @tenants[at].started = now
@@ -316,13 +356,6 @@ pub fn Room.exit_next(edit self, now: Duration) -> Job? {
   job = @leavers.remove(at).job
   @idle = @idle.plus(job.needs)
   job
-}
-
-// How much more than the idle space it takes to start `job` after the holds in `ahead`.
-pub fn Room.lacks(self, job: Job, ahead: [Tenant]) -> Resources {
-  var wanted = job.needs
-  for tenant in ahead { wanted = wanted.plus(tenant.job.needs) }
-  @idle.shortfall(wanted)
 }
 
 // When a job will next finish or exit.

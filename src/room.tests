@@ -22,14 +22,14 @@ test "space freed by the first victim stays held until the last has gone" {
   expect room.exit_next(1s)?.id == 0
   expect room.idle.cpu == 4
 
-  // The first would need some of the held space. The second has its own, but has to queue.
+  // The first would need some of the held space. The second fits in what's spare.
   expect room.evicts(job(3, cpu: 3, priority: 5), [2]) is none
   expect room.evicts(job(4, cpu: 2, priority: 5), []) == []
+  expect room.start_next(1s)?.id == 4
   expect room.start_next(1s) is none
 
   expect room.exit_next(9s)?.id == 1
   expect room.start_next(9s)?.id == 2
-  expect room.start_next(9s)?.id == 4
 }
 
 test "a more important job can take a hold, which has nothing to shut down" {

@@ -100,11 +100,15 @@ test "a blocked job gets what an eviction leaves over" {
 
 test "the view starts every hold that an order unblocks, as the machine will" {
   var bench = Bench(1)
-  _ = bench.send(0s, [job(0, cpu: 4, priority: 1, shutdown: 1h)])
-  _ = bench.send(0s, [job(1, cpu: 7, priority: 5), job(2, cpu: 1, priority: 4)])
+  _ = bench.send(0s, [
+    job(0, cpu: 2, priority: 1, shutdown: 1m),
+    job(4, cpu: 2, priority: 1, shutdown: 1h),
+  ])
+  _ = bench.send(0s, [job(1, cpu: 6, priority: 5), job(2, cpu: 1, priority: 4)])
+  expect bench.scheduler.views[0].tenants.all(tenant => tenant.is_held())
 
   // This takes the large hold, which the small one was waiting behind.
-  _ = bench.send(0s, [job(3, cpu: 2, priority: 9)])
+  _ = bench.send(0s, [job(3, cpu: 3, priority: 9)])
   expect bench.scheduler.views[0].tenants.map(tenant => (Int(tenant.job.id), tenant.is_held()))
     == [(2, false), (3, false)]
 }

@@ -2,10 +2,11 @@
 // looks at the whole cluster, so it can tell when a message is the only thing missing.
 import ./cluster { Cluster }
 import ./holds { Route, is_ready_for }
-import ./jobs { JobId, Tenant }
+import ./jobs { JobId }
+import ./line { Slot }
 import ./placement { Obstacle }
 import ./protocol { MachineId }
-import ./room { Room, freed_at }
+import ./room { Room }
 import ./scenario { Scenario }
 
 pub type Status = running(MachineId) | finished | waiting(Wait)
@@ -32,10 +33,9 @@ pub data Moving {
 }
 
 pub data Hold {
-  leavers: List<JobId>,      // The victims that exit before it can start.
-  clear_at: Duration?,       // When the last of them exits, if there are any.
-  ahead: List<JobId>,        // The holds that start first.
-  movers: List<JobId> = [],  // Those of them that are still reservations.
+  leavers: List<JobId>,  // The victims that exit before it can start.
+  clear_at: Duration,    // When the last of them exits.
+  ahead: List<JobId>,    // The holds in front of it that it won't go ahead of.
 }
 
 // Returns each job's status, by id. Panics if a job is in two places or in none.
@@ -51,7 +51,7 @@ pub fn of_jobs(given: Scenario, cluster: Cluster) -> List<Status> {
 
   for id in cluster.finished { found.push((id, :finished)) }
   for host in 0..cluster.machines.size {
-    add_on_machine(host, cluster.machines[host].room, edit found)
+    add_on_machine(host, cluster.machines[host].room, cluster.now, edit found)
     add_in_transit(host, cluster, edit found)
   }
 
@@ -86,15 +86,16 @@ fn moving(id: JobId, wait: Wait, cluster: Cluster) -> Moving? {
   }
 }
 
-fn add_on_machine(host: MachineId, room: Room, edit found: List<(JobId, Status)>) {
+fn add_on_machine(host: MachineId, room: Room, now: Duration, edit found: List<(JobId, Status)>) {
   for tenant in room.tenants {
-    if tenant.is_reservation { continue }
-    found.push(
-      (
-        tenant.job.id,
-        if tenant.is_held() { :waiting(:held(host, hold(room, tenant))) } else { :running(host) },
-      )
-    )
+    if not tenant.is_held() { found.push((tenant.job.id, :running(host))) }
+  }
+
+  slots = room.forecast(now)
+  for at, slot in slots {
+    if slot.hold.is_reservation { continue }
+    if slot.starts_at == now { panic("a hold only waits for victims") }
+    found.push((slot.hold.job.id, :waiting(:held(host, hold(room, slot.starts_at, slots[..at])))))
   }
 
   for leaver in room.leavers {
@@ -102,24 +103,14 @@ fn add_on_machine(host: MachineId, room: Room, edit found: List<(JobId, Status)>
   }
 }
 
-fn hold(room: Room, tenant: Tenant) -> Hold {
-  ahead = room.tenants.filter(other => other.is_held() and other.starts_before(tenant))
-  movers = ahead.filter(other => other.is_reservation).map(other => other.job.id)
-  missing = room.lacks(tenant.job, ahead)
-  clear_at = if missing.cpu == 0 and missing.memory == 0 {
-    none
-  } else {
-    freed_at(missing, room.leavers)
-  }
-
-  if clear_at is none and movers.is_empty() { panic("a hold only waits for victims or for a move") }
+fn hold(room: Room, clear_at: Duration, in_front: [Slot]) -> Hold {
+  ahead = in_front.filter(slot => slot.starts_at <= clear_at).sorted_by(slot => slot.hold.turn)
   Hold {
     leavers: room.leavers
-      .filter(leaver => clear_at is some(time) and leaver.exits_at <= time)
+      .filter(leaver => leaver.exits_at <= clear_at)
       .map(leaver => leaver.job.id),
     clear_at,
-    ahead: ahead.map(other => other.job.id),
-    movers,
+    ahead: ahead.map(slot => slot.hold.job.id),
   }
 }
 

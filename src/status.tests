@@ -6,16 +6,14 @@ import ./samples { crowded_scenario }
 
 fn check_hold(reason: Hold, job: Job, actual: Model, now: Duration) {
   starts_at = actual.start_time(job, now)
-  expect reason.clear_at == if starts_at > now { starts_at } else { none }
+  expect reason.clear_at == starts_at and starts_at > now
   expect reason.leavers.sorted()
     == actual.exits.filter(exit => exit.1 <= starts_at).map(exit => exit.0.id).sorted()
 
-  line = actual.line().map(other => other.id)
-  expect line.find(job.id) is some(at) and reason.ahead.sorted() == line[..at].sorted()
-
-  reserved = actual.residents.filter(other => other.is_reservation).map(other => other.job.id)
-  expect reason.movers.sorted() == reason.ahead.filter(id => reserved.has(id)).sorted()
-  expect starts_at > now or not reason.movers.is_empty()
+  line = actual.line()
+  at = line.find(job) else panic("the job isn't held")
+  ahead = line[..at].filter(other => actual.start_time(other, now) <= starts_at)
+  expect reason.ahead.sorted() == ahead.map(other => other.id).sorted()
 }
 
 fn check_move(reason: Moving, job: Job, books: Audit, now: Duration) {
@@ -86,7 +84,6 @@ test "the stopped runs reach every reason for waiting" {
   expect seen.any(standing => standing is :waiting(:held(_, _)))
   expect seen.any(standing => standing is :waiting(:held(_, reason)) and reason.ahead.size > 1)
   expect seen.any(standing => standing is :waiting(:held(_, reason)) and reason.leavers.size > 1)
-  expect seen.any(standing => standing is :waiting(:held(_, reason)) and reason.clear_at is none)
   expect seen.any(standing => standing is :waiting(:shutting_down(_, _)))
   expect seen.any(standing => standing is :waiting(:report_missing(_)))
   for awaited in Awaited.all {

@@ -94,14 +94,5 @@ fn moving(given: Scenario, move: Moving) -> Text {
 
 fn holdup(given: Scenario, hold: Hold) -> Text {
   behind = if hold.ahead.is_empty() { "" } else { "behind {names(given, hold.ahead)}, " }
-  var causes = List<Text>()
-  if hold.clear_at is some(time) {
-    causes.push("{names(given, hold.leavers)} to shut down, by {clock(time)}")
-  }
-
-  if not hold.movers.is_empty() {
-    causes.push("the move of {names(given, hold.movers)} to end")
-  }
-
-  "{behind}and waits for {causes.join(", and for ")}"
+  "{behind}and waits for {names(given, hold.leavers)} to shut down, by {clock(hold.clear_at)}"
 }

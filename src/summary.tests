@@ -106,10 +106,18 @@ test "a moving job says what it waits for" {
       + "where a more important job has taken its space, and waits for word that n has given it up"
 }
 
-test "a hold behind a moving job waits for that move" {
-  given = scenario.parse(squeeze)
-  behind = Hold { leavers: [], clear_at: none, ahead: [1], movers: [1] }
-  expect holdup(given, behind) == "behind urgent, and waits for the move of urgent to end"
-  expect holdup(given, Hold { ..behind, leavers: [0], clear_at: 4s })
-    == "behind urgent, and waits for old to shut down, by 4.000s, and for the move of urgent to end"
+test "a hold that will go ahead isn't said to wait for what the hold in front needs" {
+  input = """
+    machine a cpu=12 memory=12
+    job slow cpu=8 memory=8 priority=1 shutdown=1h
+    job quick cpu=4 memory=4 priority=2 shutdown=30s
+    job big cpu=6 memory=6 priority=90 at=10s
+    job pay cpu=4 memory=4 priority=80 at=20s
+    job mail cpu=2 memory=2 priority=70 at=25s
+    """
+  expect summary_at(30s, Conditions {}, input).lines().last_items(3) == [
+    "  big (priority 90) has space held on a, and waits for slow and quick to shut down, by 3610.000s",
+    "  pay (priority 80) has space held on a, and waits for quick to shut down, by 50.000s",
+    "  mail (priority 70) has space held on a, behind big and pay, and waits for slow and quick to shut down, by 3610.000s",
+  ]
 }
