@@ -418,7 +418,7 @@ fn Audit.record_machine(edit self, now: Duration, host: Int, event: machine.Even
   match event {
     :evicted(eviction) => @record_eviction(now, host, eviction)
     :admitted(id) => @record_admission(host, id)
-    :started(id) => @record_start(now, host, id)
+    :started(id, ahead_of) => @record_start(now, host, id, ahead_of)
     :exited(id) => {
       expect @places[id] == :stopping(host, now - @given.jobs[id].job.shutdown)
       @places[id] = :departed(host)
@@ -497,11 +497,13 @@ fn Audit.record_admission(edit self, host: Int, id: Int) {
   }
 }
 
-fn Audit.record_start(edit self, now: Duration, host: Int, id: Int) {
+fn Audit.record_start(edit self, now: Duration, host: Int, id: Int, ahead_of: [Size]) {
   expect @places[id] == :held(host)
   job = @given.jobs[id].job
   before = @actual(host)
   expect before.startable(now).first() == job
+  line = before.line().map(hold => hold.id)
+  expect line.find(job.id) is some(at) and ahead_of == line[..at]
 
   @places[id] = :running(host, now)
   _ = @have_started.add(id)

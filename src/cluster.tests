@@ -65,7 +65,7 @@ test "on a perfect network, only a more important job makes a job start later th
   var promises = Map<JobId, Promise>()
   cluster.run(end_of_time, (now, event) => {
     for _, promise in promises { expect now <= promise.starts_by }
-    if event is :at_machine(_, :started(id)) { _ = promises.swap_remove(id) }
+    if event is :at_machine(_, :started(id, _)) { _ = promises.swap_remove(id) }
     (id, host) = match event {
       :at_scheduler(:placed(placed, decision)) => {
         expect not promises.has(placed)
@@ -120,6 +120,7 @@ test "the audited runs reach the rare cases" {
   actions = events.filter_map(event => if event is :at_machine(_, action) { action } else { none })
   expect actions.any(action => action is :spared(_, _))
   expect actions.any(action => action is :refused(_))
+  expect actions.any(action => action is :started(_, ahead_of) and ahead_of.size > 1)
   expect actions.any(action => action is :move_step(_, :reserve, false))
   expect actions.any(action => action is :move_step(_, :withdraw, false))
   expect actions.any(action => action is :evicted(eviction) and eviction.was_held)

@@ -120,7 +120,9 @@ fn machine_action(given: Scenario, event: machine.Event) -> Text? {
     :spared(victim, urgent) =>
       "spares {given.jobs[victim].name}: {given.jobs[urgent].name} now fits beside it"
     :holding(id) => "holds {amounts(given.jobs[id].job.needs)} for {given.jobs[id].name}"
-    :started(id) => "starts {given.jobs[id].name}"
+    :started(id, ahead_of) if ahead_of.is_empty() => "starts {given.jobs[id].name}"
+    :started(id, ahead_of) =>
+      "starts {given.jobs[id].name} ahead of {names(given, ahead_of)}, in spare space"
     :finished(id) => "finishes {given.jobs[id].name}"
     :exited(id) => "has shut down {given.jobs[id].name}"
   }

@@ -56,6 +56,9 @@ pub fn Tenant.starts_before(self, other: Tenant) -> Bool {
   @job.priority > other.job.priority or (@job.priority == other.job.priority and @turn < other.turn)
 }
 
+// Sorts tenants as `starts_before` compares them.
+pub fn Tenant.place_in_line(self) -> (Int, Int) { (~@job.priority, @turn) }
+
 // How long its space stays in use if it's evicted.
 pub fn Tenant.time_to_leave(self) -> Duration {
   if @is_held() { 0s } else { @job.shutdown }

@@ -24,7 +24,7 @@ pub fn forecast(
 ) -> List<Slot> {
   var holds = tenants.filter(tenant => tenant.is_held())
   if holds.is_empty() { return [] }
-  holds.sort_by(hold => (~hold.job.priority, hold.turn))
+  holds.sort_by(hold => hold.place_in_line())
 
   var periods = between_exits(idle, leavers, now), slots = List<Slot>()
   var spare = periods[0].free

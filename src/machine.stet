@@ -17,8 +17,8 @@ pub type Event =
   | move_step(JobId, Action, is_done: Bool)  // This answers an order that doesn't carry the job.
   | evicted(Eviction)
   | spared(victim: JobId, urgent: JobId)
-  | holding(JobId)  // It was admitted, but couldn't start at once.
-  | started(JobId)
+  | holding(JobId)                         // It was admitted, but couldn't start at once.
+  | started(JobId, ahead_of: List<JobId>)  // The holds in front of it, which still wait.
   | finished(JobId)
   | exited(JobId)
 
@@ -287,7 +287,7 @@ fn Machine.start_jobs(edit self, now: Duration, edit events: List<Event>) {
     // A shutdown or a run that takes no time frees its space within this step.
     @release_space(now, edit events)
     job = @room.start_next(now) else return
-    events.push(:started(job.id))
+    events.push(:started(job.id, @room.holds_in_front_of(job.id)))
   }
 }
 

@@ -19,11 +19,11 @@ fn Machine.wake(edit self, now: Duration) -> Report? {
 
 test "a victim shuts down, and then the urgent job starts" {
   var machine = new_machine()
-  expect machine.obey(0s, [batch]) == [:admitted(0), :started(0)]
+  expect machine.obey(0s, [batch]) == [:admitted(0), :started(0, [])]
   eviction = Eviction { victim: 0, urgent: 1, was_held: false, shortfall: space(2, 0) }
   expect machine.obey(1s, [urgent]) == [:evicted(eviction), :admitted(1), :holding(1)]
   expect machine.obey(5s, []) == []
-  expect machine.obey(6s, []) == [:exited(0), :started(1)]
+  expect machine.obey(6s, []) == [:exited(0), :started(1, [])]
 }
 
 test "an order is carried out once, and never ahead of its turn" {
@@ -37,7 +37,7 @@ test "a job whose order comes together with its eviction never starts" {
   var machine = new_machine()
   eviction = Eviction { victim: 0, urgent: 1, was_held: true, shortfall: space(2, 0) }
   expect machine.obey(0s, [batch, urgent])
-    == [:admitted(0), :evicted(eviction), :admitted(1), :started(1)]
+    == [:admitted(0), :evicted(eviction), :admitted(1), :started(1, [])]
   expect machine.wake(1s)?.departures == [Departure { job: 0, outcome: :lost_hold, version: 1 }]
 }
 
@@ -46,7 +46,7 @@ test "a job that ends just as the order comes saves the victim" {
   brief = Order { number: 1, job: Job { ..job(2, cpu: 2, priority: 9), run_time: 3s }, victims: [] }
   _ = machine.obey(0s, [batch, brief])
   late = Order { number: 2, job: job(1, cpu: 2, priority: 9), victims: [0] }
-  expect machine.obey(3s, [late]) == [:finished(2), :spared(0, 1), :admitted(1), :started(1)]
+  expect machine.obey(3s, [late]) == [:finished(2), :spared(0, 1), :admitted(1), :started(1, [])]
 }
 
 test "an order to evict an equal is refused" {
@@ -100,8 +100,8 @@ test "reserved space is kept from a less important job, until the move ends" {
   expect machine.obey(0s, [move_order(0, :reserve)]) == [:move_step(1, :reserve, true)]
   expect machine.obey(0s, [Order { ..batch, number: 1, victims: [1] }]) == [:refused(0)]
   small = Order { number: 2, job: job(2, cpu: 1, priority: 9), victims: [] }
-  expect machine.obey(0s, [small]) == [:admitted(2), :started(2)]
-  expect machine.obey(1h, [move_order(3, :move_in)]) == [:admitted(1), :started(1)]
+  expect machine.obey(0s, [small]) == [:admitted(2), :started(2, [1])]
+  expect machine.obey(1h, [move_order(3, :move_in)]) == [:admitted(1), :started(1, [])]
 }
 
 test "idle space that's reserved isn't spare, until the move is called off" {
@@ -115,9 +115,9 @@ test "idle space that's reserved isn't spare, until the move is called off" {
 
   var called_off = copy machine
   expect machine.obey(1s, [Order { number: 4, job: mover, victims: [], action: :move_in }])
-    == [:admitted(2), :started(2)]
+    == [:admitted(2), :started(2, [1])]
   expect called_off.obey(1s, [Order { number: 4, job: mover, victims: [], action: :release }])
-    == [:move_step(2, :release, true), :started(3)]
+    == [:move_step(2, :release, true), :started(3, [1])]
 }
 
 test "a move evicts nobody, even if its order names a victim" {
@@ -133,6 +133,6 @@ test "a reservation that's taken by a more important job hands nothing back" {
   _ = machine.obey(0s, [move_order(0, :reserve)])
   top = Order { number: 1, job: job(2, cpu: 8, priority: 10), victims: [1] }
   eviction = Eviction { victim: 1, urgent: 2, was_held: true, shortfall: space(4, 0) }
-  expect machine.obey(0s, [top]) == [:evicted(eviction), :admitted(2), :started(2)]
+  expect machine.obey(0s, [top]) == [:evicted(eviction), :admitted(2), :started(2, [])]
   expect machine.departures == []
 }

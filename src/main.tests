@@ -500,3 +500,22 @@ test "idle space that a hold needs isn't spare" with scenarios {
       """,
   )
 }
+
+test "the timeline says whom a job went ahead of" with scenarios {
+  input = """
+    machine a cpu=12 memory=12
+    job slow cpu=10 memory=10 priority=1 shutdown=1h
+    job medium cpu=3 memory=3 priority=50 at=10s
+    job big cpu=5 memory=5 priority=90 at=15s
+    job small cpu=2 memory=2 priority=10 at=20s
+    """
+  with_tool(() => {
+    expect run_command(perfect, input: input).stdout.lines().filter(line => line.contains("starts"))
+      == [
+        "    0.000s  a starts slow",
+        "   20.000s  a starts small ahead of big and medium, in spare space",
+        " 3610.000s  a starts big",
+        " 3610.000s  a starts medium",
+      ]
+  })
+}

@@ -358,6 +358,15 @@ pub fn Room.exit_next(edit self, now: Duration) -> Job? {
   job
 }
 
+// The holds and reservations whose turn comes before a tenant's, in the order of the line.
+pub fn Room.holds_in_front_of(self, id: JobId) -> List<JobId> {
+  tenant = @tenants.first_where(tenant => tenant.job.id == id) else panic("the job is a tenant")
+  @tenants
+    .filter(other => other.is_held() and other.starts_before(tenant))
+    .sorted_by(other => other.place_in_line())
+    .map(other => other.job.id)
+}
+
 // When a job will next finish or exit.
 pub fn Room.next_departure(self) -> Duration? {
   (

@@ -14,7 +14,7 @@ pub fn Waits.new(given: Scenario) -> Waits { Waits { jobs: given.jobs.map(_ => H
 
 pub fn Waits.record(edit self, now: Duration, event: Event) {
   :at_machine(machine, action) = event else return
-  if action is :started(id) and @jobs[id].first_start is none {
+  if action is :started(id, _) and @jobs[id].first_start is none {
     @jobs[id].first_start = Start { machine, at: now }
   } else if action is :evicted(eviction) and not eviction.was_held {
     @jobs[eviction.victim].evictions += 1
