@@ -45,6 +45,7 @@ pub data Audit {
   // Those that machines really have, as a machine and a job.
   reservations: Set<(Int, Int)> = Set(),
   moves: Map<Int, Move> = Map(),
+  moved_in_at: Map<Int, Duration> = Map(),
   latest_news: Duration = 0s,  // When a job or a new report last reached the scheduler.
   latest: Duration = 0s,
 }
@@ -86,7 +87,15 @@ pub fn Audit.actual(self, host: Int) -> Model {
     }
 
     match @places[order.job.id] {
-      :held(at) if at == host => found.residents.push(Resident { job: order.job, is_held: true })
+      :held(at) if at == host => found.residents.push(Resident {
+        job: order.job,
+        is_held: true,
+        kept_from: if order.action == :reserve {
+          @moved_in_at.get(order.job.id)
+        } else {
+          order.kept_from
+        },
+      })
       :running(at, _) if at == host =>
         found.residents.push(Resident { job: order.job, is_held: false })
       :stopping(at, since) if at == host =>
@@ -200,7 +209,7 @@ fn Audit.record_report(edit self, now: Duration, host: Int, report: Report) {
     }
 
     move.has_stayed = move.has_stayed
-      or @views[host].residents.has(Resident { job, is_held: false })
+      or @views[host].residents.any(other => other.job == job and not other.is_held)
       or @views[host].exits.any(exit => exit.0 == job)
       or report.departures.any(
         gone => gone.job == id and gone.version > heard and gone.outcome is :finished | :evicted
@@ -244,8 +253,9 @@ fn Audit.add_order(
   action: Action,
   job: Job,
   victims: [Size] = [],
+  kept_from: Duration? = none,
 ) -> Bool {
-  order = Order { number: @orders[host].size, job, victims: copy victims, action }
+  order = Order { number: @orders[host].size, job, victims: copy victims, action, kept_from }
   @orders[host].push(order)
   for id, edit move in @moves {
     if move.route.to == host
@@ -307,13 +317,18 @@ fn Audit.record_placement(edit self, now: Duration, job: Job, decision: Decision
   @check_turn(now, job)
   expect not @moves.has(job.id)
 
-  Offer { host, victims, wait, .. } = @check_choice(now, job, decision, @views)
-  if @due(job.id) is some(due) and now + wait > due {
-    @warning_due = :late(job.id, due, now + wait)
+  Offer { host, victims, wait, last_equal, .. } = @check_choice(now, job, decision, @views)
+  var kept_from: Duration? = none
+  if @due(job.id) is some(due) {
+    if now + wait > due {
+      @warning_due = :late(job.id, due, now + wait)
+    } else if last_equal > due {
+      kept_from = due
+    }
   }
 
   @move(job.id, from: :queued, to: :ordered(host))
-  expect @add_order(now, host, :place, job, victims)
+  expect @add_order(now, host, :place, job, victims, kept_from)
 }
 
 // The job's due time, for as long as that has a say in where it goes.
@@ -486,6 +501,7 @@ fn Audit.record_admission(edit self, host: Int, id: Int) {
   order = @answer_order(host, id)
   @move(id, from: :ordered(host), to: :held(host))
   expect order.action == if @reservations.swap_remove((host, id)) { Action.move_in } else { :place }
+  if order.action == :move_in { @moved_in_at[id] = @latest }
   expect @excess(host, @staying(host)) == (0, 0)
 
   // No victim could have stayed, and the explanation says by how much.

@@ -1,7 +1,8 @@
 import ./audit { Audit }
+import ./jobs { Job }
 import ./model
 import ./placement { Merit }
-import ./samples { crowded_scenario }
+import ./samples { crowded_scenario, staggered_scenario, varied_scenarios }
 import ./scenario { end_of_time }
 
 // Runs to the end under audit, and returns all that happened.
@@ -32,7 +33,7 @@ test "the rules hold, and every run settles, whatever the network does" (
   repeat: network.Percent,
 ) {
   conditions = Conditions { loss, repeat, max_delay: each(0s, 20ms, 2s), seed }
-  _ = audited_run(crowded_scenario(seed, machine_count, job_count, each(1s, 5s)), conditions)
+  _ = audited_run(varied_scenarios(seed, machine_count, job_count)[each(0..3)], conditions)
 }
 
 test "on a perfect network, the scheduler never acts on old news" (
@@ -41,7 +42,7 @@ test "on a perfect network, the scheduler never acts on old news" (
   job_count: JobCount,
   repeat: network.Percent,
 ) {
-  given = crowded_scenario(seed, machine_count, job_count, each(1s, 5s))
+  given = varied_scenarios(seed, machine_count, job_count)[each(0..3)]
   var cluster = Cluster.new(given, Conditions { repeat, seed })
   var books = Audit.new(given)
   cluster.run(end_of_time, (now, event) => {
@@ -54,31 +55,33 @@ test "on a perfect network, the scheduler never acts on old news" (
   })
 }
 
-// These two look only at what happens on the machines, and not at how the scheduler decides.
-test "on a perfect network, only a more important job makes a job start later than planned" (
+// These two look at what happens on the machines, and not at how the scheduler decides.
+test "on a perfect network, a job starts as planned, unless a job in front gets in its way" (
   seed: Int,
   machine_count: MachineCount,
   job_count: JobCount,
 ) {
-  given = crowded_scenario(seed, machine_count, job_count, each(1s, 5s))
+  check_promises(varied_scenarios(seed, machine_count, job_count)[each(0..3)], seed)
+}
+
+fn check_promises(given: Scenario, seed: Int) {
   var cluster = Cluster.new(given, Conditions { repeat: 20, seed })
-  var promises = Map<JobId, Promise>()
+  var promises = Map<JobId, Promise>(), books = Audit.new(given)
   cluster.run(end_of_time, (now, event) => {
+    books.record(now, event)
     for _, promise in promises { expect now <= promise.starts_by }
+    if event is :at_machine(host, _) { allow_for_early_holds(edit promises, books, host, now) }
     if event is :at_machine(_, :started(id, _)) { _ = promises.swap_remove(id) }
     (id, host) = match event {
       :at_scheduler(:placed(placed, decision)) => {
         expect not promises.has(placed)
-        promises[placed] = Promise {
-          starts_by: now + decision.plan.wait,
-          host: decision.plan.machine,
-        }
-
+        promises[placed] =
+          promise_of(placed, decision.plan.machine, now + decision.plan.wait, books, now)
         (placed, decision.plan.machine)
       }
       :at_scheduler(:moving(mover, route, :proposed)) => (mover, route.to)
       :at_scheduler(:moving(mover, route, :begun)) => {
-        promises[mover] = Promise { starts_by: now, host: route.to }
+        promises[mover] = promise_of(mover, route.to, now, books, now)
         return
       }
       else => return
@@ -93,7 +96,53 @@ test "on a perfect network, only a more important job makes a job start later th
   expect promises.is_empty()
 }
 
-data Promise { starts_by: Duration, host: MachineId }
+data Promise {
+  starts_by: Duration,
+  host: MachineId,
+  passed: List<(Job, Duration)>,  // The holds that it's to go ahead of, and their own starts.
+  firm: Duration?,                // The time that no equal may make it miss.
+}
+
+fn promise_of(
+  id: JobId,
+  host: MachineId,
+  starts_by: Duration,
+  books: Audit,
+  now: Duration,
+) -> Promise {
+  named = books.given.jobs[id]
+  passed = books.views[host].timetable(now)
+    .filter(((hold, start)) => hold.priority >= named.job.priority and start > starts_by)
+  firm = if books.moves.has(id) {
+    now
+  } else if named.due is some(due) and starts_by <= due and not books.have_started.has(id) {
+    due
+  } else {
+    none
+  }
+
+  Promise { starts_by, host, passed, firm }
+}
+
+// A hold that a job was to go ahead of may come to start sooner, and want the same space.
+fn allow_for_early_holds(
+  edit promises: Map<JobId, Promise>,
+  books: Audit,
+  host: MachineId,
+  now: Duration,
+) {
+  for id, edit promise in promises {
+    is_here = books.places[id] == :held(host) or books.reservations.has((host, id))
+    if promise.host != host or promise.passed.is_empty() or not is_here { continue }
+    for (hold, start) in books.actual(host).timetable(now) {
+      if promise.passed.any(planned => planned.0 == hold and start < planned.1) {
+        is_equal = hold.priority == books.given.jobs[id].job.priority
+        allowed = if is_equal and promise.firm is some(time) { time } else { end_of_time }
+        promise.starts_by = max(promise.starts_by, allowed)
+      }
+    }
+  }
+}
 
 test "once messages are through, no hold waits while another machine could start it" (
   seed: Int,
@@ -146,6 +195,26 @@ test "the audited runs reach the rare cases" {
       made => made.runner_up is some(other) and made.plan.merit_over(other) == merit
     )
   }
+}
+
+test "runs with long lines keep the rules, and reach the rare ways of going ahead" {
+  var promised = 0, moved_ahead = 0
+  for seed in 0..300 {
+    given = staggered_scenario(seed, 2, 25)
+    check_promises(given, seed)
+    events = audited_run(given, Conditions { loss: 30, repeat: 20, max_delay: 200ms, seed })
+    for at, event in events {
+      if event is :report_delivered(_, report) {
+        promised += report.room.tenants.count(t => t.is_held() and t.kept_from is not none)
+      } else if event is :at_machine(_, :started(id, [_, ..])) {
+        moved_ahead += events[..at].count(
+          earlier => earlier is :at_scheduler(:moving(mover, _, :completed)) and mover == id
+        )
+      }
+    }
+  }
+
+  expect promised > 0 and moved_ahead > 0
 }
 
 test "if every message is lost, nothing starts, and the run stops when it's told to" {

@@ -84,13 +84,21 @@ pub fn Holds.update(edit self, views: [Room], machine: MachineId, now: Duration)
   }
 }
 
-// Takes in the shutdowns whose time has run out since the last call.
+// Takes in the shutdowns and promises whose time has run out since the last call.
 pub fn Holds.catch_up(edit self, views: [Room], now: Duration) {
   since = replace(edit @checked_at, now)
   if @by_job.is_empty() or since == now { return }
   for machine, view in views {
-    if view.leavers.any(leaver => since < leaver.exits_at <= now) { @update(views, machine, now) }
+    if has_aged(view, since, now) { @update(views, machine, now) }
   }
+}
+
+// A promise only runs out unmet in a view that still lists a shutdown whose time is up.
+fn has_aged(view: Room, since: Duration, now: Duration) -> Bool {
+  last_exit = view.leavers.filter_map(l => if l.exits_at <= now { l.exits_at } else { none }).max()
+    else return false
+  last_exit > since
+    or view.tenants.any(tenant => tenant.kept_from is some(due) and since <= due < now)
 }
 
 // The holds that some other machine could start at once.

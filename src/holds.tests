@@ -64,3 +64,16 @@ test "after any changes, each hold's openings are those that the model finds" (s
     }
   }
 }
+
+test "a reservation that went ahead of a hold only loses its space to a more important one" {
+  brief = Job { ..job(1, cpu: 2, priority: 9), run_time: 5s }
+  var room = room_running([job(0, cpu: 4, priority: 1, shutdown: 1h), brief])
+  priority = each(5, 6)
+  expect room.admit(job(2, cpu: 4, priority), [0], 0s) is not none
+  expect room.reserve(job(8, cpu: 2, priority: 5)) and is_ready_for(8, room, 0s)
+  expect room.finish_next(5s) == brief
+  expect room.start_next(5s)?.id == if priority > 5 { 2 } else { none }
+  expect is_ready_for(8, room, 5s) == (priority == 5)
+  expect room.move_in(8, 6s)
+  expect room.start_next(6s)?.id == if priority > 5 { none } else { 8 }
+}

@@ -46,6 +46,7 @@ pub data Tenant {
   started: Duration?,  // This is none while the space is only held.
   // A reservation holds space for a job that's still on another machine, so it can't start.
   is_reservation: Bool = false,
+  kept_from: Duration? = none,  // If it was promised a start by this time, equals can't take that.
 }
 
 pub fn Tenant.is_held(self) -> Bool { @started is none }
@@ -58,6 +59,13 @@ pub fn Tenant.starts_before(self, other: Tenant) -> Bool {
 
 // Sorts tenants as `starts_before` compares them.
 pub fn Tenant.place_in_line(self) -> (Int, Int) { (~@job.priority, @turn) }
+
+// The time by which a hold is still counted on to start, if there is one. A moving job was told
+// that it could start at once.
+pub fn Tenant.promised_start(self, now: Duration) -> Duration? {
+  if @is_reservation { return now }
+  if @is_held() and @kept_from is some(time) and time >= now { time } else { none }
+}
 
 // How long its space stays in use if it's evicted.
 pub fn Tenant.time_to_leave(self) -> Duration {

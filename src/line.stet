@@ -8,11 +8,15 @@ import ./room { Leaver }
 pub data Slot {
   hold: Tenant,
   starts_at: Duration,
-  spare: Resources,  // The idle space that neither it nor any hold in front of it needs.
+  spare: Resources,  // The idle space that neither it nor any hold in front of it takes.
 }
 
-// The space that nobody has taken, from one exit until the next.
-data Period { from: Duration, free: Resources }
+// The time from one exit until the next.
+data Period {
+  from: Duration,
+  free: Resources,                                    // What no hold has taken yet.
+  kept: Resources = Resources { cpu: 0, memory: 0 },  // The part of that which is promised.
+}
 
 // Returns a slot for each hold and reservation among the tenants, in the order of the line. A
 // shutdown whose time is up counts as over.
@@ -28,18 +32,43 @@ pub fn forecast(
 
   var periods = between_exits(idle, leavers, now), slots = List<Slot>()
   var spare = periods[0].free
-  for hold in holds {
-    first = first_for_good(periods, hold.job.needs)
-    if first == periods.size { panic("a hold fits once every victim has exited") }
-    for edit period in periods[first..] {
-      period.free = period.free.minus(hold.job.needs) else panic("it fits from `first` on")
-      spare = spare.least(period.free)
-    }
+  for equals in holds.chunks_by(hold => hold.job.priority) {
+    // The only exception to the order of the line is that a hold can't break a promise to an equal.
+    var promises = List<Int?>()
+    for hold in equals { promises.push(keep(edit periods, hold, now)) }
 
-    slots.push(Slot { hold, starts_at: periods[first].from, spare })
+    for at, hold in equals {
+      needs = hold.job.needs
+      if promises[at] is some(from) {
+        for edit period in periods[from..] { period.kept = without(period.kept, needs) }
+      }
+
+      first = first_for_good(periods, needs)
+      if first == periods.size { panic("a hold fits once every victim has exited") }
+      for edit period in periods[first..] {
+        period.free = without(period.free, needs)
+        spare = spare.least(period.free)
+      }
+
+      slots.push(Slot { hold, starts_at: periods[first].from, spare })
+    }
   }
 
   slots
+}
+
+// Keeps a hold's space from its promised start, if it has one and that's still possible. Returns
+// the first period in which it's kept.
+fn keep(edit periods: List<Period>, hold: Tenant, now: Duration) -> Int? {
+  promised = try hold.promised_start(now)
+  from = periods.partition_point(period => period.from <= promised) - 1
+  if first_for_good(periods[from..], hold.job.needs) > 0 { return none }
+  for edit period in periods[from..] { period.kept = period.kept.plus(hold.job.needs) }
+  from
+}
+
+fn without(space: Resources, needs: Resources) -> Resources {
+  space.minus(needs) else panic("a hold only takes space that it was found to fit")
 }
 
 fn between_exits(idle: Resources, leavers: [Leaver], now: Duration) -> List<Period> {
@@ -59,6 +88,7 @@ fn between_exits(idle: Resources, leavers: [Leaver], now: Duration) -> List<Peri
 
 // The first period from which `needs` is free in all of them, or their count if there's none.
 fn first_for_good(periods: [Period], needs: Resources) -> Int {
-  short = periods.find_last_where(period => not period.free.covers(needs)) else return 0
+  short =
+    periods.find_last_where(period => not period.free.covers(period.kept.plus(needs))) else return 0
   short + 1
 }

@@ -32,13 +32,14 @@ pub fn Link.add_order(
   job: Job,
   take victims: List<JobId>,
   now: Duration,
+  kept_from: Duration?,
 ) -> Order {
   claim result.action == action
     and result.job == job
     and @unconfirmed == old @unconfirmed + [result]
   claim @adds_to(old self) and @send_at == now
 
-  order = Order { number: @orders_made, job, victims, action }
+  order = Order { number: @orders_made, job, victims, action, kept_from }
   @orders_made += 1
   @unconfirmed.push(order)
   @send_at = now

@@ -207,7 +207,7 @@ fn Machine.carry_out(edit self, order: Order, now: Duration, edit events: List<E
     :place => @admit(order, now, edit events)
     :reserve => @room.reserve(order.job)
     :withdraw => @room.give_up(id, is_reservation: false)
-    :move_in => @room.move_in(id)
+    :move_in => @room.move_in(id, now)
     :release => @room.give_up(id, is_reservation: true)
   }
 
@@ -236,7 +236,7 @@ fn Machine.admit(edit self, order: Order, now: Duration, edit events: List<Event
   }
 
   urgent = order.job.id
-  choice = @room.admit(order.job, order.victims, now) else return false
+  choice = @room.admit(order.job, order.victims, now, order.kept_from) else return false
 
   for tenant in choice.kept {
     if order.victims.has(tenant.job.id) { events.push(:spared(tenant.job.id, urgent)) }

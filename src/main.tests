@@ -519,3 +519,24 @@ test "the timeline says whom a job went ahead of" with scenarios {
       ]
   })
 }
+
+// Once brief finishes, big could start in the space that pay was going to go ahead in.
+const contested = """
+  machine a cpu=12 memory=12
+  job slow cpu=6 memory=6 priority=1 shutdown=1h
+  job quick cpu=3 memory=3 priority=2 shutdown=30s
+  job brief cpu=3 memory=3 priority=95 runs=40s
+  job big cpu=6 memory=6 priority=80 at=10s
+  job pay cpu=3 memory=3 priority=80 at=20s within=1m
+  """
+
+test "an equal hold only loses its turn to a limit that depends on going ahead of it"
+    with scenarios {
+  others = "slow a 0.000s 1 -\nquick a 0.000s 1 -\nbrief a 0.000s 0 -"
+  check_waits(contested, "", "{others}\nbig a 3600.000s 0 -\npay a 20.000s 0 met")
+
+  in_turn = "{others}\nbig a 40.000s 0 -\npay a 3590.000s 0"
+  check_waits(contested.replace(" within=1m", ""), "", "{in_turn} -")
+  check_waits(contested.replace("within=1m", "within=2h"), "", "{in_turn} met")
+  check_waits(contested.replace("80 at=10s", "81 at=10s"), "", "{in_turn} missed")
+}

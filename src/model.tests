@@ -4,7 +4,12 @@ import ./jobs { Job, JobId, Resources }
 import ./protocol { Order }
 import ./room { Room }
 
-pub data Resident { job: Job, is_held: Bool, is_reservation: Bool = false }
+pub data Resident {
+  job: Job,
+  is_held: Bool,
+  is_reservation: Bool = false,
+  kept_from: Duration? = none,
+}
 
 pub data Model {
   capacity: Resources,
@@ -19,6 +24,7 @@ pub fn Model.reported(room: Room) -> Model {
       job: tenant.job,
       is_held: tenant.started is none,
       is_reservation: tenant.is_reservation,
+      kept_from: tenant.kept_from,
     }),
     exits: room.leavers.map(leaver => (leaver.job, leaver.exits_at)),
   }
@@ -62,12 +68,25 @@ pub fn Model.allows(self, starts: [(Job, Duration)], now: Duration) -> Bool {
 }
 
 // When each held job starts, if no other job arrives or finishes, and moves take no time. Each in
-// its turn tries every exit, and takes the first that lets those in front keep their times.
+// its turn tries every exit, and takes the first that lets those in front keep their times, and
+// the equals behind it their promises.
 pub fn Model.timetable(self, now: Duration) -> List<(Job, Duration)> {
   times = [now] + @exits.map(exit => exit.1).filter(time => time > now).sorted()
-  var starts = List<(Job, Duration)>()
+  var starts = List<(Job, Duration)>(), promises = List<(Job, Duration)>()
   for job in @line() {
-    start = times.first_where(time => @allows(starts + [(job, time)], now))
+    if starts.last()?.0.priority != job.priority {
+      for equal in @residents.filter(
+        other => other.is_held and other.job.priority == job.priority
+      ) {
+        due = (if equal.is_reservation { now } else { equal.kept_from }) else continue
+        if due >= now and @allows(starts + promises + [(equal.job, due)], now) {
+          promises.push((equal.job, due))
+        }
+      }
+    }
+
+    promises.retain(promise => promise.0 != job)
+    start = times.first_where(time => @allows(starts + promises + [(job, time)], now))
       else panic("the job would never start")
     starts.push((job, start))
   }
@@ -98,10 +117,15 @@ fn Model.start_holds(edit self, now: Duration) {
   }
 }
 
+fn moved_in(job: Job, now: Duration) -> Resident { Resident { job, is_held: true, kept_from: now } }
+
 // When a held job starts, if no other job arrives or finishes, and moves take no time.
 pub fn Model.start_time(self, job: Job, now: Duration) -> Duration {
   var future = copy self, time = now
-  for edit resident in future.residents { resident.is_reservation = false }
+  for edit resident in future.residents {
+    if resident.is_reservation { resident = moved_in(resident.job, now) }
+  }
+
   while future.line().has(job) {
     future.exits.retain(exit => exit.1 > time)
     future.start_holds(time)
@@ -117,6 +141,7 @@ pub fn Model.admit(
   edit self,
   job: Job,
   now: Duration,
+  kept_from: Duration?,
   may_evict: fn(JobId) -> Bool,
 ) -> List<Resident>? {
   var gone =
@@ -135,7 +160,8 @@ pub fn Model.admit(
     if @fits(@jobs_where(other => not rest.has(other)) + [job]) { gone = rest }
   }
 
-  @residents = @residents.filter(other => not gone.has(other)) + [Resident { job, is_held: true }]
+  @residents =
+    @residents.filter(other => not gone.has(other)) + [Resident { job, is_held: true, kept_from }]
   for victim in gone {
     if not victim.is_held { @exits.push((victim.job, now + victim.job.shutdown)) }
   }
@@ -149,18 +175,21 @@ pub fn Model.obey(edit self, order: Order, now: Duration) -> Bool {
   job = order.job
   reservation = Resident { job, is_held: true, is_reservation: true }
   match order.action {
-    :place => return @admit(job, now, id => order.victims.has(id)) is not none
+    :place => return @admit(job, now, order.kept_from, id => order.victims.has(id)) is not none
     :reserve => {
       if not @fits(@jobs_where(_ => true) + [job]) { return false }
       @residents.push(reservation)
     }
     :move_in => {
       at = @residents.find(reservation) else return false
-      @residents[at].is_reservation = false
+      @residents[at] = moved_in(job, now)
     }
     :withdraw | :release => {
-      at = @residents.find(Resident { ..reservation, is_reservation: order.action == :release })
-        else return false
+      at = @residents.find_where(
+        other => other.job == job
+          and other.is_held
+          and other.is_reservation == (order.action == :release)
+      ) else return false
       _ = @residents.remove(at)
     }
   }
@@ -182,6 +211,7 @@ pub data Offer {
   top_priority: Int?,
   stopped: Int,
   wait: Duration,
+  last_equal: Duration,  // When it and its equals there will all have started.
   spare: (Int, Int),
 }
 
@@ -201,15 +231,17 @@ pub fn aim(machines: [Model], job: Job, now: Duration, due: Duration) -> Duratio
   none
 }
 
-// The offer of each machine that could fit the job, by `due` if that's given, with the best first.
+// The offer of each other machine that could fit the job, by `due` if that's given, with the best
+// first.
 pub fn offers(machines: [Model], job: Job, now: Duration, due: Duration? = none) -> List<Offer> {
   var found = List<Offer>()
   for host, before in machines {
+    if before.residents.any(other => other.job == job) { continue }
     var after = copy before
     slow = before.jobs_where(
       other => due is some(time) and not other.is_held and now + other.job.shutdown > time
     )
-    gone = after.admit(job, now, id => slow.all(other => other.id != id)) else continue
+    gone = after.admit(job, now, none, id => slow.all(other => other.id != id)) else continue
     if due is some(time) and after.start_time(job, now) > time { continue }
     found.push(Offer {
       host,
@@ -217,6 +249,11 @@ pub fn offers(machines: [Model], job: Job, now: Duration, due: Duration? = none)
       top_priority: gone.map(victim => victim.job.priority).max(),
       stopped: gone.count(victim => not victim.is_held),
       wait: after.start_time(job, now) - now,
+      last_equal: after.line()
+          .filter(other => other.priority == job.priority)
+          .map(other => after.start_time(other, now))
+          .max()
+        else now,
       spare: after.spare(after.jobs_where(_ => true)),
     })
   }
@@ -242,7 +279,7 @@ pub fn openings(machines: [Model], now: Duration) -> List<Opening> {
     for job in machine.jobs_where(resident => resident.is_held and not resident.is_reservation) {
       if machine.start_time(job, now) == now { continue }
       best = offers(machines, job, now)
-        .filter(offer => offer.host != from and offer.victims.is_empty() and offer.wait == 0s)
+        .filter(offer => offer.victims.is_empty() and offer.wait == 0s)
         .min_by(offer => (offer.spare, offer.host))
       if best is some(offer) { found.push(Opening { job, from, to: offer.host }) }
     }

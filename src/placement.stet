@@ -313,6 +313,14 @@ fn longest_wait(room: Room, job: Job, evicted: [Tenant], now: Duration) -> Durat
   slot.starts_at - now
 }
 
+// Whether the job starts by `due`, and ahead of an equal hold that would wait past that. If that
+// hold could start sooner after all, it would take the job's space, unless that's kept from it.
+pub fn Plan.passes_an_equal(self, room: Room, job: Job, now: Duration, due: Duration) -> Bool {
+  now + @wait <= due
+    and forecast_with(room, job, @victims, now)
+      .any(slot => slot.hold.job.priority == job.priority and slot.starts_at > due)
+}
+
 // The slots of the holds that would be in front of the job, and then its own.
 fn forecast_with(room: Room, job: Job, evicted: [Tenant], now: Duration) -> List<Slot> {
   var holds = room.tenants.filter(other => other.is_held() and other.job.priority >= job.priority)

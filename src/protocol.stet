@@ -21,6 +21,8 @@ pub data Order {
   job: Job,
   victims: List<JobId>,
   action: Action = :place,
+  // The job's due time, if meeting that depends on going ahead of an equal hold.
+  kept_from: Duration? = none,
 }
 
 pub data Dispatch {

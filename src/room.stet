@@ -139,14 +139,20 @@ pub fn Room.new(capacity: Resources) -> Room {
 
 // Holds space for `job`, evicting just as many of the `named` jobs as it has to. Returns none, and
 // changes nothing, if they aren't enough.
-pub fn Room.admit(edit self, job: Job, named: [JobId], now: Duration) -> Choice? {
+pub fn Room.admit(
+  edit self,
+  job: Job,
+  named: [JobId],
+  now: Duration,
+  kept_from: Duration? = none,
+) -> Choice? {
   claim if result is none { identical(self, old self) }
   spec protected =
     (old @tenants).filter(t => not (t.job.priority < job.priority and named.has(t.job.id)))
   claim (result is not none) == fits_beside(job, protected, @capacity)
   claim if result is some(choice) {
     is_permutation(choice.kept + choice.victims, old @tenants)
-      and @tenants == choice.kept + [Tenant { job, turn: old @admitted, started: none }]
+      and @tenants == choice.kept + [Tenant { job, turn: old @admitted, started: none, kept_from }]
   }
 
   // Only less important jobs lose their space, and none of them could have stayed.
@@ -184,10 +190,10 @@ pub fn Room.admit(edit self, job: Job, named: [JobId], now: Duration) -> Choice?
     }
   }
 
-  spec hold = Tenant { job, turn: @admitted, started: none }
+  spec hold = Tenant { job, turn: @admitted, started: none, kept_from }
   proof eviction_frees_nothing(@tenants, old @leavers, choice, hold, now)
   proof eviction_loses_nobody(@tenants, old @leavers, choice, hold, now)
-  @tenants = choice.kept + [Tenant { job, turn: @admitted, started: none }]
+  @tenants = choice.kept + [Tenant { job, turn: @admitted, started: none, kept_from }]
   @unpromised = choice.left_over
   @admitted += 1
   choice
@@ -211,13 +217,14 @@ pub fn Room.reserve(edit self, job: Job) -> Bool {
 }
 
 // Turns a job's reservation into an ordinary hold, in the same place in line, if it still has one.
-pub fn Room.move_in(edit self, id: JobId) -> Bool {
+pub fn Room.move_in(edit self, id: JobId, now: Duration) -> Bool {
   claim result == any tenant in old @tenants { tenant.is_reservation and tenant.job.id == id }
   claim if not result { identical(self, old self) }
   claim @tenants.size == (old @tenants).size and @leavers == old @leavers
   claim every at, tenant in old @tenants {
     @tenants[at] == tenant
-      or (tenant.job.id == id and @tenants[at] == Tenant { ..tenant, is_reservation: false })
+      or (tenant.job.id == id
+        and @tenants[at] == Tenant { ..tenant, is_reservation: false, kept_from: now })
   }
 
   claim every other: JobId {
@@ -227,6 +234,7 @@ pub fn Room.move_in(edit self, id: JobId) -> Bool {
   at = @tenants.find_where(tenant => tenant.is_reservation and tenant.job.id == id)
     else return false
   @tenants[at].is_reservation = false
+  @tenants[at].kept_from = now
   true
 }
 
@@ -285,7 +293,11 @@ fn Room.has_idle_space_for(self, tenant: Tenant) -> Bool {
 fn Room.next_to_start(self, now: Duration) -> Int? {
   // Most calls are settled without a forecast.
   first = try @next_in_line()
-  if @has_idle_space_for(@tenants[first]) { return first }
+  if @has_idle_space_for(@tenants[first])
+      and (@leavers.is_empty() or @tenants.all(tenant => tenant.promised_start(now) is none)) {
+    return first
+  }
+
   if not @tenants.any(tenant => @has_idle_space_for(tenant)) { return none }
 
   slot =

@@ -33,7 +33,8 @@ pub fn busy_room(edit rng: random.Rng, first_id: JobId = 0) -> Room {
   for count in 0..14 {
     drawn =
       job(first_id + count, rng.below(5), rng.below(count / 2 + 2), rng.below(9) * 1s, rng.below(5))
-    _ = room.admit(drawn, room.tenants.map(tenant => tenant.job.id), 0s)
+    kept_from = if rng.below(3) == 0 { rng.below(9) * 1s } else { none }
+    _ = room.admit(drawn, room.tenants.map(tenant => tenant.job.id), 0s, kept_from)
     while room.start_next(0s) is not none {}
   }
 
@@ -73,4 +74,41 @@ pub fn crowded_scenario(
   }
 
   made
+}
+
+// Machines that fill up with small, slow victims and brief jobs, and then get jobs of mixed sizes
+// and only two priorities. So lines are long, and jobs often go ahead, even of their equals.
+pub fn staggered_scenario(seed: Int, machine_count: Size, job_count: Size) -> Scenario {
+  var rng = random.new(seed), made = Scenario {}
+  for id in 0..machine_count {
+    made.machines.push(NamedMachine { name: "m{id}", capacity: space(16, 16) })
+  }
+
+  for id in 0..job_count {
+    is_early = id < machine_count * 6
+    is_brief = rng.below(3) == 0
+    cpu = if is_early or rng.below(2) == 0 { rng.between(1, 4) } else { rng.between(4, 8) }
+    drawn = Job {
+      id,
+      needs: space(cpu, cpu + rng.below(2)),
+      priority: if is_early and not is_brief { rng.below(3) } else { 3 + rng.below(4) / 3 },
+      shutdown: rng.below(6).pow(2) * 1s,
+      run_time: if is_brief { rng.below(16) * 500ms } else { none },
+    }
+
+    arrives_at = if is_early { 0s } else { rng.between(1, 10) * 500ms }
+    due = if rng.below(2) == 0 { arrives_at + rng.below(12) * 1s } else { none }
+    made.jobs.push(NamedJob { name: "j{id}", job: drawn, arrives_at, due })
+  }
+
+  made
+}
+
+// One scenario of each kind.
+pub fn varied_scenarios(seed: Int, machine_count: Size, job_count: Size) -> List<Scenario> {
+  [
+    crowded_scenario(seed, machine_count, job_count, 1s),
+    crowded_scenario(seed, machine_count, job_count, 5s),
+    staggered_scenario(seed, machine_count, job_count),
+  ]
 }

@@ -277,7 +277,14 @@ fn Scheduler.try_to_place(edit self, at: Int, now: Duration, edit events: List<E
 
   plan = decision.plan
   _ = @queue.remove(at)
-  @order(plan.machine, :place, job, plan.victims.map(victim => victim.job.id), now)
+  kept_from = if @due_times.get(job.id) is some(due)
+      and plan.passes_an_equal(@views[plan.machine], job, now, due) {
+    due
+  } else {
+    none
+  }
+
+  @order(plan.machine, :place, job, plan.victims.map(victim => victim.job.id), now, kept_from)
   events.push(:placed(job.id, decision))
   @warn_if_late(job.id, now + plan.wait, edit events)
   true
@@ -324,6 +331,7 @@ fn Scheduler.order(
   job: Job,
   take victims: List<JobId>,
   now: Duration,
+  kept_from: Duration? = none,
 ) {
   claim only_add_orders(@links, old @links)
   claim every id: JobId {
@@ -334,7 +342,7 @@ fn Scheduler.order(
   claim @queue == old @queue
 
   if action is :withdraw | :release or not victims.is_empty() { @freed.push_unique(machine) }
-  order = @links[machine].add_order(action, job, victims, now)
+  order = @links[machine].add_order(action, job, victims, now, kept_from)
   foresee(edit @views[machine], order, now)
   @holds.update(@views, machine, now)
 }
@@ -343,10 +351,10 @@ fn Scheduler.order(
 // back to the queue when the machine says so.
 fn foresee(edit view: Room, order: Order, now: Duration) {
   _ = match order.action {
-    :place => view.admit(order.job, order.victims, now) is not none
+    :place => view.admit(order.job, order.victims, now, order.kept_from) is not none
     :reserve => view.reserve(order.job)
     :withdraw => view.give_up(order.job.id, is_reservation: false)
-    :move_in => view.move_in(order.job.id)
+    :move_in => view.move_in(order.job.id, now)
     :release => view.give_up(order.job.id, is_reservation: true)
   }
 

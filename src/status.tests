@@ -2,7 +2,7 @@ import ./audit { Audit }
 import ./jobs { Job }
 import ./model { Model }
 import ./network { Conditions }
-import ./samples { crowded_scenario }
+import ./samples { crowded_scenario, varied_scenarios }
 
 fn check_hold(reason: Hold, job: Job, actual: Model, now: Duration) {
   starts_at = actual.start_time(job, now)
@@ -51,8 +51,7 @@ fn check_status(standing: Status, job: Job, books: Audit, now: Duration) {
 }
 
 // Stops a run partway, checks each status against the audit's books, and returns them.
-fn checked_statuses(seed: Int, until: Duration) -> List<Status> {
-  given = crowded_scenario(seed, 3, 25)
+fn checked_statuses(given: Scenario, seed: Int, until: Duration) -> List<Status> {
   var stopped = Cluster.new(given, Conditions { loss: 40, repeat: 20, max_delay: 300ms, seed })
   var books = Audit.new(given)
   stopped.run(until, (now, event) => books.record(now, event))
@@ -71,12 +70,15 @@ fn checked_statuses(seed: Int, until: Duration) -> List<Status> {
 }
 
 test "wherever a run is stopped, each job has one status, and it's true" (seed: Int, tenths: u8) {
-  _ = checked_statuses(seed, Int(tenths) * 100ms)
+  _ = checked_statuses(varied_scenarios(seed, 3, 25)[each(0..3)], seed, Int(tenths) * 100ms)
 }
 
 test "the stopped runs reach every reason for waiting" {
   var seen = List<Status>()
-  for seed in 0..1000 { seen.append(checked_statuses(seed, 6s)) }
+  for seed in 0..1000 {
+    seen.append(checked_statuses(crowded_scenario(seed, 3, 25), seed, 6s))
+  }
+
   expect seen.any(standing => standing is :waiting(:not_arrived))
   expect seen.any(standing => standing is :waiting(:no_room(:too_large)))
   expect seen.any(standing => standing is :waiting(:no_room(:outranked(_))))
