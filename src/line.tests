@@ -1,7 +1,6 @@
 import random
 import ./jobs { Job }
 import ./model { Model }
-import ./room { Room }
 import ./samples { busy_room, job, space }
 
 // Each hold's start. The holds are admitted in this order, and an exit is its cpu and its time.
@@ -31,16 +30,12 @@ test "victims that exit together count together, and one whose time is up is gon
   expect starts(0, [(3, -1s), (4, 0s)], [big]) == [0s]
 }
 
-fn slots_in(room: Room, now: Duration) -> List<Slot> {
-  forecast(room.idle, room.leavers, room.tenants, now)
-}
-
 test "the forecast is the model's timetable" (seed: Int) {
   var rng = random.new(seed)
   for _ in 0..20 {
     room = busy_room(edit rng)
     now = rng.below(3) * 1s
-    expect slots_in(room, now).map(slot => (slot.hold.job, slot.starts_at))
+    expect room.forecast(now).map(slot => (slot.hold.job, slot.starts_at))
       == Model.reported(room).timetable(now)
   }
 }
@@ -49,9 +44,9 @@ test "a job behind the whole line starts at once exactly if it fits in what's sp
   var rng = random.new(seed)
   for _ in 0..20 {
     var room = busy_room(edit rng)
-    spare = slots_in(room, 0s).last()?.spare else continue
+    spare = room.forecast(0s).last()?.spare else continue
     small = job(99, cpu: rng.below(3), priority: -1, memory: rng.below(3))
     if room.admit(small, [], 0s) is none { continue }
-    expect (slots_in(room, 0s).last()?.starts_at == 0s) == spare.covers(small.needs)
+    expect (room.forecast(0s).last()?.starts_at == 0s) == spare.covers(small.needs)
   }
 }

@@ -282,7 +282,8 @@ pub fn Room.next_in_line(self) -> Int? {
 
 // When each hold starts, in the order of the line.
 pub fn Room.forecast(self, now: Duration) -> List<Slot> {
-  line.forecast(@idle, @leavers, @tenants, now)
+  holds = @tenants.filter(tenant => tenant.is_held())
+  if holds.is_empty() { [] } else { line.forecast(@idle, @leavers, holds, now) }
 }
 
 fn Room.has_idle_space_for(self, tenant: Tenant) -> Bool {
