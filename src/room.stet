@@ -7,16 +7,23 @@
 part proofs/room
 
 import ./jobs { Job, JobId, Resources, Tenant, cpu_of, fit_together, fits_beside, memory_of }
-import ./line { Slot }
+import ./line { Slot, fit_at, is_earliest }
 import ./victims { Choice }
 
 // A victim that's shutting down.
 pub data Leaver { job: Job, exits_at: Duration }
 
+pub spec fn cpu_freed(time: Duration, leavers: [Leaver]) -> Int {
+  leavers.sum(l => if l.exits_at <= time { l.job.needs.cpu } else { 0 })
+}
+
+pub spec fn memory_freed(time: Duration, leavers: [Leaver]) -> Int {
+  leavers.sum(l => if l.exits_at <= time { l.job.needs.memory } else { 0 })
+}
+
 // Whether `wanted` is freed by the leavers that have exited at `time`.
 pub spec fn is_freed(wanted: Resources, leavers: [Leaver], time: Duration) -> Bool {
-  wanted.cpu <= leavers.sum(l => if l.exits_at <= time { l.job.needs.cpu } else { 0 })
-    and wanted.memory <= leavers.sum(l => if l.exits_at <= time { l.job.needs.memory } else { 0 })
+  wanted.cpu <= cpu_freed(time, leavers) and wanted.memory <= memory_freed(time, leavers)
 }
 
 // The first exit after which the leavers have freed `wanted`, or none if there's no such exit.
@@ -96,10 +103,16 @@ pub spec fn have_room(
   leavers: [Leaver],
   tenants: [Tenant],
 ) -> Bool {
-  holds = tenants.filter(tenant => tenant.is_held() and tenant.job.priority >= priority)
-  cpu_of(holds) <= idle.cpu + leavers.sum(l => if l.exits_at <= time { l.job.needs.cpu } else { 0 })
-    and memory_of(holds)
-      <= idle.memory + leavers.sum(l => if l.exits_at <= time { l.job.needs.memory } else { 0 })
+  cpu_held(priority, tenants) <= idle.cpu + cpu_freed(time, leavers)
+    and memory_held(priority, tenants) <= idle.memory + memory_freed(time, leavers)
+}
+
+pub spec fn cpu_held(priority: Int, tenants: [Tenant]) -> Int {
+  tenants.sum(t => if t.is_held() and t.job.priority >= priority { t.job.needs.cpu } else { 0 })
+}
+
+pub spec fn memory_held(priority: Int, tenants: [Tenant]) -> Int {
+  tenants.sum(t => if t.is_held() and t.job.priority >= priority { t.job.needs.memory } else { 0 })
 }
 
 spec fn cpu_in_use(tenants: [Tenant], leavers: [Leaver]) -> Int {
@@ -280,10 +293,27 @@ pub fn Room.next_in_line(self) -> Int? {
   next
 }
 
+// Whether each hold has one slot, the slots never overfill the machine, and none could be earlier.
+pub spec fn Room.is_forecast_by(self, slots: [Slot], now: Duration) -> Bool {
+  is_permutation(slots.map(slot => slot.hold), @tenants.filter(tenant => tenant.is_held()))
+    and (every time: Duration {
+      if time >= now { fit_at(time, slots, @idle, @leavers) }
+    })
+    and every slot in slots {
+      slot.starts_at >= now and is_earliest(slot, slots, @idle, @leavers, now)
+    }
+}
+
 // When each hold starts, in the order of the line.
 pub fn Room.forecast(self, now: Duration) -> List<Slot> {
+  claim @is_forecast_by(result, now)
+
   holds = @tenants.filter(tenant => tenant.is_held())
-  if holds.is_empty() { [] } else { line.forecast(@idle, @leavers, holds, now) }
+  if holds.is_empty() { return [] }
+
+  slots = line.forecast(@idle, @leavers, holds, now)
+  proof all_fit_in_the_end(self, slots)
+  slots
 }
 
 fn Room.has_idle_space_for(self, tenant: Tenant) -> Bool {
@@ -292,6 +322,20 @@ fn Room.has_idle_space_for(self, tenant: Tenant) -> Bool {
 
 // The position of the first job in line that can start now.
 fn Room.next_to_start(self, now: Duration) -> Int? {
+  claim if result is some(at) {
+    0 <= at < @tenants.size
+      and @has_idle_space_for(@tenants[at])
+      and @can_spare(@tenants[at].job, now)
+  }
+
+  claim if result is none {
+    every slot in @forecast(now) { slot.starts_at > now or not @has_idle_space_for(slot.hold) }
+  }
+
+  claim if result is none and @leavers.is_empty() {
+    every tenant in @tenants { not tenant.is_held() or tenant.is_reservation }
+  }
+
   // Most calls are settled without a forecast.
   first = try @next_in_line()
   if @has_idle_space_for(@tenants[first])
@@ -301,8 +345,10 @@ fn Room.next_to_start(self, now: Duration) -> Int? {
 
   if not @tenants.any(tenant => @has_idle_space_for(tenant)) { return none }
 
-  slot =
-    try @forecast(now).first_where(slot => slot.starts_at == now and @has_idle_space_for(slot.hold))
+  slots = @forecast(now)
+  proof only_victims_are_waited_for(self, slots, now)
+  slot = try slots.first_where(slot => slot.starts_at == now and @has_idle_space_for(slot.hold))
+  proof going_ahead_delays_nobody(self, slots, slot, now)
   @tenants.find(slot.hold)
 }
 
@@ -321,6 +367,11 @@ pub fn Room.start_next(edit self, now: Duration) -> Job? {
       or (tenant.is_held()
         and result == tenant.job
         and @tenants[at] == Tenant { ..tenant, started: now })
+  }
+
+  // No job is left waiting if the forecast finds space for it now.
+  claim if result is none {
+    every slot in @forecast(now) { slot.starts_at > now or not @has_idle_space_for(slot.hold) }
   }
 
   // A hold only ever waits for victims to exit.
