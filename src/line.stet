@@ -100,7 +100,6 @@ pub fn forecast(
   var future = Future.new(idle, leavers, holds, now), weighed = 0
   spec first = future
   for at, hold in holds {
-    invariant future.follows(first) and at <= weighed <= holds.size
     invariant every i in 0..at { future.is_settled(i) }
     invariant every i in weighed..holds.size { future.slots[i].starts_at == future.end }
     invariant at == weighed or holds[weighed - 1].job.priority >= holds[at].job.priority
@@ -179,9 +178,6 @@ fn add_exits(space: Resources, exits: [Leaver], first: Size, time: Duration) -> 
 
   var counted = first, free = space
   while exits.get(counted) is some(leaver) and leaver.exits_at <= time {
-    invariant free.cpu - space.cpu == cpu_in(exits[..counted]) - cpu_in(exits[..first])
-    invariant free.memory - space.memory == memory_in(exits[..counted]) - memory_in(exits[..first])
-
     free = free.plus(leaver.job.needs)
     counted += 1
   }
@@ -212,11 +208,7 @@ fn Future.keep_promise(edit self, at: Int, time: Duration) {
   claim @only_moves(at, old self)
 
   if @slots[at].starts_at <= time { return }
-  while @next_exit() is some(next) and next <= time {
-    invariant @follows(old self) and @slots == old @slots
-
-    @add_period()
-  }
+  while @next_exit() is some(next) and next <= time { @add_period() }
 
   first = @periods.find_last_where(period => period.from <= time) else panic("it isn't past")
   if @earliest_period(at) <= first { @start_in(at, first) }
@@ -231,8 +223,6 @@ fn Future.bring_forward(edit self, at: Int) {
   while not @latest().free.covers(@slots[at].hold.job.needs)
       and @next_exit() is some(next)
       and next < @slots[at].starts_at {
-    invariant @follows(old self) and @slots == old @slots
-
     @add_period()
   }
 
@@ -259,7 +249,6 @@ fn Future.start_in(edit self, at: Int, first: Int) {
 
   slot = @slots[at]
   for done, edit period in @periods[first..] {
-    invariant @periods.size == (old @periods).size
     invariant every i, was in old @periods {
       @periods[i].from == was.from
         and if first <= i < first + done and was.from < slot.starts_at {

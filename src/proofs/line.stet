@@ -139,11 +139,6 @@ proof fn lacks_space_until(before: Future, after: Future, at: Int, first: Int) {
     from = before.periods[first - 1].from
     start = after.slots[at].starts_at
     priority = slot.hold.job.priority
-    prove from < start
-    prove every exit in before.exits { (exit.exits_at < start) == (exit.exits_at <= from) }
-    prove every i, other in before.slots {
-      (other.starts_at <= from) == after.slots[i].is_before(start, priority)
-    }
 
     same_space(before.slots, after.slots, before.idle, before.exits, from, start, priority)
   }
@@ -188,9 +183,7 @@ proof fn future_is_right(future: Future, leavers: [Leaver]) {
       fit_at(time, future.slots, future.idle, leavers)
     }
   } by {
-    prove time < future.end
     fits_from_period(future, future.periods.size - 1, time)
-    order_is_ignored(future.exits, leavers, future.slots, future.idle, time, 0)
   }
 
   claim every slot in future.slots {
@@ -227,6 +220,7 @@ proof fn fits_from_period(future: Future, at: Int, time: Duration) {
   if from > time {
     fits_from_period(future, at - 1, time)
   } else {
+    // Within the period, space is only freed.
     no_start_between(future.slots, from, time)
     prove cpu_freed(from, future.exits) <= cpu_freed(time, future.exits)
     prove memory_freed(from, future.exits) <= memory_freed(time, future.exits)
@@ -256,7 +250,6 @@ pub proof fn leaves_room(
   claim starter.hold.job.needs.cpu <= cpu and starter.hold.job.needs.memory <= memory
 
   start_in_time(slots, priority, time, idle, leavers, now)
-  starts_beside(slots, starter, priority, time)
 }
 
 pub proof fn start_in_time(
@@ -273,17 +266,8 @@ pub proof fn start_in_time(
   claim every slot in slots { slot.hold.job.priority < priority or slot.starts_at <= time } by {
     if slot.hold.job.priority >= priority and slot.starts_at > time {
       waits_outside(slots, slot, priority)
-      frees_more(leavers, time, slot.starts_at)
     }
   }
-}
-
-proof fn frees_more(leavers: [Leaver], time: Duration, later: Duration) {
-  require time < later
-  claim cpu_freed(time, leavers)
-    <= leavers.sum(l => if l.exits_at < later { l.job.needs.cpu } else { 0 })
-  claim memory_freed(time, leavers)
-    <= leavers.sum(l => if l.exits_at < later { l.job.needs.memory } else { 0 })
 }
 
 proof fn waits_outside(slots: [Slot], slot: Slot, priority: Int) {
@@ -303,19 +287,4 @@ proof fn waits_outside(slots: [Slot], slot: Slot, priority: Int) {
   }) + (if slots.has(slot) { job.needs.memory } else { 0 }) <= memory_wanted(priority, slots)
 
   if slots.size > 0 { waits_outside(slots[..slots.size - 1], slot, priority) }
-}
-
-proof fn starts_beside(slots: [Slot], starter: Slot, priority: Int, time: Duration) {
-  require starter.starts_at <= time, starter.hold.job.priority < priority
-  require every slot in slots { slot.hold.job.priority < priority or slot.starts_at <= time }
-
-  spec needs = starter.hold.job.needs
-  claim cpu_wanted(priority, slots) + (if slots.has(starter) { needs.cpu } else { 0 })
-    <= slots.sum(s => if s.starts_at <= time { s.hold.job.needs.cpu } else { 0 })
-  claim memory_wanted(priority, slots) + (if slots.has(starter) { needs.memory } else { 0 })
-    <= slots.sum(s => if s.starts_at <= time { s.hold.job.needs.memory } else { 0 })
-
-  if slots.size > 0 {
-    starts_beside(slots[..slots.size - 1], starter, priority, time)
-  }
 }

@@ -25,8 +25,6 @@ proof fn freed_in_order(
     frees(wanted, in_order[..at])
   }
 
-  prove is_freed(wanted, leavers, time) == is_freed(wanted, in_order, time)
-
   cut = if in_order[at].exits_at <= time { at + 1 } else { at }
   freed_in_parts(wanted, in_order[..cut], in_order[cut..], time)
 }
@@ -108,11 +106,6 @@ proof fn holds_fit_in_the_end(room: Room) {
   claim cpu_held(Int.min_value(), room.tenants) <= room.idle.cpu + cpu_in_use([], room.leavers)
   claim memory_held(Int.min_value(), room.tenants)
     <= room.idle.memory + memory_in_use([], room.leavers)
-
-  prove cpu_held(Int.min_value(), room.tenants) + cpu_in_use(room.tenants, [])
-    == cpu_of(room.tenants)
-  prove memory_held(Int.min_value(), room.tenants) + memory_in_use(room.tenants, [])
-    == memory_of(room.tenants)
 }
 
 proof fn all_fit_in_the_end(room: Room, slots: [Slot]) {
@@ -140,11 +133,7 @@ proof fn only_victims_are_waited_for(room: Room, slots: [Slot], now: Duration) {
 
   if room.leavers.is_empty() {
     slots_match_holds(slots, room.tenants, Int.min_value())
-    holds_fit_in_the_end(room)
     line.start_in_time(slots, Int.min_value(), now, room.idle, room.leavers, now)
-    prove every tenant in room.tenants {
-      not tenant.is_held() or slots.map(slot => slot.hold).has(tenant)
-    }
   }
 }
 
