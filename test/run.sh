@@ -51,6 +51,30 @@ awk 'BEGIN {
 "$PROGRAM" crowd --waits > out
 [ "$(grep -c '^j[0-9]* a 5[0-9.]*s 0 met$' out)" -eq 1000 ] || { tail out; exit 1; }
 
+# Five thousand small jobs go ahead of a hold. It needs the last idle processor, so one more waits.
+awk 'BEGIN {
+  print "machine a cpu=15002 memory=15002"
+  print "job quick cpu=5001 memory=5001 priority=1 shutdown=1h"
+  print "job slow cpu=5000 memory=5000 priority=2 shutdown=2h"
+  print "job big cpu=5002 memory=5002 priority=90 at=10s"
+  for (i = 0; i < 5000; i++) print "job j" i " cpu=1 memory=1 priority=" (5 + i % 50) " at=20s"
+  print "job last cpu=1 memory=1 priority=3 at=30s"
+}' > small
+"$PROGRAM" small --waits --loss 0 --delay 0s > out
+[ "$(grep -c '^j[0-9]* a 0.000s 0 -$' out)" -eq 5000 ] || { tail out; exit 1; }
+expect_line 'big a 3600.000s 0 -'
+expect_line 'last a 7200.000s 0 -'
+
+# A job goes ahead in the last processor of the largest machine.
+cat > vast <<END
+machine m cpu=$most memory=$most
+job low cpu=$((most - 1)) memory=$((most - 1)) priority=-9223372036854775808 shutdown=10000y
+job high cpu=$((most - 1)) memory=$((most - 1)) priority=$most at=1s
+job tiny cpu=1 memory=1 priority=$most at=9999y within=1h
+END
+"$PROGRAM" vast > out
+expect_line 'm starts tiny ahead of high, in spare space'
+
 # Due times, shutdowns and arrivals at their limits stay exact.
 cat > distant <<END
 machine m cpu=$most memory=$most
