@@ -259,3 +259,23 @@ test "the space of a move that's called off goes to a job that was ahead in the 
   expect bench.talk(20s, [0, 1]) == [:left, :displaced]
   expect bench.scheduler.queued().is_empty()
 }
+
+test "a job's space is kept only if it's in time by going ahead of an equal that isn't" {
+  (priority, due, kept_from) = each<(Int, Duration, Duration?)>(
+    (5, 30s, 30s),
+    (5, 59m, 59m),
+    (5, 29s, none),
+    (5, 1h, none),
+    (6, 30s, none),
+  )
+  var bench = Bench(1)
+  _ = bench.talk(
+    0s,
+    [0],
+    [job(0, cpu: 6, priority: 1, shutdown: 1h), job(1, cpu: 2, priority: 2, shutdown: 30s)],
+  )
+  _ = bench.talk(0s, [0], [job(2, cpu: 6, priority)])
+  bench.scheduler.submit(job(3, cpu: 2, priority: 5), due)
+  expect bench.send(0s)[0].1.orders.map(order => order.kept_from) == [kept_from]
+  expect bench.scheduler.views[0].tenants.last() is some(tenant) and tenant.kept_from == kept_from
+}
