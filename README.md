@@ -2,9 +2,10 @@
 
 A simulated cluster scheduler that evicts less important jobs to fit urgent ones. The scheduler
 picks a machine and its victims, the machine holds their space while they shut down, and the victims
-get new homes, all over a network that loses, delays and repeats messages. A held job moves if another
-machine could start it at once. The output is a timeline that explains each eviction and move, and
-then a summary that says why any job is still waiting, and which start limits were missed.
+get new homes, all over a network that loses, delays and repeats messages. A held job moves if
+another machine could start it at once, and a small job goes ahead of a hold in space that the hold
+won't need. The output is a timeline that explains each eviction and move, and then a summary that
+says why any job is still waiting, and which start limits were missed.
 
     stet build                                           # writes tmp/main
     tmp/main examples/rush.txt                           # runs until nothing more can happen
@@ -29,6 +30,11 @@ Amounts are whole numbers, in any unit. A higher `priority` is more important. T
 start is due (no limit). The scheduler passes over slow victims and late room to meet a limit. If it
 can't, it aims for the earliest later time that it can meet.
 
+A job doesn't wait for shutdowns that it has no need of. It starts as soon as its machine has enough
+*spare* space, which is idle space that it can keep without making any hold in front of it start later.
+
+       20.000s  a starts small ahead of big, in spare space
+
 `--waits` prints only a line for each job: where it first started, how long after arriving, how often
 it was evicted while running, and whether its limit was `met`, was `missed`, or is still `open` because
 the run was stopped before it was due. A `-` means that it hasn't started, or has no limit.
@@ -46,6 +52,8 @@ in the scenario, 2 for a bad option or a file that can't be read, and 3 if outpu
   the messages in src/protocol.stet, and src/cluster.stet drives them over src/network.stet.
 - The scheduler plans with src/placement.stet and src/victims.stet. Its news may be old, so a machine
   checks each order against its own account, src/room.stet, and may spare a victim or refuse the job.
+- src/line.stet forecasts when each of a machine's holds starts. The machine starts jobs by it, and
+  the scheduler and the summary take their waits from it.
 - src/holds.stet finds the holds that could move, and src/moves.stet moves them. The new machine
   reserves the space, the old one then gives up the hold, and only then is the job sent on.
 - src/waits.stet keeps each job's first start and evictions, for `--waits` and the summary.
@@ -68,15 +76,22 @@ only tested.
   whose order names it.
 - No victim could have stayed with the urgent job still fitting, at the moment of its eviction.
 - The jobs that are running or shutting down never exceed the machine's capacity.
-- No space is promised twice, and no job starts while space is held or reserved there for a more
-  important one.
+- No space is promised twice. Starting a job evicts nobody and takes no hold, even if it goes ahead.
+- No job starts in space that more important holds and reservations need: if all of those from some
+  priority up would have had room by some time, they still do. That a start doesn't delay an equal
+  hold, or one that will itself go ahead, is only tested.
+- In the forecast of when the holds start (src/line.stet), the machine is never overfull. Each hold
+  starts now, or lacks space just before its start, counting only the jobs that are running or
+  shutting down and the holds that are at least as important. When the account says that no job can
+  start, none is forecast to start now in idle space. Which of two equals gets the space is only tested.
 - An order to place a job is refused exactly when the less important jobs that it names aren't enough.
 - Each running victim is due to exit after its own shutdown time, and doesn't exit sooner. A later
   eviction doesn't change that time.
 
 These go by what the account is told. That it's told each machine's capacity and each job's needs,
 priority and shutdown time as you wrote them is only tested. So is that the machine passes it the
-right time and names, wakes on time, and describes each eviction and refusal truly.
+right time and names, wakes on time, starts all that it can, and describes each eviction, refusal and
+start truly.
 
 **Of the two nodes** (src/machine.stet, src/scheduler.stet, src/link.stet):
 - A machine answers each order once, in its turn.
@@ -98,8 +113,8 @@ right time and names, wakes on time, and describes each eviction and refusal tru
 - A job is called too large exactly when it wouldn't fit on any empty machine.
 
 That the view is right, that a queued job is tried again when room appears, and that the best machine
-wins are only tested. Given some victims and an amount of space, the search for the first exit that
-frees it is proved. Working out those victims and that amount for a job's wait is only tested.
+wins are only tested. A job's wait comes from the forecast. That this is given the right holds and
+victims, here and for a move, is only tested.
 
 **Of the report** (src/waits.stet): given a job's due time, its first start and when the run was
 stopped, `met`, `missed` and `open` are right. Finding those times is only tested.
@@ -116,8 +131,11 @@ that reach it, and also checks that:
   could know to fit, or without having been told why.
 - Holds move in that same order, to the model's machine, as soon as the scheduler has news that they
   could. Once a job is told to give up its hold, only a more important job costs it the new space.
+- Each start is the model's next, delays no hold, and names the holds that it went ahead of. At no
+  instant is a job left held that could start in spare space.
 - With no loss and no delay, each decision is right for the machines as they really are, and each job
-  starts when it was planned to, unless a more important one is sent to its machine.
+  starts when it was planned to, unless a more important one is sent to its machine, or a hold that
+  it was to go ahead of comes to start sooner. An equal hold never makes it miss its limit that way.
 - Once messages are through, no hold waits while another machine could start it at once.
 - Each refusal was called for, and each victim gets exactly its shutdown time.
 - Runs settle, the scheduler's view then matches the machines, and no job that could fit is left.
@@ -129,12 +147,13 @@ The audit reads these reasons as data. Their wording is tested by examples. The 
 too, except that it's proved to give each job its own id.
 
 ## What's checked as it runs
-The program panics if the summary finds a job in two places or in none, if a plan needs space that no
-victim will free, or if a hold waits for neither a victim nor a move.
+The program panics if the summary finds a job in two places or in none, or a held job that has no
+victim to wait for.
 
 ## Speed
 A run with 100 machines and 5,000 jobs takes about 1 s, and one with 1,000 and 20,000 about 12 s. If
 all of those have tight limits and slow shutdowns, there are five times the evictions, and it takes
-about 50 s. A batch of 50,000 jobs that queue for 10 machines takes 10 to 15 s. The time grows with
+about 55 s. A batch of 50,000 jobs that queue for 10 machines takes 10 to 15 s. The time grows with
 the square of the queue's length, and of the number of jobs that one machine runs at once: 5,000 on
-one machine take 2 s, and 20,000 about 45 s.
+one machine take 2 s, and 20,000 about 45 s. It grows with the cube of the number that wait on one machine
+to go ahead, each at a different exit: 1,000 take 3 to 7 s, and 2,000 take 20 to 55 s.
