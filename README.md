@@ -77,13 +77,14 @@ only tested.
 - No victim could have stayed with the urgent job still fitting, at the moment of its eviction.
 - The jobs that are running or shutting down never exceed the machine's capacity.
 - No space is promised twice. Starting a job evicts nobody and takes no hold, even if it goes ahead.
-- No job starts in space that more important holds and reservations need: if all of those from some
-  priority up would have had room by some time, they still do. That a start doesn't delay an equal
-  hold, or one that will itself go ahead, is only tested.
-- In the forecast of when the holds start (src/line.stet), the machine is never overfull. Each hold
-  starts now, or lacks space just before its start, counting only the jobs that are running or
-  shutting down and the holds that are at least as important. When the account says that no job can
-  start, none is forecast to start now in idle space. Which of two equals gets the space is only tested.
+- No job starts in space that more important holds and reservations need. This is proved of them as a
+  group: if all the holds from some higher priority up would have fitted together by some time, they
+  still do. That no single hold is delayed is only tested, such as the first of two with the same
+  priority, one that will itself go ahead, or an equal of the job that starts.
+- The forecast of when the holds start (src/line.stet) never overfills the machine. A hold only waits
+  in it for lack of space, and never because of a less important hold. Which of two equals gets the
+  space is only tested.
+- If the forecast has a job start now, and its space is idle, the account starts a job when asked.
 - An order to place a job is refused exactly when the less important jobs that it names aren't enough.
 - Each running victim is due to exit after its own shutdown time, and doesn't exit sooner. A later
   eviction doesn't change that time.
@@ -97,8 +98,8 @@ start truly.
 - A machine answers each order once, in its turn.
 - The orders that make up a move shut nothing down, and remove no job or hold but the moving job's
   own. That the scheduler sends only those orders for a move is only tested.
-- It keeps each departure until that's acknowledged. It sends a true report after each change, and
-  has a resend pending until that's acknowledged.
+- A machine keeps the news that a job has left until that's acknowledged. It sends a true report after
+  each change, and has a resend pending until that's acknowledged.
 - The scheduler keeps each order until a report confirms it, with a resend pending, and sends a
   machine all of its unconfirmed orders, with no gaps. That resends go out on time is only tested.
 
@@ -112,9 +113,10 @@ start truly.
   That this is the job's own whenever it can be met, and else the earliest, is only tested.
 - A job is called too large exactly when it wouldn't fit on any empty machine.
 
-That the view is right, that a queued job is tried again when room appears, and that the best machine
-wins are only tested. A job's wait comes from the forecast. That this is given the right holds and
-victims, here and for a move, is only tested.
+Nothing is proved of when a job really starts, so no proof says that a limit is met. That a planned
+wait is right, and that a moving job could start at once, are only tested, and REVIEWS.md has cases in
+which a job starts later than planned. That the view is right, that a queued job is tried again when
+room appears, and that the best machine wins are only tested too.
 
 **Of the report** (src/waits.stet): given a job's due time, its first start and when the run was
 stopped, `met`, `missed` and `open` are right. Finding those times is only tested.
