@@ -540,3 +540,16 @@ test "an equal hold only loses its turn to a limit that depends on going ahead o
   check_waits(contested.replace("within=1m", "within=2h"), "", "{in_turn} met")
   check_waits(contested.replace("80 at=10s", "81 at=10s"), "", "{in_turn} missed")
 }
+
+test "a bare CR ends a line, even after a comment" with scenarios {
+  input = "# my cluster\rmachine a cpu=4 memory=4\rjob x cpu=1 memory=1 priority=1\r"
+  check_waits(input, "", "x a 0.000s 0 -")
+}
+
+test "a bare CR counts in a line number, and CR LF counts once" with scenarios {
+  input = "machine a cpu=4 memory=4\r\n# my jobs\rjob x cpu=1 memory=1\n"
+  with_tool(() => {
+    expect run_command("--waits", input: input)
+      == CommandResult { exit_code: 1, stderr: "makeroom: line 3: priority is missing\n" }
+  })
+}
