@@ -1,3 +1,4 @@
+import random
 import ./samples { job, space }
 
 test "machines and jobs are read, with comments, blank lines and fields in any order" {
@@ -50,4 +51,27 @@ test "damaged text is read or refused, and never panics" (position: u8, inserted
     "machine m cpu=8 memory=8\njob j cpu=1 memory=1 priority=1 shutdown=1s at=2s runs=3s"
   text.insert(Int(position) % text.size, inserted)
   _ = parse(text) catch mistake { expect 1 <= mistake.line_number <= text.lines().size }
+}
+
+test "each line counts once, and its comment ends with it, however the lines end" (seed: Int) {
+  var rng = random.new(seed), text = "", written = List<Text>()
+  line_count = rng.below(12)
+  for at in 0..line_count {
+    if rng.below(2) == 0 {
+      written.push("m{at}")
+      text.add("machine m{at} cpu=1 memory=1")
+    }
+
+    if rng.below(2) == 0 { text.add("# a comment") }
+
+    // An LF straight after a CR would be part of the same line end.
+    endings: List<Text> = if text.ends_with("\r") { ["\r", "\r\n"] } else { ["\r", "\r\n", "\n"] }
+    text.add(endings[rng.below(endings.size)])
+  }
+
+  expect parse(text).machines.map(named => named.name) == written
+  expect parse("{text}job") fails Mistake {
+    line_number: line_count + 1,
+    message: "the job needs a name",
+  }
 }
