@@ -20,6 +20,7 @@ The second run prints, among other lines:
 
 ## Input
 A file, or standard input, has a line for each machine and each job. `#` starts a comment.
+A line ends in LF, CR LF or a bare CR.
 
     machine north cpu=8 memory=32
     job payments cpu=7 memory=20 priority=90 shutdown=30s at=10s runs=1m within=45s

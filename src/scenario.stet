@@ -34,7 +34,7 @@ pub fn parse(text: Str) -> Scenario {
   }
 
   var scenario = Scenario {}, declared = Set<(Text, Text)>()
-  for index, line in text.lines() {
+  for index, line in with_lf_endings(text).lines() {
     scenario.add_line(line.cut('#').0, edit declared) catch problem {
       fail Mistake { line_number: index + 1, message: problem.message }
     }
@@ -42,6 +42,9 @@ pub fn parse(text: Str) -> Scenario {
 
   scenario
 }
+
+// A line may end in LF, CR LF or a bare CR.
+fn with_lf_endings(text: Str) -> Text { text.replace("\r\n", "\n").replace("\r", "\n") }
 
 fn Scenario.add_line(edit self, line: Str, edit declared: Set<(Text, Text)>) {
   words = line.words().list()

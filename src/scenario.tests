@@ -50,7 +50,8 @@ test "damaged text is read or refused, and never panics" (position: u8, inserted
   var text: Text =
     "machine m cpu=8 memory=8\njob j cpu=1 memory=1 priority=1 shutdown=1s at=2s runs=3s"
   text.insert(Int(position) % text.size, inserted)
-  _ = parse(text) catch mistake { expect 1 <= mistake.line_number <= text.lines().size }
+  line_ends = text.count("\n") + text.count("\r") - text.count("\r\n")
+  _ = parse(text) catch mistake { expect 1 <= mistake.line_number <= line_ends + 1 }
 }
 
 test "each line counts once, and its comment ends with it, however the lines end" (seed: Int) {
