@@ -553,3 +553,51 @@ test "a bare CR counts in a line number, and CR LF counts once" with scenarios {
       == CommandResult { exit_code: 1, stderr: "makeroom: line 3: priority is missing\n" }
   })
 }
+
+test "a limit keeps the usual victim, however slow, if the job needn't wait for it" with scenarios {
+  input = """
+    machine a cpu=10 memory=10
+    machine b cpu=2 memory=1
+    job slow cpu=6 memory=6 priority=1 shutdown=1h
+    job old cpu=2 memory=2 priority=2 shutdown=10m
+    job web cpu=2 memory=1 priority=50 shutdown=1m
+    job big cpu=8 memory=8 priority=90 at=10s
+    job pay cpu=2 memory=1 priority=80 at=20s within=5s
+    """
+  check_waits(
+    input,
+    "",
+    """
+      slow a 0.000s 1 -
+      old a 0.000s 1 -
+      web b 0.000s 0 -
+      big a 3600.000s 0 -
+      pay a 0.000s 0 met
+      """,
+  )
+}
+
+test "a limit that can't be met doesn't make its job later still" with scenarios {
+  input = """
+    machine a cpu=10 memory=10
+    machine b cpu=2 memory=1
+    job slow cpu=6 memory=6 priority=1 shutdown=1h
+    job quick cpu=2 memory=2 priority=2 shutdown=20s
+    job old cpu=2 memory=2 priority=3 shutdown=10m
+    job web cpu=2 memory=1 priority=50 shutdown=1m
+    job big cpu=8 memory=8 priority=90 at=10s
+    job pay cpu=2 memory=1 priority=80 at=20s within=5s
+    """
+  check_waits(
+    input,
+    "",
+    """
+      slow a 0.000s 1 -
+      quick a 0.000s 1 -
+      old a 0.000s 1 -
+      web b 0.000s 0 -
+      big a 3600.000s 0 -
+      pay a 10.000s 0 missed
+      """,
+  )
+}
