@@ -51,7 +51,11 @@ pub fn Plan.merit_over(self, other: Plan) -> Merit? {
 // victims.
 pub fn Decision.passed_over(self) -> Plan? {
   usual = (try @limit).usual
-  if usual.machine == @plan.machine and usual.victims == @plan.victims { none } else { usual }
+  if @plan.is_like(usual) { none } else { usual }
+}
+
+fn Plan.is_like(self, other: Plan) -> Bool {
+  @machine == other.machine and @victims == other.victims
 }
 
 // Whether the job would fit if every less important one were gone.
@@ -180,6 +184,12 @@ spec fn is_in_time(plan: Plan, now: Duration, due: Duration) -> Bool {
 pub fn decide_by(rooms: [Room], job: Job, now: Duration, due: Duration) -> Decision? {
   // A limit never leaves a job in the queue.
   claim (result is not none) == any room in rooms { could_fit(job, room) }
+
+  // It only changes the machine or the victims if the job would be late, and then starts sooner.
+  claim if result is some(decision) and decide(rooms, job, now) is some(unlimited) {
+    decision.plan.is_like(unlimited.plan)
+      or (now + unlimited.plan.wait > due and decision.plan.wait < unlimited.plan.wait)
+  }
 
   // Both plans would work, by a due time that's the job's own or a later one.
   claim if result is some(decision) {

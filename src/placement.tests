@@ -112,3 +112,16 @@ test "no earlier due time could have been met, on machines with many shutdowns" 
     }
   }
 }
+
+test "a limit only changes a placement that's late, and for one that starts sooner" (seed: Int) {
+  var rng = random.new(seed)
+  for _ in 0..200 {
+    rooms = List.filled_by(1 + rng.below(3), _ => busy_room(edit rng))
+    wanted = job(99, rng.below(9), rng.below(9), memory: rng.below(9))
+    now = rng.below(3) * 1s
+    due = rng.below(6) * 1s
+    usual = decide(rooms, wanted, now)?.plan else continue
+    limited = decide_by(rooms, wanted, now, due)?.plan else panic("the job fits")
+    expect limited == usual or (now + usual.wait > due and limited.wait < usual.wait)
+  }
+}
