@@ -9,11 +9,10 @@
   fit there if another job finishes. The ticket puts the one admitted first first, but that would
   break rule 9 if the other's limit depends on the space. So there, and for a moving job's reserved
   space, the later job keeps it. A more important hold does take it.
-- **Should a limit still pass over a slow victim, if the job could go ahead without waiting for it?**
-  Here it does, since victims must be gone by the due time, as before. Allowing it would meet a few
-  more limits.
 
 ### Settled by the owner
+- A job with a limit gets the placement that it would get without one, however slow its victims are,
+  if that starts it in time, or no later than the one that its limit would choose.
 - "Could have been spared" is judged on the machine, at the moment of eviction. Jobs that are already
   shutting down count as gone. An eviction isn't undone if another job finishes or is evicted
   afterwards. Room elsewhere only counts if the scheduler knows of it, as rule 2 says.
@@ -59,11 +58,12 @@
   being freed. Among such machines, the shortest wait wins, and then the tightest fit.
 - Otherwise the machine whose most important victim matters least wins, then the one that stops the
   fewest jobs, then the shortest wait, the tightest fit, and the first in the scenario.
-- All machines count, unless the job has a start limit and has never started. Then its victims must
-  be gone by its due time, which a hold is at once, and only machines where its wait ends by then
-  count, ignoring message delays. Nobody is evicted just to get ahead of a job that's shutting down
-  on the same machine. If none counts, the earliest later time, from now on, for which one does is
-  used. A limit changes neither a job's priority nor its place in the queue.
+- All machines count, unless the job has a start limit, has never started, and would be late. The
+  limit's choice is then taken if it starts the job sooner. For that choice, victims must be gone by
+  the due time, which a hold is at once, and only machines where the wait ends by then count,
+  ignoring message delays. Nobody is evicted just to get ahead of a job that's shutting down on the
+  same machine. If none counts, the earliest later time, from now on, for which one does is used. A
+  limit changes neither a job's priority nor its place in the queue.
 - Each time that such a job is placed, the timeline says if its limit changed the machine or the
   victims, and if it would start late. It also says that the limit can't be met if the job stays
   queued, although room may yet appear in time.

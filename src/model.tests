@@ -215,9 +215,18 @@ pub data Offer {
   spare: (Int, Int),
 }
 
-// The due time that's used for a job with a limit. Every time at which anything could exit is
-// tried.
+// The due time that's used for a job with a limit. It's none if that would only take the job from a
+// placement that's in time, or that's no later.
 pub fn aim(machines: [Model], job: Job, now: Duration, due: Duration) -> Duration? {
+  time = try earliest_aim(machines, job, now, due)
+  usual = offers(machines, job, now)[0]
+  timely = offers(machines, job, now, time)[0]
+  if usual != timely and (now + usual.wait <= due or usual.wait <= timely.wait) { return none }
+  time
+}
+
+// Every time at which anything could exit is tried.
+fn earliest_aim(machines: [Model], job: Job, now: Duration, due: Duration) -> Duration? {
   exits = machines.flat_map(
     machine => machine.exits.map(exit => exit.1)
       + machine.residents.map(resident => now + resident.job.shutdown)

@@ -16,7 +16,7 @@ pub data Plan {
 pub data Decision {
   plan: Plan,
   runner_up: Plan?,  // If the plan evicts, this is the next best machine's, to explain the choice.
-  limit: Limit? = none,
+  limit: Limit? = none,  // This is none if the job has no limit, or does as well without it.
 }
 
 // What a job's start limit had to do with a decision.
@@ -191,17 +191,23 @@ pub fn decide_by(rooms: [Room], job: Job, now: Duration, due: Duration) -> Decis
       or (now + unlimited.plan.wait > due and decision.plan.wait < unlimited.plan.wait)
   }
 
-  // Both plans would work, by a due time that's the job's own or a later one.
+  // Both plans would work.
   claim if result is some(decision) {
-    decision.limit is some(limit)
-      and limit.aim >= max(due, now)
-      and works(decision.plan, rooms, job)
-      and is_in_time(decision.plan, now, limit.aim)
+    works(decision.plan, rooms, job)
       and if decision.runner_up is some(other) {
-        works(other, rooms, job)
-          and is_in_time(other, now, limit.aim)
-          and other.machine != decision.plan.machine
+        works(other, rooms, job) and other.machine != decision.plan.machine
       }
+  }
+
+  // They're in time for the job's own due time or a later one, or else the limit had no say.
+  claim if result is some(decision) {
+    if decision.limit is some(limit) {
+      limit.aim >= max(due, now)
+        and is_in_time(decision.plan, now, limit.aim)
+        and if decision.runner_up is some(other) { is_in_time(other, now, limit.aim) }
+    } else {
+      result == decide(rooms, job, now)
+    }
   }
 
   // An eviction while some machine has room is put down to the limit, and to that room being late.
@@ -213,9 +219,21 @@ pub fn decide_by(rooms: [Room], job: Job, now: Duration, due: Duration) -> Decis
           and now + limit.usual.wait > limit.aim))
   }
 
-  usual = (try decide(rooms, job, now)).plan
-  from = max(due, now)
+  unlimited = try decide(rooms, job, now)
+  usual = unlimited.plan
+  timely = try decide_in_time(rooms, job, now, max(due, now), usual)
+  limit_helps = now + usual.wait > due and timely.plan.wait < usual.wait
+  if limit_helps or timely.plan.is_like(usual) { timely } else { unlimited }
+}
 
+// Chooses among the plans that are in time for `from`, or else for the earliest time that any is.
+fn decide_in_time(
+  rooms: [Room],
+  job: Job,
+  now: Duration,
+  from: Duration,
+  usual: Plan,
+) -> Decision? {
   // If any machine has room in time, the usual one does, as its wait is the shortest.
   if usual.victims.is_empty() and now + usual.wait <= from {
     return Decision { plan: usual, runner_up: none, limit: Limit { aim: from, usual } }
