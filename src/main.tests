@@ -601,3 +601,55 @@ test "a limit that can't be met doesn't make its job later still" with scenarios
       """,
   )
 }
+
+test "a job that's sent to spare space starts, though a less important one comes with it"
+    with scenarios {
+  input = """
+    machine a cpu=10 memory=10
+    job slow cpu=5 memory=5 priority=1 shutdown=1h
+    job quick cpu=3 memory=3 priority=2 shutdown=30s
+    job big cpu=5 memory=5 priority=90 at=10s
+    job pay cpu=2 memory=2 priority=80 at=20s within=5s
+    job mail cpu=3 memory=3 priority=50 at=20s within=1m
+    """
+  check_waits(
+    input,
+    "",
+    """
+      slow a 0.000s 1 -
+      quick a 0.000s 1 -
+      big a 3600.000s 0 -
+      pay a 0.000s 0 met
+      mail a 30.000s 0 met
+      """,
+  )
+}
+
+test "a job whose victim exits at once starts too, and the next one's plan counts on that"
+    with scenarios {
+  // If mail's plan had big start in pay's space, it would be late on a, and evict web instead.
+  input = """
+    machine a cpu=10 memory=10
+    machine b cpu=3 memory=2
+    job slow cpu=5 memory=5 priority=1 shutdown=1h
+    job instant cpu=2 memory=2 priority=2 at=2s
+    job quick cpu=3 memory=3 priority=3 shutdown=30s
+    job web cpu=3 memory=2 priority=20 shutdown=1m
+    job big cpu=5 memory=5 priority=90 at=10s
+    job pay cpu=2 memory=2 priority=80 at=20s within=5s
+    job mail cpu=3 memory=2 priority=50 at=20s within=1m
+    """
+  check_waits(
+    input,
+    "",
+    """
+      slow a 0.000s 1 -
+      instant a 0.000s 1 -
+      quick a 0.000s 1 -
+      web b 0.000s 0 -
+      big a 3600.000s 0 -
+      pay a 0.000s 0 met
+      mail a 30.000s 0 met
+      """,
+  )
+}
