@@ -46,6 +46,7 @@ pub data Audit {
   reservations: Set<(Int, Int)> = Set(),
   moves: Map<Int, Move> = Map(),
   moved_in_at: Map<Int, Duration> = Map(),
+  ready: List<List<Job>>,  // The jobs that could start at once on each machine, when it last acted.
   latest_news: Duration = 0s,  // When a job or a new report last reached the scheduler.
   latest: Duration = 0s,
 }
@@ -58,6 +59,7 @@ pub fn Audit.new(given: Scenario) -> Audit {
     orders_done: List.filled(given.machines.size, 0),
     views: given.machines.map(named => Model { capacity: named.capacity }),
     versions_heard: List.filled(given.machines.size, 0),
+    ready: List.filled(given.machines.size, []),
   }
 }
 
@@ -131,7 +133,10 @@ pub fn Audit.record(edit self, now: Duration, event: cluster.Event) {
       @latest_news = now
     }
     :at_scheduler(action) => @record_scheduler(now, action)
-    :at_machine(host, action) => @record_machine(now, host, action)
+    :at_machine(host, action) => {
+      @record_machine(now, host, action)
+      @check_ready_jobs(now, host, action)
+    }
     :orders_lost(host, ids) =>
       expect ids == @orders[host][@orders_done[host]..].map(order => order.job.id)
     :report_lost(_) => {}
@@ -448,6 +453,21 @@ fn Audit.record_machine(edit self, now: Duration, host: Int, event: machine.Even
     :holding(id) => expect @places[id] == :held(host)
     :spared(id, _) => expect @staying(host).has(@given.jobs[id].job)
   }
+}
+
+// No order costs a job an immediate start, unless it's for a more important one.
+fn Audit.check_ready_jobs(edit self, now: Duration, host: Int, event: machine.Event) {
+  // These come partway through an order.
+  if event is :evicted(_) | :spared(_, _) { return }
+
+  ready = @actual(host).ready(now).filter(job => not @has_reserved(host, job))
+  if event is :admitted(id) | :refused(id) | :move_step(id, _, _) {
+    for job in @ready[host] {
+      expect ready.has(job) or job.priority < @given.jobs[id].job.priority
+    }
+  }
+
+  @ready[host] = ready
 }
 
 fn Audit.record_move_step(edit self, host: Int, id: Int, action: Action, is_done: Bool) {

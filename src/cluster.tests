@@ -2,7 +2,7 @@ import ./audit { Audit }
 import ./jobs { Job }
 import ./model
 import ./placement { Merit }
-import ./samples { crowded_scenario, staggered_scenario, varied_scenarios }
+import ./samples { bursty_scenario, crowded_scenario, staggered_scenario, varied_scenarios }
 import ./scenario { end_of_time }
 
 // Runs to the end under audit, and returns all that happened.
@@ -33,7 +33,7 @@ test "the rules hold, and every run settles, whatever the network does" (
   repeat: network.Percent,
 ) {
   conditions = Conditions { loss, repeat, max_delay: each(0s, 20ms, 2s), seed }
-  _ = audited_run(varied_scenarios(seed, machine_count, job_count)[each(0..3)], conditions)
+  _ = audited_run(varied_scenarios(seed, machine_count, job_count)[each(0..4)], conditions)
 }
 
 test "on a perfect network, the scheduler never acts on old news" (
@@ -42,7 +42,7 @@ test "on a perfect network, the scheduler never acts on old news" (
   job_count: JobCount,
   repeat: network.Percent,
 ) {
-  given = varied_scenarios(seed, machine_count, job_count)[each(0..3)]
+  given = varied_scenarios(seed, machine_count, job_count)[each(0..4)]
   var cluster = Cluster.new(given, Conditions { repeat, seed })
   var books = Audit.new(given)
   cluster.run(end_of_time, (now, event) => {
@@ -61,7 +61,7 @@ test "on a perfect network, a job starts as planned, unless a job in front gets 
   machine_count: MachineCount,
   job_count: JobCount,
 ) {
-  check_promises(varied_scenarios(seed, machine_count, job_count)[each(0..3)], seed)
+  check_promises(varied_scenarios(seed, machine_count, job_count)[each(0..4)], seed)
 }
 
 fn check_promises(given: Scenario, seed: Int) {
@@ -215,6 +215,13 @@ test "runs with long lines keep the rules, and reach the rare ways of going ahea
   }
 
   expect promised > 0 and moved_ahead > 0
+}
+
+test "bursts of jobs behind a large hold keep the rules" {
+  seed = each(0..300)
+  given = bursty_scenario(seed, 2, 18)
+  check_promises(given, seed)
+  _ = audited_run(given, Conditions { loss: 30, repeat: 20, max_delay: 200ms, seed })
 }
 
 test "if every message is lost, nothing starts, and the run stops when it's told to" {

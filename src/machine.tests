@@ -1,5 +1,6 @@
+import random
 import ./jobs { Job }
-import ./samples { job, space }
+import ./samples { busy_room, job, space }
 
 const batch = Order { number: 0, job: job(0, cpu: 6, priority: 1, shutdown: 5s), victims: [] }
 const urgent = Order { number: 1, job: job(1, cpu: 4, priority: 9), victims: [0] }
@@ -135,4 +136,42 @@ test "a reservation that's taken by a more important job hands nothing back" {
   eviction = Eviction { victim: 1, urgent: 2, was_held: true, shortfall: space(4, 0) }
   expect machine.obey(0s, [top]) == [:evicted(eviction), :admitted(2), :started(2, [])]
   expect machine.departures == []
+}
+
+// The jobs that start if these orders all come together.
+fn Machine.starts_with(self, now: Duration, orders: [Order]) -> List<JobId> {
+  var machine = copy self
+  machine.obey(now, orders).filter_map(event => if event is :started(id, _) { id } else { none })
+}
+
+test "no orders cost a job its start, unless one is for a more important job" (seed: Int) {
+  var rng = random.new(seed)
+  for _ in 0..100 {
+    machine = Machine { room: busy_room(edit rng), retry_after: 1s }
+    now = rng.below(3) * 1s
+    var known = machine.room.tenants.map(tenant => tenant.job), orders = List<Order>()
+    for number in 0..4 {
+      action = if rng.below(2) == 0 { Action.place } else { Action.all[rng.below(Action.all.size)] }
+      if action is :place | :reserve {
+        known.push(job(100 + number, rng.below(4), rng.below(8), rng.below(3) * 1s, rng.below(4)))
+      }
+
+      subject = if action is :place | :reserve { known.last() } else { rng.choice(known) }
+      orders.push(Order {
+        number,
+        job: subject else panic("a busy room has tenants"),
+        victims: known.map(other => other.id),
+        action,
+      })
+    }
+
+    started = machine.starts_with(now, orders)
+    for cut in 0..orders.size {
+      early = machine.starts_with(now, orders[..cut])
+      for starter in known.filter(other => early.has(other.id)) {
+        expect started.has(starter.id)
+          or orders[cut..].any(order => order.job.priority > starter.priority)
+      }
+    }
+  }
 }

@@ -94,6 +94,11 @@ pub fn Model.timetable(self, now: Duration) -> List<(Job, Duration)> {
   starts
 }
 
+// The held jobs that have nothing to wait for, but a shutdown whose time is up or their own move.
+pub fn Model.ready(self, now: Duration) -> List<Job> {
+  @timetable(now).filter(start => start.1 == now).map(start => start.0)
+}
+
 // The jobs that can start now, in the order that they do.
 pub fn Model.startable(self, now: Duration) -> List<Job> {
   var using = @jobs_where(resident => not resident.is_held) + @exits.map(exit => exit.0)

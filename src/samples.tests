@@ -104,11 +104,46 @@ pub fn staggered_scenario(seed: Int, machine_count: Size, job_count: Size) -> Sc
   made
 }
 
+// Machines that each get a large hold behind a slow shutdown, and then bursts of small jobs, just
+// as brief ones finish. So one more eviction or finish often lets a hold claim a small job's space.
+pub fn bursty_scenario(seed: Int, machine_count: Size, job_count: Size) -> Scenario {
+  var rng = random.new(seed), made = Scenario {}
+  for id in 0..machine_count {
+    made.machines.push(NamedMachine { name: "m{id}", capacity: space(16, 16) })
+  }
+
+  for id in 0..job_count {
+    wave = id / max(machine_count, 1)
+    small = rng.between(1, 3)
+    (cpu, priority, shutdown, arrives_at) = match wave {
+      0 => (9, 0, 1m, 0s)
+      1 | 2 => (3, rng.between(1, 2), rng.below(4) * 3s, 500ms)
+      3 => (rng.between(4, 6), rng.between(5, 7), 0s, 1s)
+      else => (small, rng.between(3, 6), rng.below(3) * 2s, rng.between(2, 5) * 1s)
+    }
+
+    is_brief = wave != 0 and wave != 3 and rng.below(3) == 0
+    drawn = Job {
+      id,
+      needs: space(cpu, cpu),
+      priority: if is_brief { 8 } else { priority },
+      shutdown,
+      run_time: if is_brief { rng.between(3, 6) * 1s - min(arrives_at, 2s) } else { none },
+    }
+
+    due = if rng.below(3) > 0 { arrives_at + rng.below(12) * 1s } else { none }
+    made.jobs.push(NamedJob { name: "j{id}", job: drawn, arrives_at, due })
+  }
+
+  made
+}
+
 // One scenario of each kind.
 pub fn varied_scenarios(seed: Int, machine_count: Size, job_count: Size) -> List<Scenario> {
   [
     crowded_scenario(seed, machine_count, job_count, 1s),
     crowded_scenario(seed, machine_count, job_count, 5s),
     staggered_scenario(seed, machine_count, job_count),
+    bursty_scenario(seed, machine_count, job_count),
   ]
 }
