@@ -48,6 +48,8 @@
    its way.
 10. Going ahead evicts nobody.
 11. My job never waits just for its turn while its machine has the spare space to start it.
+12. Whatever the network does, a later order for a less important job never costs mine an immediate
+    start.
 
 ## Other rules
 - Jobs are placed by priority, and then by when they first arrived. One that fits nowhere doesn't
@@ -72,6 +74,10 @@
 - A machine's holds stand in line by priority, and then in the order that they were admitted. Each
   starts as soon as there are enough spare processors and memory for it, even if those in front of it
   still wait. The timeline names the ones that it went ahead of.
+- A job that can start when its order reaches the machine starts then, unless an order for a more
+  important job comes with it. A machine carries out the orders that come together before it starts
+  anything. But if one would put off the start of a job that's at least as important, the jobs that are
+  that important start first. That includes an order to move the job itself, which then stays.
 - A job's wait ends with the first exit that leaves it enough spare space. A hold in front of it needs
   its own space from the end of its own wait, which may be by going ahead too. Jobs that may finish
   meanwhile aren't counted. The scheduler uses this wait for machines, limits and moves.

@@ -4,16 +4,6 @@ import ./line { Slot }
 import ./protocol { MachineId }
 import ./room { Room }
 
-// The space that's idle once the shutdowns whose time is up are over.
-fn free_space(room: Room, now: Duration) -> Resources {
-  var free = room.idle
-  for leaver in room.leavers {
-    if leaver.exits_at <= now { free = free.plus(leaver.job.needs) }
-  }
-
-  free
-}
-
 // The slots that matter to a move. With nobody leaving, no hold waits or keeps a new job waiting.
 fn slots_in(room: Room, now: Duration) -> List<Slot> {
   if room.leavers.is_empty() { [] } else { room.forecast(now) }
@@ -60,7 +50,7 @@ pub fn Holds.update(edit self, views: [Room], machine: MachineId, now: Duration)
   ids = Set.of(here.map(tenant => tenant.job.id))
   @by_job.retain((id, hold) => hold.host != machine or ids.has(id))
 
-  free = free_space(room, now)
+  free = room.free_space(now)
   for _, edit hold in @by_job {
     if hold.host != machine and might_start(hold.job, room, free) and can_spare(hold.job, slots) {
       _ = hold.openings.add(machine)
@@ -74,7 +64,7 @@ pub fn Holds.update(edit self, views: [Room], machine: MachineId, now: Duration)
     var openings = Set<MachineId>()
     for other, view in views {
       if other != machine
-          and might_start(tenant.job, view, free_space(view, now))
+          and might_start(tenant.job, view, view.free_space(now))
           and can_spare(tenant.job, slots_in(view, now)) {
         _ = openings.add(other)
       }

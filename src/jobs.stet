@@ -51,6 +51,11 @@ pub data Tenant {
 
 pub fn Tenant.is_held(self) -> Bool { @started is none }
 
+// Whether it's a job of at least this priority that's here, and waiting to start.
+pub fn Tenant.may_start(self, least_priority: Int) -> Bool {
+  @is_held() and not @is_reservation and @job.priority >= least_priority
+}
+
 pub fn Tenant.finishes_at(self) -> Duration? { (try @started) + (try @job.run_time) }
 
 pub fn Tenant.starts_before(self, other: Tenant) -> Bool {

@@ -181,14 +181,29 @@ fn Machine.forget_up_to(edit self, version_seen: Size) {
 }
 
 // Taking orders strictly in turn drops repeats, and keeps a later order for a less important job
-// from reaching the space before the urgent job's order does.
+// from reaching the space before the urgent job's order does. Starts wait until after the last
+// order if they can, since that may be for a more important job that wants the space.
 fn Machine.take_orders(edit self, orders: [Order], now: Duration, edit events: List<Event>) {
   claim @has_taken(in_turn(orders, old @orders_done), events, old self, old events)
 
   for at, order in orders {
     invariant @has_taken(in_turn(orders[..at], old @orders_done), events, old self, old events)
 
-    if order.number == @orders_done { @carry_out(order, now, edit events) }
+    if order.number != @orders_done { continue }
+    if order.puts_off_a_start(@room, now) { @start_before(order, now, edit events) }
+    @carry_out(order, now, edit events)
+  }
+}
+
+// Starts the jobs that can start now, and are at least as important as the order's.
+fn Machine.start_before(edit self, order: Order, now: Duration, edit events: List<Event>) {
+  claim @has_taken([], events, old self, old events)
+
+  @end_shutdowns(now, edit events)
+  while @room.start_next(now, order.job.priority) is some(job) {
+    invariant @has_taken([], events, old self, old events)
+
+    events.push(:started(job.id, @room.holds_in_front_of(job.id)))
   }
 }
 
@@ -269,6 +284,12 @@ fn Machine.release_space(edit self, now: Duration, edit events: List<Event>) {
     events.push(:finished(job.id))
     @note_departure(job.id, :finished)
   }
+
+  @end_shutdowns(now, edit events)
+}
+
+fn Machine.end_shutdowns(edit self, now: Duration, edit events: List<Event>) {
+  claim @has_taken([], events, old self, old events)
 
   while @room.exit_next(now) is some(job) {
     invariant @has_taken([], events, old self, old events)

@@ -175,3 +175,22 @@ test "no orders cost a job its start, unless one is for a more important job" (s
     }
   }
 }
+
+test "a job starts ahead of an order that would put it off, but not of a more important one" {
+  var machine = new_machine()
+  slow = job(0, cpu: 4, priority: 1, shutdown: 1h)
+  quick = job(1, cpu: 2, priority: 2, shutdown: 30s)
+  _ = machine.obey(0s, [Order { ..batch, job: slow }, Order { ..batch, number: 1, job: quick }])
+  _ = machine.obey(0s, [Order { number: 2, job: job(2, cpu: 4, priority: 9), victims: [0] }])
+
+  pay = Order { number: 3, job: job(3, cpu: 2, priority: 5), victims: [] }
+  priority = each(4, 5, 6)
+  mail = Order { number: 4, job: job(4, cpu: 2, priority), victims: [1] }
+  expect machine.starts_with(0s, [pay, mail]) == if priority <= 5 { [3] } else { [] }
+}
+
+test "a job that can start isn't moved, even if the order to move it comes with it" {
+  var machine = new_machine()
+  expect machine.obey(0s, [move_order(0, :place), move_order(1, :withdraw)])
+    == [:admitted(1), :started(1, []), :move_step(1, :withdraw, false)]
+}

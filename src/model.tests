@@ -114,8 +114,8 @@ pub fn Model.startable(self, now: Duration) -> List<Job> {
   found
 }
 
-fn Model.start_holds(edit self, now: Duration) {
-  for job in @startable(now) {
+fn Model.start_holds(edit self, now: Duration, least_priority: Int = Int.min_value()) {
+  for job in @startable(now).filter(job => job.priority >= least_priority) {
     for edit resident in @residents {
       if resident.job == job { resident.is_held = false }
     }
@@ -171,12 +171,30 @@ pub fn Model.admit(
     if not victim.is_held { @exits.push((victim.job, now + victim.job.shutdown)) }
   }
 
-  @start_holds(now)
   gone
 }
 
-// Carries out an order. Returns false if it can't.
+// Ends the shutdowns whose time is up, and starts the jobs that are at least as important as `job`.
+fn Model.start_before(edit self, job: Job, now: Duration) {
+  @exits.retain(exit => exit.1 > now)
+  @start_holds(now, job.priority)
+}
+
+// Carries out an order, after any start that it would put off. Returns false if it can't.
 pub fn Model.obey(edit self, order: Order, now: Duration) -> Bool {
+  var trial = copy self
+  _ = trial.carry_out(order, now)
+  here = @jobs_where(other => not other.is_reservation and other.job.priority >= order.job.priority)
+  if @ready(now).any(job => here.has(job) and not trial.ready(now).has(job)) {
+    @start_before(order.job, now)
+  }
+
+  is_done = @carry_out(order, now)
+  @start_holds(now)
+  is_done
+}
+
+fn Model.carry_out(edit self, order: Order, now: Duration) -> Bool {
   job = order.job
   reservation = Resident { job, is_held: true, is_reservation: true }
   match order.action {
@@ -199,7 +217,6 @@ pub fn Model.obey(edit self, order: Order, now: Duration) -> Bool {
     }
   }
 
-  @start_holds(now)
   true
 }
 
@@ -252,6 +269,7 @@ pub fn offers(machines: [Model], job: Job, now: Duration, due: Duration? = none)
   for host, before in machines {
     if before.residents.any(other => other.job == job) { continue }
     var after = copy before
+    after.start_before(job, now)
     slow = before.jobs_where(
       other => due is some(time) and not other.is_held and now + other.job.shutdown > time
     )

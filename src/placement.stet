@@ -349,14 +349,29 @@ pub fn Plan.passes_an_equal(self, room: Room, job: Job, now: Duration, due: Dura
       .any(slot => slot.hold.job.priority == job.priority and slot.starts_at > due)
 }
 
-// The slots of the holds that would be in front of the job, and then its own.
+// The slots of the holds that would wait in front of the job, and then its own.
 fn forecast_with(room: Room, job: Job, evicted: [Tenant], now: Duration) -> List<Slot> {
   var holds = room.tenants.filter(other => other.is_held() and other.job.priority >= job.priority)
-  holds.push(Tenant { job, turn: room.admitted, started: none })
+  var idle = room.idle, leavers = copy room.leavers
   stopping = evicted
     .filter(victim => not victim.is_held())
     .map(victim => Leaver { job: victim.job, exits_at: now + victim.job.shutdown })
-  line.forecast(room.idle, room.leavers + stopping, holds, now)
+
+  // Those that can start now do so before the eviction lets another hold claim their space.
+  free = room.free_space(now)
+  if not stopping.is_empty() and holds.any(hold => free.covers(hold.job.needs)) {
+    slots = line.forecast(idle, leavers, holds, now)
+    starting = slots
+      .filter(slot => slot.starts_at == now and not slot.hold.is_reservation)
+      .map(slot => slot.hold)
+    holds =
+      slots.filter(slot => slot.starts_at > now or slot.hold.is_reservation).map(slot => slot.hold)
+    idle = victims.space_left(free, starting) else panic("the forecast never overfills a machine")
+    leavers.retain(leaver => leaver.exits_at > now)
+  }
+
+  holds.push(Tenant { job, turn: room.admitted, started: none })
+  line.forecast(idle, leavers + stopping, holds, now)
 }
 
 pub type Obstacle =

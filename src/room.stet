@@ -316,45 +316,67 @@ pub fn Room.forecast(self, now: Duration) -> List<Slot> {
   slots
 }
 
-fn Room.has_idle_space_for(self, tenant: Tenant) -> Bool {
-  tenant.is_held() and not tenant.is_reservation and @idle.covers(tenant.job.needs)
+// The space that's idle once the shutdowns whose time is up are over.
+pub fn Room.free_space(self, now: Duration) -> Resources {
+  var free = @idle
+  for leaver in @leavers {
+    if leaver.exits_at <= now { free = free.plus(leaver.job.needs) }
+  }
+
+  free
 }
 
-// The position of the first job in line that can start now.
-fn Room.next_to_start(self, now: Duration) -> Int? {
+// The jobs of at least this priority that can start now, once the shutdowns whose time is up are
+// over.
+pub fn Room.ready_jobs(self, least_priority: Int, now: Duration) -> Set<JobId> {
+  ready =
+    @forecast(now).filter(slot => slot.starts_at == now and slot.hold.may_start(least_priority))
+  Set.of(ready.map(slot => slot.hold.job.id))
+}
+
+fn Room.has_idle_space_for(self, tenant: Tenant, least_priority: Int) -> Bool {
+  tenant.may_start(least_priority) and @idle.covers(tenant.job.needs)
+}
+
+// The position of the first job in line that can start now, of those with at least this priority.
+fn Room.next_to_start(self, now: Duration, least_priority: Int) -> Int? {
   claim if result is some(at) {
     0 <= at < @tenants.size
-      and @has_idle_space_for(@tenants[at])
+      and @has_idle_space_for(@tenants[at], least_priority)
       and @can_spare(@tenants[at].job, now)
   }
 
   claim if result is none {
-    every slot in @forecast(now) { slot.starts_at > now or not @has_idle_space_for(slot.hold) }
+    every slot in @forecast(now) {
+      slot.starts_at > now or not @has_idle_space_for(slot.hold, least_priority)
+    }
   }
 
   claim if result is none and @leavers.is_empty() {
-    every tenant in @tenants { not tenant.is_held() or tenant.is_reservation }
+    every tenant in @tenants { not tenant.may_start(least_priority) }
   }
 
   // Most calls are settled without a forecast.
   first = try @next_in_line()
-  if @has_idle_space_for(@tenants[first])
+  if @has_idle_space_for(@tenants[first], least_priority)
       and (@leavers.is_empty() or @tenants.all(tenant => tenant.promised_start(now) is none)) {
     return first
   }
 
-  if not @tenants.any(tenant => @has_idle_space_for(tenant)) { return none }
+  if not @tenants.any(tenant => @has_idle_space_for(tenant, least_priority)) { return none }
 
   slots = @forecast(now)
   proof only_victims_are_waited_for(self, slots, now)
-  slot = try slots.first_where(slot => slot.starts_at == now and @has_idle_space_for(slot.hold))
+  slot = try slots.first_where(
+    slot => slot.starts_at == now and @has_idle_space_for(slot.hold, least_priority)
+  )
   proof going_ahead_delays_nobody(self, slots, slot, now)
   @tenants.find(slot.hold)
 }
 
 // Starts one held job, if there's space for it that no hold in front of it needs. That protects the
-// space that a hold's victims free one by one.
-pub fn Room.start_next(edit self, now: Duration) -> Job? {
+// space that a hold's victims free one by one. Jobs below `least_priority` are left waiting.
+pub fn Room.start_next(edit self, now: Duration, least_priority: Int = Int.min_value()) -> Job? {
   claim if result is none { identical(self, old self) }
   claim @tenants.map(tenant => tenant.job) == (old @tenants).map(tenant => tenant.job)
   claim @leavers == old @leavers
@@ -371,15 +393,17 @@ pub fn Room.start_next(edit self, now: Duration) -> Job? {
 
   // No job is left waiting if the forecast finds space for it now.
   claim if result is none {
-    every slot in @forecast(now) { slot.starts_at > now or not @has_idle_space_for(slot.hold) }
+    every slot in @forecast(now) {
+      slot.starts_at > now or not @has_idle_space_for(slot.hold, least_priority)
+    }
   }
 
   // A hold only ever waits for victims to exit.
   claim if result is none and @leavers.is_empty() {
-    every tenant in @tenants { not tenant.is_held() or tenant.is_reservation }
+    every tenant in @tenants { not tenant.may_start(least_priority) }
   }
 
-  at = try @next_to_start(now)
+  at = try @next_to_start(now, least_priority)
   job = @tenants[at].job
   @idle = try @idle.minus(job.needs)
   @tenants[at].started = now

@@ -350,13 +350,11 @@ fn Scheduler.order(
 // Does to a view what the machine will do with the order. If that's to refuse the job, it comes
 // back to the queue when the machine says so.
 fn foresee(edit view: Room, order: Order, now: Duration) {
-  _ = match order.action {
-    :place => view.admit(order.job, order.victims, now, order.kept_from) is not none
-    :reserve => view.reserve(order.job)
-    :withdraw => view.give_up(order.job.id, is_reservation: false)
-    :move_in => view.move_in(order.job.id, now)
-    :release => view.give_up(order.job.id, is_reservation: true)
+  if order.puts_off_a_start(view, now) {
+    while view.exit_next(now) is not none {}
+    while view.start_next(now, order.job.priority) is not none {}
   }
 
+  order.play_on(edit view, now)
   while view.start_next(now) is not none {}
 }
