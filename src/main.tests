@@ -653,3 +653,72 @@ test "a job whose victim exits at once starts too, and the next one's plan count
       """,
   )
 }
+
+test "a job that was made late has no claim on the space of an equal that's placed in time"
+    with scenarios {
+  input = """
+    machine a cpu=19 memory=19
+    job slow cpu=12 memory=12 priority=1 shutdown=1h
+    job quick cpu=5 memory=5 priority=2 shutdown=5m
+    job brief cpu=2 memory=2 priority=95 runs=2m
+    job big cpu=8 memory=8 priority=50 at=10s
+    job first cpu=5 memory=5 priority=50 at=20s within=10m
+    job top cpu=2 memory=2 priority=90 at=30s
+    job pay cpu=2 memory=2 priority=50 at=40s within=10m
+    """
+  check_waits(
+    input,
+    "",
+    """
+      slow a 0.000s 1 -
+      quick a 0.000s 1 -
+      brief a 0.000s 0 -
+      big a 3600.000s 0 -
+      first a 3590.000s 0 missed
+      top a 90.000s 0 -
+      pay a 280.000s 0 met
+      """,
+  )
+
+  // With no such equal, it's in time again once brief has finished.
+  check_waits(
+    input.cut_text("\njob pay").0,
+    "",
+    """
+      slow a 0.000s 1 -
+      quick a 0.000s 1 -
+      brief a 0.000s 0 -
+      big a 3600.000s 0 -
+      first a 300.000s 0 met
+      top a 90.000s 0 -
+      """,
+  )
+}
+
+test "a job's space is kept from an equal that only comes to wait past its due time later"
+    with scenarios {
+  // Top delays big, but not pay. Once brief has finished, big could start in pay's space.
+  input = """
+    machine a cpu=21 memory=21
+    job slow cpu=11 memory=11 priority=1 shutdown=1h
+    job quick cpu=8 memory=8 priority=2 shutdown=5m
+    job brief cpu=2 memory=2 priority=95 runs=2m
+    job wide cpu=12 memory=12 priority=3 at=5s
+    job big cpu=6 memory=6 priority=50 at=10s
+    job pay cpu=2 memory=2 priority=50 at=20s within=10m
+    job top cpu=3 memory=3 priority=90 at=30s
+    """
+  check_waits(
+    input,
+    "",
+    """
+      slow a 0.000s 1 -
+      quick a 0.000s 1 -
+      brief a 0.000s 0 -
+      wide - - 0 -
+      big a 3595.000s 0 -
+      pay a 285.000s 0 met
+      top a 275.000s 0 -
+      """,
+  )
+}
