@@ -337,7 +337,7 @@ fn Audit.record_placement(edit self, now: Duration, job: Job, decision: Decision
 }
 
 // The job's due time, for as long as that has a say in where it goes.
-fn Audit.due(self, id: Int) -> Duration? {
+pub fn Audit.due(self, id: Int) -> Duration? {
   if @have_started.has(id) { none } else { @given.jobs[id].due }
 }
 

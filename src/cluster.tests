@@ -2,7 +2,9 @@ import ./audit { Audit }
 import ./jobs { Job }
 import ./model
 import ./placement { Merit }
-import ./samples { bursty_scenario, crowded_scenario, staggered_scenario, varied_scenarios }
+import ./samples {
+  bursty_scenario, crowded_scenario, rival_scenario, staggered_scenario, varied_scenarios,
+}
 import ./scenario { end_of_time }
 
 // Runs to the end under audit, and returns all that happened.
@@ -33,7 +35,7 @@ test "the rules hold, and every run settles, whatever the network does" (
   repeat: network.Percent,
 ) {
   conditions = Conditions { loss, repeat, max_delay: each(0s, 20ms, 2s), seed }
-  _ = audited_run(varied_scenarios(seed, machine_count, job_count)[each(0..4)], conditions)
+  _ = audited_run(varied_scenarios(seed, machine_count, job_count)[each(0..5)], conditions)
 }
 
 test "on a perfect network, the scheduler never acts on old news" (
@@ -42,7 +44,7 @@ test "on a perfect network, the scheduler never acts on old news" (
   job_count: JobCount,
   repeat: network.Percent,
 ) {
-  given = varied_scenarios(seed, machine_count, job_count)[each(0..4)]
+  given = varied_scenarios(seed, machine_count, job_count)[each(0..5)]
   var cluster = Cluster.new(given, Conditions { repeat, seed })
   var books = Audit.new(given)
   cluster.run(end_of_time, (now, event) => {
@@ -61,7 +63,7 @@ test "on a perfect network, a job starts as planned, unless a job in front gets 
   machine_count: MachineCount,
   job_count: JobCount,
 ) {
-  check_promises(varied_scenarios(seed, machine_count, job_count)[each(0..4)], seed)
+  check_promises(varied_scenarios(seed, machine_count, job_count)[each(0..5)], seed)
 }
 
 fn check_promises(given: Scenario, seed: Int) {
@@ -144,6 +146,44 @@ fn allow_for_early_holds(
   }
 }
 
+test "on a perfect network, only a more important job makes one late that was placed in time" (
+  seed: Int,
+  machine_count: MachineCount,
+  job_count: JobCount,
+) {
+  check_limits(varied_scenarios(seed, machine_count, job_count)[each(0..5)])
+}
+
+// A job that's in time stays so at each step of its machine, unless that step gives a more
+// important hold a new start.
+fn check_limits(given: Scenario) {
+  var cluster = Cluster.new(given, Conditions {}), books = Audit.new(given)
+  var in_time = Map<JobId, Duration>()
+  var timetables = List.filled(given.machines.size, List<(Job, Duration)>())
+  cluster.run(end_of_time, (now, event) => {
+    books.record(now, event)
+    if event is :at_scheduler(:placed(id, decision)) {
+      _ = in_time.swap_remove(id)
+      if books.due(id) is some(due) and now + decision.plan.wait <= due { in_time[id] = due }
+    }
+
+    :at_machine(host, action) = event else return
+    if action is :evicted(_) { return }
+    if action is :started(id, _) and in_time.swap_remove(id) is some(due) { expect now <= due }
+
+    timetable = books.actual(host).timetable(now)
+    changed = timetable.filter(start => not timetables[host].has(start))
+    for (job, start) in changed {
+      if in_time.get(job.id) is some(due) and start > due {
+        expect changed.any(other => other.0.priority > job.priority)
+        _ = in_time.swap_remove(job.id)
+      }
+    }
+
+    timetables[host] = timetable
+  })
+}
+
 test "once messages are through, no hold waits while another machine could start it" (
   seed: Int,
   machine_count: MachineCount,
@@ -222,6 +262,11 @@ test "bursts of jobs behind a large hold keep the rules" {
   given = bursty_scenario(seed, 2, 18)
   check_promises(given, seed)
   _ = audited_run(given, Conditions { loss: 30, repeat: 20, max_delay: 200ms, seed })
+}
+
+test "equals that wait in one line keep the rules" {
+  given = rival_scenario(each(0..300), 1, 14)
+  check_limits(given)
 }
 
 test "if every message is lost, nothing starts, and the run stops when it's told to" {

@@ -138,6 +138,34 @@ pub fn bursty_scenario(seed: Int, machine_count: Size, job_count: Size) -> Scena
   made
 }
 
+// Machines whose quick and slow victims leave room for a line of equals, most of them with limits.
+// Small jobs of a higher priority join the line, and brief ones finish, before the quick one exits.
+pub fn rival_scenario(seed: Int, machine_count: Size, job_count: Size) -> Scenario {
+  var rng = random.new(seed), made = Scenario {}
+  for id in 0..machine_count {
+    made.machines.push(NamedMachine { name: "m{id}", capacity: space(40, 40) })
+  }
+
+  for id in 0..job_count {
+    wave = id / max(machine_count, 1)
+    (cpu, priority, shutdown, arrives_at) = match wave {
+      0 => (22, 0, 1m, 0s)
+      1 => (12, 1, 20s, 0s)
+      2 | 3 => (3, 9, 0s, 0s)
+      4 => (34, 2, 0s, 500ms)
+      _ if rng.below(4) == 0 => (rng.between(1, 4), 6, 0s, rng.between(4, 12) * 1s)
+      _ => (rng.between(1, 8), 5, 0s, rng.between(1, 10) * 1s)
+    }
+
+    run_time = if priority == 9 { rng.between(8, 16) * 1s } else { none }
+    drawn = Job { id, needs: space(cpu, cpu), priority, shutdown, run_time }
+    due = if priority == 5 and rng.below(4) > 0 { arrives_at + 30s } else { none }
+    made.jobs.push(NamedJob { name: "j{id}", job: drawn, arrives_at, due })
+  }
+
+  made
+}
+
 // One scenario of each kind.
 pub fn varied_scenarios(seed: Int, machine_count: Size, job_count: Size) -> List<Scenario> {
   [
@@ -145,5 +173,6 @@ pub fn varied_scenarios(seed: Int, machine_count: Size, job_count: Size) -> List
     crowded_scenario(seed, machine_count, job_count, 5s),
     staggered_scenario(seed, machine_count, job_count),
     bursty_scenario(seed, machine_count, job_count),
+    rival_scenario(seed, machine_count, job_count),
   ]
 }
