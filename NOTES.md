@@ -50,6 +50,8 @@
 11. My job never waits just for its turn while its machine has the spare space to start it.
 12. Whatever the network does, a later order for a less important job never costs mine an immediate
     start.
+13. With no loss or delay, an equal never takes the space that my job needs to start in time as placed,
+    unless a more important job has made it late.
 
 ## Other rules
 - Jobs are placed by priority, and then by when they first arrived. One that fits nowhere doesn't
@@ -83,8 +85,12 @@
   meanwhile aren't counted. The scheduler uses this wait for machines, limits and moves.
 - A held job is said to wait for each victim that exits by the end of its wait, and to be behind the
   holds in front of it that it won't go ahead of.
-- If a job is placed in time for its limit, and an equal hold there would wait past its due time, its
-  space is kept from its equals from that time on, unless a more important job makes it late anyway.
+- If a job is placed in time for its limit, and an equal hold in front of it would wait past its due
+  time, its space is kept from its equals from that time on. That also begins later, if the job is still
+  in time when such an equal is delayed. Until then it has only its place in line, so it's the one that's
+  made late if a more important job leaves room for just one of the two.
+- Once a more important job has made such a job late, its claim comes after those of all equals that
+  haven't been made late. It can still be in time with the space that they leave.
 - A hold moves when the scheduler knows that another machine could start it at once with no victims.
   The tightest fit wins, and then the first in the scenario. Held and queued jobs get such room in one
   order. The hold's victims go on shutting down, and the space that it gives up is free for others.

@@ -2,7 +2,7 @@
 // what the nodes say that they did, and calls none of the program's arithmetic.
 import ./cluster
 import ./holds { Route }
-import ./jobs { Job }
+import ./jobs { Job, Promise }
 import ./machine { Eviction }
 import ./model { Model, Offer, Resident }
 import ./placement { Decision, Merit, Obstacle, Plan }
@@ -45,7 +45,8 @@ pub data Audit {
   // Those that machines really have, as a machine and a job.
   reservations: Set<(Int, Int)> = Set(),
   moves: Map<Int, Move> = Map(),
-  moved_in_at: Map<Int, Duration> = Map(),
+  promises: Map<(Int, Int), Promise?> = Map(),  // The same for the promises of their holds.
+  unreviewed: Int? = none,  // The machine that jobs are just leaving.
   ready: List<List<Job>>,  // The jobs that could start at once on each machine, when it last acted.
   latest_news: Duration = 0s,  // When a job or a new report last reached the scheduler.
   latest: Duration = 0s,
@@ -84,20 +85,19 @@ pub fn Audit.actual(self, host: Int) -> Model {
   for position, order in admissions {
     is_latest = admissions[position + 1..].all(later => later.job != order.job)
     if not is_latest { continue }
+    promise = @promises.get((host, order.job.id)) else none
     if @has_reserved(host, order.job) {
-      found.residents.push(Resident { job: order.job, is_held: true, is_reservation: true })
+      found.residents.push(Resident {
+        job: order.job,
+        is_held: true,
+        is_reservation: true,
+        promise,
+      })
     }
 
     match @places[order.job.id] {
-      :held(at) if at == host => found.residents.push(Resident {
-        job: order.job,
-        is_held: true,
-        kept_from: if order.action == :reserve {
-          @moved_in_at.get(order.job.id)
-        } else {
-          order.kept_from
-        },
-      })
+      :held(at) if at == host =>
+        found.residents.push(Resident { job: order.job, is_held: true, promise })
       :running(at, _) if at == host =>
         found.residents.push(Resident { job: order.job, is_held: false })
       :stopping(at, since) if at == host =>
@@ -119,6 +119,13 @@ pub fn Audit.excess(self, host: Int, jobs: [Job]) -> (Int, Int) {
 
 pub fn Audit.record(edit self, now: Duration, event: cluster.Event) {
   expect now >= @latest
+
+  // Promises are reviewed once all the jobs that leave a machine together have gone.
+  leaving = if event is :at_machine(host, :finished(_) | :exited(_)) { host } else { none }
+  if replace(edit @unreviewed, leaving) is some(host) and (leaving != host or now > @latest) {
+    @review_promises(host)
+  }
+
   if now > @latest { @end_instant() }
   @latest = now
   if @warning_due.take() is some(warning) {
@@ -135,6 +142,7 @@ pub fn Audit.record(edit self, now: Duration, event: cluster.Event) {
     :at_scheduler(action) => @record_scheduler(now, action)
     :at_machine(host, action) => {
       @record_machine(now, host, action)
+      if action is :admitted(_) | :refused(_) | :move_step(_, _, _) { @review_promises(host) }
       @check_ready_jobs(now, host, action)
     }
     :orders_lost(host, ids) =>
@@ -142,6 +150,12 @@ pub fn Audit.record(edit self, now: Duration, event: cluster.Event) {
     :report_lost(_) => {}
     :report_delivered(host, report) => @record_report(now, host, report)
   }
+}
+
+fn Audit.review_promises(edit self, host: Int) {
+  var machine = @actual(host)
+  machine.review_promises(@latest)
+  for resident in machine.residents { @promises[(host, resident.job.id)] = resident.promise }
 }
 
 fn Audit.move(edit self, id: Int, from: Place, to: Place) {
@@ -258,9 +272,9 @@ fn Audit.add_order(
   action: Action,
   job: Job,
   victims: [Size] = [],
-  kept_from: Duration? = none,
+  promise: Promise? = none,
 ) -> Bool {
-  order = Order { number: @orders[host].size, job, victims: copy victims, action, kept_from }
+  order = Order { number: @orders[host].size, job, victims: copy victims, action, promise }
   @orders[host].push(order)
   for id, edit move in @moves {
     if move.route.to == host
@@ -323,17 +337,17 @@ fn Audit.record_placement(edit self, now: Duration, job: Job, decision: Decision
   expect not @moves.has(job.id)
 
   Offer { host, victims, wait, last_equal, .. } = @check_choice(now, job, decision, @views)
-  var kept_from: Duration? = none
+  var promise: Promise? = none
   if @due(job.id) is some(due) {
     if now + wait > due {
       @warning_due = :late(job.id, due, now + wait)
-    } else if last_equal > due {
-      kept_from = due
+    } else {
+      promise = Promise { due, standing: if last_equal > due { :kept } else { :in_turn } }
     }
   }
 
   @move(job.id, from: :queued, to: :ordered(host))
-  expect @add_order(now, host, :place, job, victims, kept_from)
+  expect @add_order(now, host, :place, job, victims, promise)
 }
 
 // The job's due time, for as long as that has a say in where it goes.
@@ -477,7 +491,10 @@ fn Audit.record_move_step(edit self, host: Int, id: Int, action: Action, is_done
     :reserve => {
       expect not @staying(host).has(order.job)
       expect is_done == (@excess(host, @staying(host) + [order.job]) == (0, 0))
-      if is_done { _ = @reservations.add((host, id)) }
+      if is_done {
+        _ = @reservations.add((host, id))
+        @promises[(host, id)] = Promise { due: @latest, standing: :kept }
+      }
     }
     :withdraw => {
       expect is_done == (@places[id] == :held(host))
@@ -521,7 +538,12 @@ fn Audit.record_admission(edit self, host: Int, id: Int) {
   order = @answer_order(host, id)
   @move(id, from: :ordered(host), to: :held(host))
   expect order.action == if @reservations.swap_remove((host, id)) { Action.move_in } else { :place }
-  if order.action == :move_in { @moved_in_at[id] = @latest }
+  @promises[(host, id)] = if order.action == :move_in {
+    (@promises.get((host, id)) else none).map(reserved => Promise { ..reserved, due: @latest })
+  } else {
+    order.promise
+  }
+
   expect @excess(host, @staying(host)) == (0, 0)
 
   // No victim could have stayed, and the explanation says by how much.

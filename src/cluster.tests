@@ -245,7 +245,9 @@ test "runs with long lines keep the rules, and reach the rare ways of going ahea
     events = audited_run(given, Conditions { loss: 30, repeat: 20, max_delay: 200ms, seed })
     for at, event in events {
       if event is :report_delivered(_, report) {
-        promised += report.room.tenants.count(t => t.is_held() and t.kept_from is not none)
+        promised += report.room.tenants.count(
+          t => t.is_held() and not t.is_reservation and t.promise?.standing == :kept
+        )
       } else if event is :at_machine(_, :started(id, [_, ..])) {
         moved_ahead += events[..at].count(
           earlier => earlier is :at_scheduler(:moving(mover, _, :completed)) and mover == id

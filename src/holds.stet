@@ -88,7 +88,7 @@ fn has_aged(view: Room, since: Duration, now: Duration) -> Bool {
   last_exit = view.leavers.filter_map(l => if l.exits_at <= now { l.exits_at } else { none }).max()
     else return false
   last_exit > since
-    or view.tenants.any(tenant => tenant.kept_from is some(due) and since <= due < now)
+    or view.tenants.any(tenant => tenant.promise?.due is some(due) and since <= due < now)
 }
 
 // The holds that some other machine could start at once.

@@ -39,6 +39,18 @@ pub data Job {
   run_time: Duration? = none,  // A job without one runs until it's evicted.
 }
 
+// How far a hold's equals have to make way for it.
+pub type Standing =
+  | in_turn  // They don't, since its place in line is enough.
+  | kept     // They can't take the space that it needs from its due time on.
+  | lapsed   // The same, but a more important job has made it late, so `kept` equals come first.
+
+// The due time that a job was placed to meet.
+pub data Promise { due: Duration, standing: Standing }
+
+// A moving job is told that it can start at once.
+pub const at_once = Promise { due: 0s, standing: :kept }
+
 // A job that has been given space on a machine.
 pub data Tenant {
   job: Job,
@@ -46,7 +58,7 @@ pub data Tenant {
   started: Duration?,  // This is none while the space is only held.
   // A reservation holds space for a job that's still on another machine, so it can't start.
   is_reservation: Bool = false,
-  kept_from: Duration? = none,  // If it was promised a start by this time, equals can't take that.
+  promise: Promise? = none,
 }
 
 pub fn Tenant.is_held(self) -> Bool { @started is none }
@@ -65,11 +77,16 @@ pub fn Tenant.starts_before(self, other: Tenant) -> Bool {
 // Sorts tenants as `starts_before` compares them.
 pub fn Tenant.place_in_line(self) -> (Int, Int) { (~@job.priority, @turn) }
 
-// The time by which a hold is still counted on to start, if there is one. A moving job was told
-// that it could start at once.
-pub fn Tenant.promised_start(self, now: Duration) -> Duration? {
-  if @is_reservation { return now }
-  if @is_held() and @kept_from is some(time) and time >= now { time } else { none }
+// A hold's promise, unless that has run out. A reservation's is always due now.
+pub fn Tenant.promise_at(self, now: Duration) -> Promise? {
+  promise = try @promise
+  if @is_reservation { return Promise { ..promise, due: now } }
+  if @is_held() and promise.due >= now { promise } else { none }
+}
+
+// Whether its equals may have to make way for it.
+pub fn Tenant.has_claim(self, now: Duration) -> Bool {
+  @promise_at(now) is some(promise) and promise.standing != :in_turn
 }
 
 // How long its space stays in use if it's evicted.

@@ -105,14 +105,29 @@ pub fn forecast(
     invariant at == weighed or holds[weighed - 1].job.priority >= holds[at].job.priority
 
     // The only exception to the order of the line is that a hold can't break a promise to an equal.
+    unweighed = weighed
     while holds.get(weighed) is some(equal) and equal.job.priority >= hold.job.priority {
       invariant future.follows(first) and at <= weighed <= holds.size
       invariant every i in 0..at { future.is_settled(i) }
       invariant every i in weighed..holds.size { future.slots[i].starts_at == future.end }
       invariant every i in 0..weighed { holds[i].job.priority >= hold.job.priority }
 
-      if equal.promised_start(now) is some(time) { future.keep_promise(weighed, time) }
+      if equal.promise_at(now) is some(promise) and promise.standing == :kept {
+        future.keep_promise(weighed, promise.due)
+      }
+
       weighed += 1
+    }
+
+    // A job that has been made late only has a claim on what those promises leave.
+    for late in unweighed..weighed {
+      invariant future.follows(first)
+      invariant every i in 0..at { future.is_settled(i) }
+      invariant every i in weighed..holds.size { future.slots[i].starts_at == future.end }
+
+      if holds[late].promise_at(now) is some(promise) and promise.standing == :lapsed {
+        future.keep_promise(late, promise.due)
+      }
     }
 
     future.bring_forward(at)

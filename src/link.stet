@@ -1,5 +1,5 @@
 // The scheduler's side of its conversation with one machine.
-import ./jobs { Job, JobId }
+import ./jobs { Job, JobId, Promise }
 import ./protocol { Action, Departure, Dispatch, Order, Report }
 
 pub type Link {
@@ -32,14 +32,14 @@ pub fn Link.add_order(
   job: Job,
   take victims: List<JobId>,
   now: Duration,
-  kept_from: Duration?,
+  promise: Promise?,
 ) -> Order {
   claim result.action == action
     and result.job == job
     and @unconfirmed == old @unconfirmed + [result]
   claim @adds_to(old self) and @send_at == now
 
-  order = Order { number: @orders_made, job, victims, action, kept_from }
+  order = Order { number: @orders_made, job, victims, action, promise }
   @orders_made += 1
   @unconfirmed.push(order)
   @send_at = now

@@ -192,6 +192,7 @@ fn Machine.take_orders(edit self, orders: [Order], now: Duration, edit events: L
     if order.number != @orders_done { continue }
     if order.puts_off_a_start(@room, now) { @start_before(order, now, edit events) }
     @carry_out(order, now, edit events)
+    @room.review_promises(now)
   }
 }
 
@@ -251,7 +252,7 @@ fn Machine.admit(edit self, order: Order, now: Duration, edit events: List<Event
   }
 
   urgent = order.job.id
-  choice = @room.admit(order.job, order.victims, now, order.kept_from) else return false
+  choice = @room.admit(order.job, order.victims, now, order.promise) else return false
 
   for tenant in choice.kept {
     if order.victims.has(tenant.job.id) { events.push(:spared(tenant.job.id, urgent)) }
@@ -280,12 +281,14 @@ fn Machine.admit(edit self, order: Order, now: Duration, edit events: List<Event
 fn Machine.release_space(edit self, now: Duration, edit events: List<Event>) {
   claim @has_taken([], events, old self, old events)
 
+  first_event = events.size
   while @room.finish_next(now) is some(job) {
     events.push(:finished(job.id))
     @note_departure(job.id, :finished)
   }
 
   @end_shutdowns(now, edit events)
+  if events.size > first_event { @room.review_promises(now) }
 }
 
 fn Machine.end_shutdowns(edit self, now: Duration, edit events: List<Event>) {

@@ -717,7 +717,7 @@ test "a job's space is kept from an equal that only comes to wait past its due t
       brief a 0.000s 0 -
       wide - - 0 -
       big a 3595.000s 0 -
-      pay a 285.000s 0 met
+      pay a 100.000s 0 met
       top a 275.000s 0 -
       """,
   )

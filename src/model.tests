@@ -1,6 +1,6 @@
 // A slow, plain machine, written from NOTES.md. It calls none of the program's arithmetic, and it
 // finds how long a job waits by playing the exits forward.
-import ./jobs { Job, JobId, Resources }
+import ./jobs { Job, JobId, Promise, Resources, Standing }
 import ./protocol { Order }
 import ./room { Room }
 
@@ -8,7 +8,13 @@ pub data Resident {
   job: Job,
   is_held: Bool,
   is_reservation: Bool = false,
-  kept_from: Duration? = none,
+  promise: Promise? = none,
+}
+
+// The time by which a held job is still counted on to start.
+fn Resident.due(self, now: Duration) -> Duration? {
+  due = if @is_reservation { now } else { (try @promise).due }
+  if @is_held and due >= now { due } else { none }
 }
 
 pub data Model {
@@ -24,7 +30,7 @@ pub fn Model.reported(room: Room) -> Model {
       job: tenant.job,
       is_held: tenant.started is none,
       is_reservation: tenant.is_reservation,
-      kept_from: tenant.kept_from,
+      promise: tenant.promise,
     }),
     exits: room.leavers.map(leaver => (leaver.job, leaver.exits_at)),
   }
@@ -69,19 +75,17 @@ pub fn Model.allows(self, starts: [(Job, Duration)], now: Duration) -> Bool {
 
 // When each held job starts, if no other job arrives or finishes, and moves take no time. Each in
 // its turn tries every exit, and takes the first that lets those in front keep their times, and
-// the equals behind it their promises.
+// the equals behind it their promises. Promises that have lapsed are weighed after the others.
 pub fn Model.timetable(self, now: Duration) -> List<(Job, Duration)> {
   times = [now] + @exits.map(exit => exit.1).filter(time => time > now).sorted()
   var starts = List<(Job, Duration)>(), promises = List<(Job, Duration)>()
   for job in @line() {
     if starts.last()?.0.priority != job.priority {
-      for equal in @residents.filter(
-        other => other.is_held and other.job.priority == job.priority
-      ) {
-        due = (if equal.is_reservation { now } else { equal.kept_from }) else continue
-        if due >= now and @allows(starts + promises + [(equal.job, due)], now) {
-          promises.push((equal.job, due))
-        }
+      equals = @residents.filter(other => other.job.priority == job.priority)
+      kept = equals.filter(equal => equal.promise?.standing == :kept)
+      for equal in kept + equals.filter(equal => equal.promise?.standing == :lapsed) {
+        due = equal.due(now) else continue
+        if @allows(starts + promises + [(equal.job, due)], now) { promises.push((equal.job, due)) }
       }
     }
 
@@ -92,6 +96,40 @@ pub fn Model.timetable(self, now: Duration) -> List<(Job, Duration)> {
   }
 
   starts
+}
+
+// Settles whose space is kept from their equals, after an order or a departure.
+pub fn Model.review_promises(edit self, now: Duration) {
+  timetable = @timetable(now)
+  for (job, start) in timetable {
+    hold = @residents.first_where(other => other.job == job) else panic("it's held here")
+    due = hold.due(now) else continue
+    if hold.promise?.standing != :in_turn and start > due {
+      @set_standing(job, :lapsed)
+    } else if hold.is_reservation {
+      @set_standing(job, :kept)
+    }
+  }
+
+  lapsed = @jobs_where(other => other.due(now) is not none and other.promise?.standing == :lapsed)
+  for at, (job, start) in timetable {
+    hold = @residents.first_where(other => other.job == job) else panic("it's held here")
+    due = hold.due(now) else continue
+    rivals = timetable[..at] + timetable.filter(other => lapsed.has(other.0))
+    if hold.promise?.standing == :in_turn
+        and start <= due
+        and rivals.any(rival => rival.0.priority == job.priority and rival.1 > due) {
+      @set_standing(job, :kept)
+    }
+  }
+}
+
+fn Model.set_standing(edit self, job: Job, standing: Standing) {
+  for edit resident in @residents {
+    if resident.job == job and edit resident.promise is some(promise) {
+      promise.standing = standing
+    }
+  }
 }
 
 // The held jobs that have nothing to wait for, but a shutdown whose time is up or their own move.
@@ -122,13 +160,20 @@ fn Model.start_holds(edit self, now: Duration, least_priority: Int = Int.min_val
   }
 }
 
-fn moved_in(job: Job, now: Duration) -> Resident { Resident { job, is_held: true, kept_from: now } }
+fn Resident.move_in(edit self, now: Duration) {
+  @is_reservation = false
+  if edit @promise is some(promise) { promise.due = now }
+}
+
+fn Model.find_reservation(self, job: Job) -> Int? {
+  @residents.find_where(resident => resident.job == job and resident.is_reservation)
+}
 
 // When a held job starts, if no other job arrives or finishes, and moves take no time.
 pub fn Model.start_time(self, job: Job, now: Duration) -> Duration {
   var future = copy self, time = now
   for edit resident in future.residents {
-    if resident.is_reservation { resident = moved_in(resident.job, now) }
+    if resident.is_reservation { resident.move_in(now) }
   }
 
   while future.line().has(job) {
@@ -146,7 +191,7 @@ pub fn Model.admit(
   edit self,
   job: Job,
   now: Duration,
-  kept_from: Duration?,
+  promise: Promise?,
   may_evict: fn(JobId) -> Bool,
 ) -> List<Resident>? {
   var gone =
@@ -166,7 +211,7 @@ pub fn Model.admit(
   }
 
   @residents =
-    @residents.filter(other => not gone.has(other)) + [Resident { job, is_held: true, kept_from }]
+    @residents.filter(other => not gone.has(other)) + [Resident { job, is_held: true, promise }]
   for victim in gone {
     if not victim.is_held { @exits.push((victim.job, now + victim.job.shutdown)) }
   }
@@ -190,22 +235,23 @@ pub fn Model.obey(edit self, order: Order, now: Duration) -> Bool {
   }
 
   is_done = @carry_out(order, now)
+  @review_promises(now)
   @start_holds(now)
   is_done
 }
 
 fn Model.carry_out(edit self, order: Order, now: Duration) -> Bool {
   job = order.job
-  reservation = Resident { job, is_held: true, is_reservation: true }
   match order.action {
-    :place => return @admit(job, now, order.kept_from, id => order.victims.has(id)) is not none
+    :place => return @admit(job, now, order.promise, id => order.victims.has(id)) is not none
     :reserve => {
       if not @fits(@jobs_where(_ => true) + [job]) { return false }
-      @residents.push(reservation)
+      promise = Promise { due: now, standing: :kept }
+      @residents.push(Resident { job, is_held: true, is_reservation: true, promise })
     }
     :move_in => {
-      at = @residents.find(reservation) else return false
-      @residents[at] = moved_in(job, now)
+      at = @find_reservation(job) else return false
+      @residents[at].move_in(now)
     }
     :withdraw | :release => {
       at = @residents.find_where(
@@ -222,8 +268,7 @@ fn Model.carry_out(edit self, order: Order, now: Duration) -> Bool {
 
 // Whether a job has space reserved, in which it could start now.
 pub fn Model.is_ready_for(self, job: Job, now: Duration) -> Bool {
-  @residents.has(Resident { job, is_held: true, is_reservation: true })
-    and @start_time(job, now) == now
+  @find_reservation(job) is not none and @start_time(job, now) == now
 }
 
 // What it would take to put a job on one machine.

@@ -1,5 +1,5 @@
 // Picks a machine for a job, or says why there's none.
-import ./jobs { Job, JobId, Resources, Tenant, cpu_of, fits_beside, memory_of }
+import ./jobs { Job, JobId, Promise, Resources, Tenant, cpu_of, fits_beside, memory_of }
 import ./line { Slot }
 import ./protocol { MachineId }
 import ./room { Leaver, Room, freed_at }
@@ -341,12 +341,14 @@ fn longest_wait(room: Room, job: Job, evicted: [Tenant], now: Duration) -> Durat
   slot.starts_at - now
 }
 
-// Whether the job starts by `due`, and ahead of an equal hold that would wait past that. If that
-// hold could start sooner after all, it would take the job's space, unless that's kept from it.
-pub fn Plan.passes_an_equal(self, room: Room, job: Job, now: Duration, due: Duration) -> Bool {
-  now + @wait <= due
-    and forecast_with(room, job, @victims, now)
-      .any(slot => slot.hold.job.priority == job.priority and slot.starts_at > due)
+// What the job is promised, if it starts by `due`. An equal hold that would wait past that might
+// come to start sooner, even while the order is on its way, so the job's space is then kept from
+// it.
+pub fn Plan.promise(self, room: Room, job: Job, now: Duration, due: Duration) -> Promise? {
+  if now + @wait > due { return none }
+  passes_an_equal = forecast_with(room, job, @victims, now)
+    .any(slot => slot.hold.job.priority == job.priority and slot.starts_at > due)
+  Promise { due, standing: if passes_an_equal { :kept } else { :in_turn } }
 }
 
 // The slots of the holds that would wait in front of the job, and then its own.

@@ -1,6 +1,6 @@
 // The messages between the scheduler and a machine. Any may be lost, late or repeated, so each
 // repeats everything that the other side hasn't acknowledged, and is sent again until it has.
-import ./jobs { Job, JobId }
+import ./jobs { Job, JobId, Promise }
 import ./room { Room }
 
 // A machine's position in the scenario.
@@ -21,8 +21,7 @@ pub data Order {
   job: Job,
   victims: List<JobId>,
   action: Action = :place,
-  // The job's due time, if meeting that depends on going ahead of an equal hold.
-  kept_from: Duration? = none,
+  promise: Promise? = none,  // This is given if the job is placed in time for its limit.
 }
 
 pub data Dispatch {
@@ -56,7 +55,7 @@ pub fn Order.carries_job(self) -> Bool { @action is :place | :move_in }
 // Does to a copy of a machine's account what the machine will do with the order.
 pub fn Order.play_on(self, edit room: Room, now: Duration) {
   _ = match @action {
-    :place => room.admit(@job, @victims, now, @kept_from) is not none
+    :place => room.admit(@job, @victims, now, @promise) is not none
     :reserve => room.reserve(@job)
     :withdraw => room.give_up(@job.id, is_reservation: false)
     :move_in => room.move_in(@job.id, now)
@@ -68,7 +67,7 @@ pub fn Order.play_on(self, edit room: Room, now: Duration) {
 // eviction lets a hold in front claim that job's space. Those jobs then have to be started first.
 pub fn Order.puts_off_a_start(self, room: Room, now: Duration) -> Bool {
   // Most orders just join the line, behind all such jobs.
-  if @action == :place and @victims.is_empty() and @kept_from is none { return false }
+  if @action == :place and @victims.is_empty() and @promise?.standing != :kept { return false }
 
   ready = room.ready_jobs(@job.priority, now)
   if ready.is_empty() { return false }

@@ -6,8 +6,11 @@
 // counts as a hold.
 part proofs/room
 
-import ./jobs { Job, JobId, Resources, Tenant, cpu_of, fit_together, fits_beside, memory_of }
+import ./jobs {
+  Job, JobId, Promise, Resources, Tenant, at_once, cpu_of, fit_together, fits_beside, memory_of,
+}
 import ./line { Slot, fit_at, is_earliest }
+import ./promises
 import ./victims { Choice }
 
 // A victim that's shutting down.
@@ -157,7 +160,7 @@ pub fn Room.admit(
   job: Job,
   named: [JobId],
   now: Duration,
-  kept_from: Duration? = none,
+  promise: Promise? = none,
 ) -> Choice? {
   claim if result is none { identical(self, old self) }
   spec protected =
@@ -165,7 +168,7 @@ pub fn Room.admit(
   claim (result is not none) == fits_beside(job, protected, @capacity)
   claim if result is some(choice) {
     is_permutation(choice.kept + choice.victims, old @tenants)
-      and @tenants == choice.kept + [Tenant { job, turn: old @admitted, started: none, kept_from }]
+      and @tenants == choice.kept + [Tenant { job, turn: old @admitted, started: none, promise }]
   }
 
   // Only less important jobs lose their space, and none of them could have stayed.
@@ -203,10 +206,10 @@ pub fn Room.admit(
     }
   }
 
-  spec hold = Tenant { job, turn: @admitted, started: none, kept_from }
+  spec hold = Tenant { job, turn: @admitted, started: none, promise }
   proof eviction_frees_nothing(@tenants, old @leavers, choice, hold, now)
   proof eviction_loses_nobody(@tenants, old @leavers, choice, hold, now)
-  @tenants = choice.kept + [Tenant { job, turn: @admitted, started: none, kept_from }]
+  @tenants = choice.kept + [Tenant { job, turn: @admitted, started: none, promise }]
   @unpromised = choice.left_over
   @admitted += 1
   choice
@@ -216,7 +219,14 @@ pub fn Room.admit(
 pub fn Room.reserve(edit self, job: Job) -> Bool {
   claim result == (old @unpromised).covers(job.needs)
   claim if not result { identical(self, old self) }
-  spec reservation = Tenant { job, turn: old @admitted, started: none, is_reservation: true }
+  spec reservation = Tenant {
+    job,
+    turn: old @admitted,
+    started: none,
+    is_reservation: true,
+    promise: at_once,
+  }
+
   claim if result {
     @tenants == old @tenants + [reservation] and @leavers == old @leavers
   }
@@ -224,7 +234,14 @@ pub fn Room.reserve(edit self, job: Job) -> Bool {
   claim every id: JobId { @copies(id) == (old self).copies(id) }
 
   @unpromised = @unpromised.minus(job.needs) else return false
-  @tenants.push(Tenant { job, turn: @admitted, started: none, is_reservation: true })
+  @tenants.push(Tenant {
+    job,
+    turn: @admitted,
+    started: none,
+    is_reservation: true,
+    promise: at_once,
+  })
+
   @admitted += 1
   true
 }
@@ -237,7 +254,8 @@ pub fn Room.move_in(edit self, id: JobId, now: Duration) -> Bool {
   claim every at, tenant in old @tenants {
     @tenants[at] == tenant
       or (tenant.job.id == id
-        and @tenants[at] == Tenant { ..tenant, is_reservation: false, kept_from: now })
+        and @tenants[at]
+          == Tenant { ..tenant, is_reservation: false, promise: tenant.promise_at(now) })
   }
 
   claim every other: JobId {
@@ -246,8 +264,8 @@ pub fn Room.move_in(edit self, id: JobId, now: Duration) -> Bool {
 
   at = @tenants.find_where(tenant => tenant.is_reservation and tenant.job.id == id)
     else return false
+  @tenants[at].promise = @tenants[at].promise_at(now)
   @tenants[at].is_reservation = false
-  @tenants[at].kept_from = now
   true
 }
 
@@ -316,6 +334,26 @@ pub fn Room.forecast(self, now: Duration) -> List<Slot> {
   slots
 }
 
+// Brings each promise's standing up to date. This has to follow each order, and each departure.
+pub fn Room.review_promises(edit self, now: Duration) {
+  claim @tenants.size == (old @tenants).size and @leavers == old @leavers
+  claim every at, tenant in old @tenants {
+    @tenants[at] == Tenant { ..tenant, promise: @tenants[at].promise }
+  }
+
+  claim every id: JobId { @copies(id) == (old self).copies(id) }
+
+  if @tenants.all(tenant => tenant.promise_at(now) is none) { return }
+  standings = promises.standings(@forecast(now), now)
+  @tenants = @tenants.map(tenant => {
+    if tenant.promise_at(now) is some(promise) and standings.get(tenant.turn) is some(standing) {
+      Tenant { ..tenant, promise: Promise { ..promise, standing } }
+    } else {
+      tenant
+    }
+  })
+}
+
 // The space that's idle once the shutdowns whose time is up are over.
 pub fn Room.free_space(self, now: Duration) -> Resources {
   var free = @idle
@@ -359,7 +397,7 @@ fn Room.next_to_start(self, now: Duration, least_priority: Int) -> Int? {
   // Most calls are settled without a forecast.
   first = try @next_in_line()
   if @has_idle_space_for(@tenants[first], least_priority)
-      and (@leavers.is_empty() or @tenants.all(tenant => tenant.promised_start(now) is none)) {
+      and (@leavers.is_empty() or @tenants.all(tenant => not tenant.has_claim(now))) {
     return first
   }
 

@@ -1,6 +1,6 @@
 // Short ways for tests to make jobs, machines and scenarios.
 import random
-import ./jobs { Amount, Job, JobId, Resources }
+import ./jobs { Amount, Job, JobId, Promise, Resources, Standing }
 import ./room { Room }
 import ./scenario { NamedJob, NamedMachine, Scenario }
 
@@ -33,8 +33,9 @@ pub fn busy_room(edit rng: random.Rng, first_id: JobId = 0) -> Room {
   for count in 0..14 {
     drawn =
       job(first_id + count, rng.below(5), rng.below(count / 2 + 2), rng.below(9) * 1s, rng.below(5))
-    kept_from = if rng.below(3) == 0 { rng.below(9) * 1s } else { none }
-    _ = room.admit(drawn, room.tenants.map(tenant => tenant.job.id), 0s, kept_from)
+    promise = Promise { due: rng.below(9) * 1s, standing: Standing.all[rng.below(3)] }
+    named = room.tenants.map(tenant => tenant.job.id)
+    _ = room.admit(drawn, named, 0s, if rng.below(2) == 0 { promise } else { none })
     while room.start_next(0s) is not none {}
   }
 

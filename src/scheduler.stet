@@ -4,7 +4,7 @@
 part moves
 
 import ./holds { Holds, Route, is_ready_for }
-import ./jobs { Job, JobId, Resources }
+import ./jobs { Job, JobId, Promise, Resources }
 import ./link { Link }
 import ./placement { Decision, Obstacle }
 import ./protocol { Action, Departure, Dispatch, MachineId, Order, Report, orders_for, returns_of }
@@ -277,14 +277,13 @@ fn Scheduler.try_to_place(edit self, at: Int, now: Duration, edit events: List<E
 
   plan = decision.plan
   _ = @queue.remove(at)
-  kept_from = if @due_times.get(job.id) is some(due)
-      and plan.passes_an_equal(@views[plan.machine], job, now, due) {
-    due
+  promise = if @due_times.get(job.id) is some(due) {
+    plan.promise(@views[plan.machine], job, now, due)
   } else {
     none
   }
 
-  @order(plan.machine, :place, job, plan.victims.map(victim => victim.job.id), now, kept_from)
+  @order(plan.machine, :place, job, plan.victims.map(victim => victim.job.id), now, promise)
   events.push(:placed(job.id, decision))
   @warn_if_late(job.id, now + plan.wait, edit events)
   true
@@ -331,7 +330,7 @@ fn Scheduler.order(
   job: Job,
   take victims: List<JobId>,
   now: Duration,
-  kept_from: Duration? = none,
+  promise: Promise? = none,
 ) {
   claim only_add_orders(@links, old @links)
   claim every id: JobId {
@@ -342,7 +341,7 @@ fn Scheduler.order(
   claim @queue == old @queue
 
   if action is :withdraw | :release or not victims.is_empty() { @freed.push_unique(machine) }
-  order = @links[machine].add_order(action, job, victims, now, kept_from)
+  order = @links[machine].add_order(action, job, victims, now, promise)
   foresee(edit @views[machine], order, now)
   @holds.update(@views, machine, now)
 }
@@ -356,5 +355,6 @@ fn foresee(edit view: Room, order: Order, now: Duration) {
   }
 
   order.play_on(edit view, now)
+  view.review_promises(now)
   while view.start_next(now) is not none {}
 }

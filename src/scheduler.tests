@@ -1,3 +1,4 @@
+import ./jobs { Standing }
 import ./machine { Machine }
 import ./samples { job, space }
 
@@ -260,14 +261,15 @@ test "the space of a move that's called off goes to a job that was ahead in the 
   expect bench.scheduler.queued().is_empty()
 }
 
-test "a job's space is kept only if it's in time by going ahead of an equal that isn't" {
-  (priority, due, kept_from) = each<(Int, Duration, Duration?)>(
-    (5, 30s, 30s),
-    (5, 59m, 59m),
+test "an order keeps a job's space only if it's in time by going ahead of an equal that isn't" {
+  (priority, due, expected) = each<(Int, Duration, Standing?)>(
+    (5, 30s, :kept),
+    (5, 59m, :kept),
     (5, 29s, none),
-    (5, 1h, none),
-    (6, 30s, none),
+    (5, 1h, :in_turn),
+    (6, 30s, :in_turn),
   )
+  promise = expected.map(standing => Promise { due, standing })
   var bench = Bench(1)
   _ = bench.talk(
     0s,
@@ -276,6 +278,6 @@ test "a job's space is kept only if it's in time by going ahead of an equal that
   )
   _ = bench.talk(0s, [0], [job(2, cpu: 6, priority)])
   bench.scheduler.submit(job(3, cpu: 2, priority: 5), due)
-  expect bench.send(0s)[0].1.orders.map(order => order.kept_from) == [kept_from]
-  expect bench.scheduler.views[0].tenants.last() is some(tenant) and tenant.kept_from == kept_from
+  expect bench.send(0s)[0].1.orders.map(order => order.promise) == [promise]
+  expect bench.scheduler.views[0].tenants.last() is some(tenant) and tenant.promise == promise
 }
