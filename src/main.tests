@@ -722,3 +722,49 @@ test "a job's space is kept from an equal that only comes to wait past its due t
       """,
   )
 }
+
+// At 60s, pay can move to b. Evicting web there for low would let big start in pay's new space.
+const crowded_move = """
+  machine a cpu=2 memory=2
+  machine b cpu=13 memory=13
+  job old cpu=2 memory=2 priority=1 shutdown=2m
+  job slow cpu=6 memory=6 priority=2 shutdown=1h
+  job web cpu=5 memory=5 priority=3
+  job brief cpu=2 memory=2 priority=95 at=1s runs=59s
+  job big cpu=6 memory=6 priority=90 at=10s
+  job pay cpu=2 memory=2 priority=80 at=20s
+  job mid cpu=2 memory=2 priority=20 at=1m
+  job low cpu=1 memory=1 priority=10 at=1m
+  """
+
+test "placing less important jobs or equals doesn't cost a moving job its new space"
+    with scenarios {
+  first = "old a 0.000s 1 -\nslow b 0.000s 1 -\nweb b 0.000s 1 -\nbrief b 0.000s 0 -"
+  last = "mid b 0.000s 0 -\nlow b 0.000s 0 -"
+  check_waits(crowded_move, "", "{first}\nbig b 3600.000s 0 -\npay b 40.000s 0 -\n{last}")
+
+  equals = crowded_move
+    .replace("at=20s", "at=20s within=3m")
+    .replace("priority=20", "priority=80")
+    .replace("priority=10", "priority=80")
+  check_waits(equals, "", "{first}\nbig b 3600.000s 0 -\npay b 40.000s 0 met\n{last}")
+}
+
+test "on the default network too, a job that's told to move starts on its new machine"
+    with scenarios {
+  input = crowded_move.replace("at=1m", "at=60.15s")
+  with_tool(() => {
+    var moves = 0
+    for seed in 0..100 {
+      output = run_command("--seed {seed}", input: input).stdout
+      if output.contains("scheduler moves pay from a to b") {
+        moves += 1
+        expect output.contains("sends pay to b, where its space is reserved")
+        expect output.lines()
+          .any(line => line.starts_with("   6") and line.contains("b starts pay"))
+      }
+    }
+
+    expect moves > 30
+  })
+}
