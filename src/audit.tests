@@ -469,15 +469,16 @@ fn Audit.record_machine(edit self, now: Duration, host: Int, event: machine.Even
   }
 }
 
-// No order costs a job an immediate start, unless it's for a more important one.
+// No order costs a job an immediate start, or the space that it's moving to, unless it's for a more important one.
 fn Audit.check_ready_jobs(edit self, now: Duration, host: Int, event: machine.Event) {
   // These come partway through an order.
   if event is :evicted(_) | :spared(_, _) { return }
 
-  ready = @actual(host).ready(now).filter(job => not @has_reserved(host, job))
+  ready = @actual(host).ready(now)
   if event is :admitted(id) | :refused(id) | :move_step(id, _, _) {
     for job in @ready[host] {
-      expect ready.has(job) or job.priority < @given.jobs[id].job.priority
+      is_called_off = event == :move_step(job.id, :release, true)
+      expect ready.has(job) or is_called_off or job.priority < @given.jobs[id].job.priority
     }
   }
 

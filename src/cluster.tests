@@ -3,7 +3,8 @@ import ./jobs { Job }
 import ./model
 import ./placement { Merit }
 import ./samples {
-  bursty_scenario, crowded_scenario, rival_scenario, staggered_scenario, varied_scenarios,
+  bursty_scenario, crowded_scenario, moving_scenario, rival_scenario, staggered_scenario,
+  varied_scenarios,
 }
 import ./scenario { end_of_time }
 
@@ -35,7 +36,7 @@ test "the rules hold, and every run settles, whatever the network does" (
   repeat: network.Percent,
 ) {
   conditions = Conditions { loss, repeat, max_delay: each(0s, 20ms, 2s), seed }
-  _ = audited_run(varied_scenarios(seed, machine_count, job_count)[each(0..5)], conditions)
+  _ = audited_run(varied_scenarios(seed, machine_count, job_count)[each(0..6)], conditions)
 }
 
 test "on a perfect network, the scheduler never acts on old news" (
@@ -44,7 +45,7 @@ test "on a perfect network, the scheduler never acts on old news" (
   job_count: JobCount,
   repeat: network.Percent,
 ) {
-  given = varied_scenarios(seed, machine_count, job_count)[each(0..5)]
+  given = varied_scenarios(seed, machine_count, job_count)[each(0..6)]
   var cluster = Cluster.new(given, Conditions { repeat, seed })
   var books = Audit.new(given)
   cluster.run(end_of_time, (now, event) => {
@@ -63,7 +64,7 @@ test "on a perfect network, a job starts as planned, unless a job in front gets 
   machine_count: MachineCount,
   job_count: JobCount,
 ) {
-  check_promises(varied_scenarios(seed, machine_count, job_count)[each(0..5)], seed)
+  check_promises(varied_scenarios(seed, machine_count, job_count)[each(0..6)], seed)
 }
 
 fn check_promises(given: Scenario, seed: Int) {
@@ -151,7 +152,7 @@ test "on a perfect network, only a more important job makes one late that was pl
   machine_count: MachineCount,
   job_count: JobCount,
 ) {
-  check_limits(varied_scenarios(seed, machine_count, job_count)[each(0..5)])
+  check_limits(varied_scenarios(seed, machine_count, job_count)[each(0..6)])
 }
 
 // A job that's in time stays so at each step of its machine, unless that step gives a more
@@ -269,6 +270,12 @@ test "bursts of jobs behind a large hold keep the rules" {
 test "equals that wait in one line keep the rules" {
   given = rival_scenario(each(0..300), 1, 14)
   check_limits(given)
+}
+
+test "jobs that arrive during a move keep the rules" {
+  seed = each(0..200)
+  given = moving_scenario(seed, 3, 14)
+  _ = audited_run(given, Conditions { loss: each(0, 30), max_delay: each(0s, 100ms), seed })
 }
 
 test "if every message is lost, nothing starts, and the run stops when it's told to" {

@@ -167,6 +167,35 @@ pub fn rival_scenario(seed: Int, machine_count: Size, job_count: Size) -> Scenar
   made
 }
 
+// Holds on small machines, which can move to a large one when its brief jobs finish. A hold there
+// would fit after one more eviction, and small jobs keep arriving at about that time.
+pub fn moving_scenario(seed: Int, machine_count: Size, job_count: Size) -> Scenario {
+  var rng = random.new(seed), made = Scenario {}
+  for id in 0..machine_count {
+    size = if id == 0 { 24 } else { 3 }
+    made.machines.push(NamedMachine { name: "m{id}", capacity: space(size, size) })
+  }
+
+  for id in 0..job_count {
+    (cpu, priority, shutdown, arrives_at) = match id {
+      0 => (10, 1, 1m, 0s)
+      1 | 2 => (4, 2, rng.below(2) * 5s, 0s)
+      3 | 4 => (3, 9, 0s, 2s)
+      5 => (rng.between(7, 10), rng.between(6, 7), 0s, 3s)
+      _ if id < 5 + machine_count => (3, 0, 30s, 0s)
+      _ if id < 4 + 2 * machine_count => (rng.between(2, 3), rng.between(5, 6), 0s, 4s)
+      _ => (rng.between(1, 3), rng.between(3, 6), rng.below(2) * 2s, 6s + rng.below(3) * 250ms)
+    }
+
+    run_time = if priority == 9 { 4s + rng.below(2) * 250ms } else { none }
+    drawn = Job { id, needs: space(cpu, cpu), priority, shutdown, run_time }
+    due = if rng.below(4) == 0 { arrives_at + rng.below(8) * 10s } else { none }
+    made.jobs.push(NamedJob { name: "j{id}", job: drawn, arrives_at, due })
+  }
+
+  made
+}
+
 // One scenario of each kind.
 pub fn varied_scenarios(seed: Int, machine_count: Size, job_count: Size) -> List<Scenario> {
   [
@@ -175,5 +204,6 @@ pub fn varied_scenarios(seed: Int, machine_count: Size, job_count: Size) -> List
     staggered_scenario(seed, machine_count, job_count),
     bursty_scenario(seed, machine_count, job_count),
     rival_scenario(seed, machine_count, job_count),
+    moving_scenario(seed, machine_count, job_count),
   ]
 }

@@ -70,7 +70,7 @@ fn checked_statuses(given: Scenario, seed: Int, until: Duration) -> List<Status>
 }
 
 test "wherever a run is stopped, each job has one status, and it's true" (seed: Int, tenths: u8) {
-  _ = checked_statuses(varied_scenarios(seed, 3, 25)[each(0..5)], seed, Int(tenths) * 100ms)
+  _ = checked_statuses(varied_scenarios(seed, 3, 25)[each(0..6)], seed, Int(tenths) * 100ms)
 }
 
 test "the stopped runs reach every reason for waiting" {
