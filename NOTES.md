@@ -49,7 +49,7 @@
 10. Going ahead evicts nobody.
 11. My job never waits just for its turn while its machine has the spare space to start it.
 12. Whatever the network does, a later order for a less important job never costs mine an immediate
-    start.
+    start, or undoes its move. Once it's told to give up its hold, placing an equal doesn't either.
 13. With no loss or delay, an equal never takes the space that my job needs to start in time as placed,
     unless a more important job has made it late.
 
@@ -98,6 +98,10 @@
   whose time is up to be over, so a hold that has nothing else to wait for doesn't move.
 - A moving job that starts on its old machine, before that hears of the move, stays there. It's placed
   afresh if a more important job takes its new space, or comes to need it so that it must wait.
+- While a job is moving to a machine on which a more important one isn't known to have started, no job
+  of its priority or less evicts there. The first that would stays queued until the move is over, and
+  the jobs and holds behind it wait too, except for moves that are under way. The timeline and a stopped
+  run say so. Its choice of machine counts on the moving job having started.
 - Space that's reserved for a moving job is a hold that can't start yet. Others may go ahead of it in
   spare space. While the job could start there, its equals can't take that space.
 - A victim is placed again only after the scheduler hears that it has exited. It does no work while

@@ -8,7 +8,7 @@ import ./model { Model, Offer, Resident }
 import ./placement { Decision, Merit, Obstacle, Plan }
 import ./protocol { Action, Order, Report }
 import ./scenario { Scenario }
-import ./scheduler { Progress }
+import ./scheduler { Pause, Progress }
 
 pub type Place =
   | absent
@@ -37,6 +37,7 @@ pub data Audit {
   orders_done: List<Size>,
   views: List<Model>,  // What the scheduler should believe of each machine.
   versions_heard: List<Size>,
+  orders_heard: List<Size>,  // How many orders those reports confirmed.
   unanswered: List<Eviction> = [],
   unexplained: List<Int> = [],  // Queued jobs that the scheduler has said nothing about yet.
   warning_due: scheduler.Event? = none,  // What the scheduler has to say next, about a limit.
@@ -48,6 +49,7 @@ pub data Audit {
   promises: Map<(Int, Int), Promise?> = Map(),  // The same for the promises of their holds.
   unreviewed: Int? = none,  // The machine that jobs are just leaving.
   ready: List<List<Job>>,  // The jobs that could start at once on each machine, when it last acted.
+  pause: Pause? = none,  // The last that the scheduler told of.
   latest_news: Duration = 0s,  // When a job or a new report last reached the scheduler.
   latest: Duration = 0s,
 }
@@ -60,6 +62,7 @@ pub fn Audit.new(given: Scenario) -> Audit {
     orders_done: List.filled(given.machines.size, 0),
     views: given.machines.map(named => Model { capacity: named.capacity }),
     versions_heard: List.filled(given.machines.size, 0),
+    orders_heard: List.filled(given.machines.size, 0),
     ready: List.filled(given.machines.size, []),
   }
 }
@@ -167,11 +170,19 @@ fn Audit.move(edit self, id: Int, from: Place, to: Place) {
   }
 }
 
-// The scheduler acts as soon as it could know of room, and says why if it finds none.
+// The scheduler acts as soon as it could know of room, and says why if it finds none, or has to
+// pause.
 pub fn Audit.end_instant(self) {
-  expect @unanswered.is_empty() and @unexplained.is_empty() and @warning_due is none
-  for job in @jobs_where((_, place) => place == :queued) { expect not @seems_to_fit(job) }
-  expect @openings(@latest_news).is_empty()
+  expect @unanswered.is_empty() and @warning_due is none
+  unserved = @unexplained.map(id => @given.jobs[id].job)
+    + @openings(@latest_news).map(opening => opening.job)
+  if @next_to_place() is some(next) {
+    expect @pause_for(next, @latest_news) is some(pause) and pause == @pause
+    expect unserved.all(job => @rank(job) >= @rank(next))
+  } else {
+    expect unserved.is_empty()
+  }
+
   for host in @hosts() {
     // No job is left waiting just for its turn.
     if @places.has(:held(host)) { expect @actual(host).startable(@latest).is_empty() }
@@ -181,6 +192,34 @@ pub fn Audit.end_instant(self) {
     expect not move.has_stayed and move.has_begun == (move.was_ready is not none)
     expect @places[id] != :queued
   }
+}
+
+// The first queued job that seems to fit, leaving out those that are moving.
+fn Audit.next_to_place(self) -> Job? {
+  @jobs_where((job, place) => place == :queued and not @moves.has(job.id) and @seems_to_fit(job))
+    .min_by(job => @rank(job))
+}
+
+// A job waits to evict on a machine while one that's at least as important is moving there, behind
+// a more important job that isn't known to have started.
+fn Audit.pause_for(self, job: Job, now: Duration) -> Pause? {
+  aim = if @due(job.id) is some(due) { model.aim(@views, job, now, due) } else { none }
+  offer = model.offers(@views, job, now, aim)[0]
+  if offer.victims.is_empty() { return none }
+
+  host = offer.host
+  unstarted = @views[host].line() + @orders[host][@orders_heard[host]..].map(order => order.job)
+  at_risk = @jobs_where(
+    (mover, _) => @moves.get(mover.id)?.route.to == host
+      and mover.priority >= job.priority
+      and unstarted.any(other => other.priority > mover.priority)
+  )
+  Pause { job: job.id, machine: host, mover: (try at_risk.min_by(mover => @rank(mover))).id }
+}
+
+pub fn Audit.check_pause(self, job: Job, pause: Pause) {
+  expect @places[job.id] == :queued and @seems_to_fit(job)
+  expect @next_to_place()?.id == pause.job and @pause == pause
 }
 
 // The moves that the scheduler should know to be possible, and hasn't proposed.
@@ -219,6 +258,7 @@ fn Audit.record_report(edit self, now: Duration, host: Int, report: Report) {
   heard = @versions_heard[host]
   if report.version <= heard { return }
   @versions_heard[host] = report.version
+  @orders_heard[host] = report.orders_done
   @views[host] = Model.reported(report.room)
   @latest_news = now
   for id, edit move in @moves {
@@ -252,6 +292,12 @@ fn Audit.record_scheduler(edit self, now: Duration, event: scheduler.Event) {
     :late(_, _, _) => panic("no warning was called for")
     :requeued(id, host) => @move(id, from: :departed(host), to: :queued)
     :moving(id, route, progress) => @record_move(now, @given.jobs[id].job, route, progress)
+    :paused(pause) => {
+      job = @given.jobs[pause.job].job
+      @check_turn(now, job)
+      expect @places[job.id] == :queued and @pause_for(job, now) == pause
+      @pause = pause
+    }
   }
 }
 
@@ -313,7 +359,15 @@ fn Audit.record_move(edit self, now: Duration, job: Job, route: Route, progress:
     }
     :left => @move(job.id, from: :departed(route.from), to: :queued)
     :completed => {
-      @check_turn(now, job)
+      // It only goes out of turn if the queue has to pause in front of it.
+      if @next_to_place() is some(next)
+          and @rank(next) < @rank(job)
+          and @pause_for(next, now) is not none {
+        @check_turn(now, next)
+      } else {
+        @check_turn(now, job)
+      }
+
       @move(job.id, from: :queued, to: :ordered(route.to))
       expect is_ready and @add_order(now, route.to, :move_in, job)
     }
@@ -334,7 +388,7 @@ fn Audit.record_move(edit self, now: Duration, job: Job, route: Route, progress:
 
 fn Audit.record_placement(edit self, now: Duration, job: Job, decision: Decision) {
   @check_turn(now, job)
-  expect not @moves.has(job.id)
+  expect not @moves.has(job.id) and @pause_for(job, now) is none
 
   Offer { host, victims, wait, last_equal, .. } = @check_choice(now, job, decision, @views)
   var promise: Promise? = none
@@ -469,7 +523,8 @@ fn Audit.record_machine(edit self, now: Duration, host: Int, event: machine.Even
   }
 }
 
-// No order costs a job an immediate start, or the space that it's moving to, unless it's for a more important one.
+// No order costs a job an immediate start, or the space that it's moving to, unless it's for a more
+// important one.
 fn Audit.check_ready_jobs(edit self, now: Duration, host: Int, event: machine.Event) {
   // These come partway through an order.
   if event is :evicted(_) | :spared(_, _) { return }

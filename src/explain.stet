@@ -7,7 +7,7 @@ import ./machine { Eviction }
 import ./placement { Decision, Obstacle, Plan }
 import ./protocol { Action }
 import ./scenario { Scenario }
-import ./scheduler { Progress }
+import ./scheduler { Pause, Progress }
 
 // One line of the timeline, or none for an event that the next ones make plain.
 pub fn timeline_line(given: Scenario, now: Duration, event: cluster.Event) -> Text? {
@@ -35,7 +35,13 @@ fn scheduler_action(given: Scenario, event: scheduler.Event) -> Text {
     :requeued(id, host) =>
       "hears that {given.jobs[id].name} is off {given.machines[host].name}, and queues it again"
     :moving(id, route, progress) => moving(given, id, route, progress)
+    :paused(pause) =>
+      "waits to place {given.jobs[pause.job].name} and any job behind it: {risk(given, pause)}"
   }
+}
+
+pub fn risk(given: Scenario, pause: Pause) -> Text {
+  "an eviction on {given.machines[pause.machine].name} could undo the move of {given.jobs[pause.mover].name}"
 }
 
 fn moving(given: Scenario, id: JobId, route: Route, progress: Progress) -> Text {

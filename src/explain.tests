@@ -89,6 +89,10 @@ test "each line names its own machine and job" {
       "n can't give up j3, which is no longer held there",
     ),
     (:at_machine(1, :move_step(3, :release, true)), "n frees the space that it reserved for j3"),
+    (
+      :at_scheduler(:paused(Pause { job: 3, machine: 1, mover: 5 })),
+      "scheduler waits to place j3 and any job behind it: an eviction on n could undo the move of j5",
+    ),
     (:orders_lost(1, [2, 3]), "network loses n's order for j2 and j3"),
     (:report_lost(1), "network loses a report from n"),
   ]

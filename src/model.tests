@@ -314,6 +314,12 @@ pub fn offers(machines: [Model], job: Job, now: Duration, due: Duration? = none)
   for host, before in machines {
     if before.residents.any(other => other.job == job) { continue }
     var after = copy before
+
+    // Any move there that's ready is over before the eviction could undo it.
+    for ready in before.ready(now).filter(other => other.priority >= job.priority) {
+      if before.find_reservation(ready) is some(at) { after.residents[at].move_in(now) }
+    }
+
     after.start_before(job, now)
     slow = before.jobs_where(
       other => due is some(time) and not other.is_held and now + other.job.shutdown > time

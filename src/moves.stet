@@ -22,6 +22,30 @@ pub type Stage =
 
 pub data Move { route: Route, stage: Stage }
 
+// A job whose eviction has to wait for a move to its machine. The jobs behind it wait too, so that
+// they can't take its room, or evict for want of what it leaves over.
+pub data Pause { job: JobId, machine: MachineId, mover: JobId }
+
+// An eviction could let a hold start sooner, in the space that's reserved for a less important job.
+// Whether it would depends on finishes that the scheduler may not have heard of, so it never risks
+// that for a job that's no more important than the moving one.
+fn Scheduler.pause_for(self, job: Job, plan: Plan) -> Pause? {
+  if plan.victims.is_empty() { return none }
+
+  machine = plan.machine
+  movers = @moves
+    .filter_map((id, move) => if move.route.to == machine { @known(id) } else { none })
+    .filter(mover => mover.job.priority >= job.priority)
+  if movers.is_empty() { return none }
+
+  // The view may show a job as started before its order has got through.
+  waiting = @views[machine].tenants.filter(tenant => tenant.is_held()).map(tenant => tenant.job)
+    + @unconfirmed(machine).map(order => order.job)
+  top = try waiting.map(other => other.priority).max()
+  at_risk = movers.filter(mover => mover.job.priority < top)
+  Pause { job: job.id, machine, mover: (try at_risk.min_by(mover => mover.rank())).job.id }
+}
+
 // Notes which moving jobs a new report shows to have started, and which reservations it answers.
 fn Scheduler.follow_moves(edit self, machine: MachineId, report: Report, now: Duration) {
   claim @queue == old @queue and @links == old @links

@@ -359,15 +359,13 @@ fn forecast_with(room: Room, job: Job, evicted: [Tenant], now: Duration) -> List
     .filter(victim => not victim.is_held())
     .map(victim => Leaver { job: victim.job, exits_at: now + victim.job.shutdown })
 
-  // Those that can start now do so before the eviction lets another hold claim their space.
+  // Those that can start now do so before the eviction lets another hold claim their space. That
+  // goes for a moving job too.
   free = room.free_space(now)
   if not stopping.is_empty() and holds.any(hold => free.covers(hold.job.needs)) {
     slots = line.forecast(idle, leavers, holds, now)
-    starting = slots
-      .filter(slot => slot.starts_at == now and not slot.hold.is_reservation)
-      .map(slot => slot.hold)
-    holds =
-      slots.filter(slot => slot.starts_at > now or slot.hold.is_reservation).map(slot => slot.hold)
+    starting = slots.filter(slot => slot.starts_at == now).map(slot => slot.hold)
+    holds = slots.filter(slot => slot.starts_at > now).map(slot => slot.hold)
     idle = victims.space_left(free, starting) else panic("the forecast never overfills a machine")
     leavers.retain(leaver => leaver.exits_at > now)
   }

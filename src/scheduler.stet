@@ -6,7 +6,7 @@ part moves
 import ./holds { Holds, Route, is_ready_for }
 import ./jobs { Job, JobId, Promise, Resources }
 import ./link { Link }
-import ./placement { Decision, Obstacle }
+import ./placement { Decision, Obstacle, Plan }
 import ./protocol { Action, Departure, Dispatch, MachineId, Order, Report, orders_for, returns_of }
 import ./room { Room }
 
@@ -16,6 +16,7 @@ pub type Event =
   | late(JobId, due: Duration, starts_at: Duration?)  // This follows either of those.
   | requeued(JobId, MachineId)
   | moving(JobId, Route, Progress)
+  | paused(Pause)
 
 data Waiting {
   job: Job,
@@ -36,6 +37,7 @@ pub type Scheduler {
   serve_at: Duration? = none,  // This is set while there's news that it hasn't acted on.
   holds: Holds = Holds.new(),
   pub readonly moves: Map<JobId, Move> = Map(),
+  pub readonly pause: Pause? = none,  // Where the queue stopped, when it was last served.
   retry_after: Duration,
 }
   claim every id, waiting in @submitted { waiting.job.id == id }
@@ -250,31 +252,62 @@ fn Scheduler.serve(edit self, now: Duration, edit events: List<Event>) {
     }
 
     at = next else break
-    id = @queue[at].job.id
-    if not @moves.has(id) {
-      // Placing a job can only free space for the queued jobs that come after it.
-      from = if @try_to_place(at, now, edit events) { at } else { at + 1 }
-    } else {
+    job = @queue[at].job
+    if @moves.has(job.id) {
       from = if @finish_move(at, now, edit events) { at } else { 0 }
+      continue
     }
+
+    decision = @decide(job, now) else {
+      @block(at, edit events)
+      from = at + 1
+      continue
+    }
+
+    pause = @pause_for(job, decision.plan) else {
+      // Placing a job can only free space for the queued jobs that come after it.
+      @place(at, decision, now, edit events)
+      from = at
+      continue
+    }
+
+    // Jobs that have given up their holds go on, since the pause may be for one of them.
+    if @queue.find_where(waiting => @moves.has(waiting.job.id)) is some(mover) {
+      _ = @finish_move(mover, now, edit events)
+      from = 0
+      continue
+    }
+
+    if @pause != pause { events.push(:paused(pause)) }
+    @pause = pause
+    @has_newcomers = false
+    return
   }
 
   @freed.clear()
   @has_newcomers = false
+  @pause = none
 }
 
-// Returns false if the job stays in the queue.
-fn Scheduler.try_to_place(edit self, at: Int, now: Duration, edit events: List<Event>) -> Bool {
+fn Scheduler.block(edit self, at: Int, edit events: List<Event>) {
   claim @only_orders_from(old self)
 
   job = @queue[at].job
-  decision = @decide(job, now) else {
-    @queue[at].is_blocked = true
-    events.push(:blocked(job.id, placement.obstacle(@views, job)))
-    @warn_if_late(job.id, none, edit events)
-    return false
-  }
+  @queue[at].is_blocked = true
+  events.push(:blocked(job.id, placement.obstacle(@views, job)))
+  @warn_if_late(job.id, none, edit events)
+}
 
+fn Scheduler.place(
+  edit self,
+  at: Int,
+  decision: Decision,
+  now: Duration,
+  edit events: List<Event>,
+) {
+  claim @only_orders_from(old self)
+
+  job = @queue[at].job
   plan = decision.plan
   _ = @queue.remove(at)
   promise = if @due_times.get(job.id) is some(due) {
@@ -286,7 +319,6 @@ fn Scheduler.try_to_place(edit self, at: Int, now: Duration, edit events: List<E
   @order(plan.machine, :place, job, plan.victims.map(victim => victim.job.id), now, promise)
   events.push(:placed(job.id, decision))
   @warn_if_late(job.id, now + plan.wait, edit events)
-  true
 }
 
 fn Scheduler.decide(self, job: Job, now: Duration) -> Decision? {
@@ -305,7 +337,7 @@ fn Scheduler.known(self, id: JobId) -> Waiting {
 
 // The position of the next job that's new to the queue, or that a freed machine could now take.
 fn Scheduler.next_to_try(self, from: Int) -> Int? {
-  if @freed.is_empty() and not @has_newcomers { return none }
+  if @freed.is_empty() and not @has_newcomers and @pause is none { return none }
 
   // The space within reach only shrinks down the queue, so what one job could reach rules out most
   // of those behind it, without a look at any machine's tenants.

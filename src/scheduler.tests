@@ -281,3 +281,41 @@ test "an order keeps a job's space only if it's in time by going ahead of an equ
   expect bench.send(0s)[0].1.orders.map(order => order.promise) == [promise]
   expect bench.scheduler.views[0].tenants.last() is some(tenant) and tenant.promise == promise
 }
+
+// At 10s, job 5 is told to move from machine 0 to machine 1, where job 4 waits for an hour. Once
+// job 3 has finished there, at 20s, evicting job 1 would let job 4 start in the reserved space.
+fn Bench.moving_behind_a_hold() -> Bench {
+  var bench = Bench(2)
+  _ = bench.talk(0s, [0, 1], [job(6, cpu: 6, priority: 9, memory: 8)])
+  _ = bench.talk(
+    0s,
+    [0, 1],
+    [
+      job(0, cpu: 4, priority: 1, shutdown: 1h),
+      job(1, cpu: 2, priority: 2),
+      Job { ..job(2, cpu: 1, priority: 9), run_time: 10s },
+      Job { ..job(3, cpu: 1, priority: 9), run_time: 20s },
+      job(7, cpu: 2, priority: 0, shutdown: 1m, memory: 0),
+    ],
+  )
+  _ = bench.talk(0s, [0, 1], [job(4, cpu: 4, priority: 7), job(5, cpu: 1, priority: 5, memory: 0)])
+  expect bench.talk(10s, [1]) == [:proposed, :begun]
+  bench
+}
+
+test "an eviction waits for a move that it could undo, even by a finish that isn't heard of yet" {
+  var bench = Bench.moving_behind_a_hold()
+  priority = each(3, 5)
+  _ = bench.report(20s, 1)
+  _ = bench.send(20s, [job(8, cpu: 2, priority), job(9, cpu: 0, priority: 1)])
+  expect bench.scheduler.pause == Pause { job: 8, machine: 1, mover: 5 }
+  expect bench.scheduler.queued().map(waiting => waiting.id) == [8, 9]
+
+  expect bench.talk(30s, [0, 1]).has(:completed)
+  expect bench.running()[1].has(5) and bench.scheduler.pause is none
+}
+
+test "a more important job's eviction doesn't wait for a move" {
+  var bench = Bench.moving_behind_a_hold()
+  expect ordered(bench.send(15s, [job(8, cpu: 2, priority: 6)])).has((1, 8))
+}

@@ -2,18 +2,20 @@
 // looks at the whole cluster, so it can tell when a message is the only thing missing.
 import ./cluster { Cluster }
 import ./holds { Route, is_ready_for }
-import ./jobs { JobId }
+import ./jobs { Job, JobId }
 import ./line { Slot }
 import ./placement { Obstacle }
 import ./protocol { MachineId }
 import ./room { Room }
 import ./scenario { Scenario }
+import ./scheduler { Pause, Scheduler }
 
 pub type Status = running(MachineId) | finished | waiting(Wait)
 
 pub type Wait =
   | not_arrived
   | no_room(Obstacle)  // This is by the scheduler's view, which is what keeps the job waiting.
+  | paused(Pause)      // There's room, but the queue has stopped at or in front of the job.
   | order_missing(MachineId)
   | held(MachineId, Hold)
   | shutting_down(MachineId, exits_at: Duration)
@@ -46,7 +48,7 @@ pub fn of_jobs(given: Scenario, cluster: Cluster) -> List<Status> {
   }
 
   for job in cluster.scheduler.queued() {
-    found.push((job.id, :waiting(:no_room(placement.obstacle(cluster.scheduler.views, job)))))
+    found.push((job.id, :waiting(in_queue(job, cluster.scheduler))))
   }
 
   for id in cluster.finished { found.push((id, :finished)) }
@@ -67,6 +69,15 @@ pub fn of_jobs(given: Scenario, cluster: Cluster) -> List<Status> {
       standing
     }
   })
+}
+
+fn in_queue(job: Job, planner: Scheduler) -> Wait {
+  if planner.pause is some(pause)
+      and planner.views.any(view => placement.within_reach(view, job).covers(job.needs)) {
+    return :paused(pause)
+  }
+
+  :no_room(placement.obstacle(planner.views, job))
 }
 
 // A job that has started on its old machine isn't moving, even if the scheduler doesn't know it

@@ -2,7 +2,7 @@ import ./audit { Audit }
 import ./jobs { Job }
 import ./model { Model }
 import ./network { Conditions }
-import ./samples { crowded_scenario, varied_scenarios }
+import ./samples { crowded_scenario, moving_scenario, varied_scenarios }
 
 fn check_hold(reason: Hold, job: Job, actual: Model, now: Duration) {
   starts_at = actual.start_time(job, now)
@@ -43,6 +43,7 @@ fn check_status(standing: Status, job: Job, books: Audit, now: Duration) {
     :waiting(:order_missing(host)) => expect place == :ordered(host)
     :waiting(:report_missing(host)) => expect place == :departed(host)
     :waiting(:no_room(obstacle)) => books.check_obstacle(job, obstacle)
+    :waiting(:paused(pause)) => books.check_pause(job, pause)
     :waiting(:moving(wait, reason)) => {
       check_status(:waiting(wait), job, books, now)
       check_move(reason, job, books, now)
@@ -79,9 +80,14 @@ test "the stopped runs reach every reason for waiting" {
     seen.append(checked_statuses(crowded_scenario(seed, 3, 25), seed, 6s))
   }
 
+  for seed in 0..100 {
+    seen.append(checked_statuses(moving_scenario(seed, 3, 14), seed, 7s))
+  }
+
   expect seen.any(standing => standing is :waiting(:not_arrived))
   expect seen.any(standing => standing is :waiting(:no_room(:too_large)))
   expect seen.any(standing => standing is :waiting(:no_room(:outranked(_))))
+  expect seen.any(standing => standing is :waiting(:paused(_)))
   expect seen.any(standing => standing is :waiting(:order_missing(_)))
   expect seen.any(standing => standing is :waiting(:held(_, _)))
   expect seen.any(standing => standing is :waiting(:held(_, reason)) and reason.ahead.size > 1)

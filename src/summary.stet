@@ -68,6 +68,8 @@ fn reason(given: Scenario, id: Int, wait: Wait) -> Text {
   match wait {
     :not_arrived => "doesn't arrive until {clock(given.jobs[id].arrives_at)}"
     :no_room(found) => "is queued: {explain.obstacle(given, found)}"
+    :paused(pause) if pause.job == id => "is queued: {explain.risk(given, pause)}"
+    :paused(pause) => "is queued behind {given.jobs[pause.job].name}: {explain.risk(given, pause)}"
     :order_missing(host) =>
       "was sent to {given.machines[host].name}, but the order hasn't got through yet"
     :held(host, hold) => "has space held on {given.machines[host].name}, {holdup(given, hold)}"

@@ -1,6 +1,7 @@
 import ./holds { Route }
 import ./network { Conditions }
 import ./scenario
+import ./scheduler { Pause }
 
 const squeeze = """
   machine m cpu=8 memory=8
@@ -120,4 +121,12 @@ test "a hold that will go ahead isn't said to wait for what the hold in front ne
     "  pay (priority 80) has space held on a, and waits for quick to shut down, by 50.000s",
     "  mail (priority 70) has space held on a, behind big and pay, and waits for slow and quick to shut down, by 3610.000s",
   ]
+}
+
+test "a job that waits for another's move says so" {
+  given = scenario.parse("{squeeze}\nmachine n cpu=8 memory=8")
+  paused: Wait = :paused(Pause { job: 2, machine: 1, mover: 1 })
+  expect reason(given, 2, paused) == "is queued: an eviction on n could undo the move of urgent"
+  expect reason(given, 0, paused)
+    == "is queued behind filler: an eviction on n could undo the move of urgent"
 }
