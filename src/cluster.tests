@@ -278,6 +278,10 @@ test "jobs that arrive during a move keep the rules" {
   _ = audited_run(given, Conditions { loss: each(0, 30), max_delay: each(0s, 100ms), seed })
 }
 
+test "a job isn't planned to be in time by counting on a start that won't happen" {
+  check_limits(moving_scenario(226, 2, 29))
+}
+
 test "if every message is lost, nothing starts, and the run stops when it's told to" {
   var cluster = Cluster.new(crowded_scenario(1, 2, 10), Conditions { loss: 100 })
   cluster.run(1m, (_, event) => { expect event is not :at_machine(_, _) })

@@ -768,3 +768,30 @@ test "on the default network too, a job that's told to move starts on its new ma
     expect moves > 30
   })
 }
+
+test "a plan doesn't count a hold as started, if the job's order is in time to go before it"
+    with scenarios {
+  // Top takes the hold of wide, which small was waiting behind. Pay's order comes with top's.
+  input = """
+    machine a cpu=8 memory=8
+    machine b cpu=1 memory=1
+    job web cpu=1 memory=1 priority=30
+    job quick cpu=2 memory=2 priority=1 shutdown=1m
+    job slow cpu=2 memory=2 priority=2 shutdown=1h
+    job wide cpu=6 memory=6 priority=50 at=5s
+    job small cpu=1 memory=1 priority=40 shutdown=1m at=6s
+    job top cpu=3 memory=3 priority=90 at=10s
+    job pay cpu=1 memory=1 priority=80 at=10s
+    """
+  rows = """
+    web b 0.000s 0 -
+    quick a 0.000s 1 -
+    slow a 0.000s 1 -
+    wide - - 0 -
+    small - - 0 -
+    top a 0.000s 0 -
+    pay a 0.000s 0
+    """
+  check_waits(input, "--until 20s", "{rows} -")
+  check_waits("{input} within=5s", "--until 20s", "{rows} met")
+}
