@@ -58,6 +58,26 @@ test "on a perfect network, the scheduler never acts on old news" (
   })
 }
 
+test "on a perfect network, a job's wait is the planned one when its order arrives" (
+  seed: Int,
+  machine_count: MachineCount,
+  job_count: JobCount,
+) {
+  check_plans(varied_scenarios(seed, machine_count, job_count)[each(0..6)])
+}
+
+fn check_plans(given: Scenario) {
+  var cluster = Cluster.new(given, Conditions {}), books = Audit.new(given)
+  var planned = Map<JobId, Duration>()
+  cluster.run(end_of_time, (now, event) => {
+    books.record(now, event)
+    if event is :at_scheduler(:placed(id, decision)) { planned[id] = now + decision.plan.wait }
+    if event is :at_machine(host, :admitted(id)) and planned.swap_remove(id) is some(start) {
+      expect books.actual(host).timetable(now).has((given.jobs[id].job, start))
+    }
+  })
+}
+
 // These two look at what happens on the machines, and not at how the scheduler decides.
 test "on a perfect network, a job starts as planned, unless a job in front gets in its way" (
   seed: Int,
@@ -263,6 +283,7 @@ test "runs with long lines keep the rules, and reach the rare ways of going ahea
 test "bursts of jobs behind a large hold keep the rules" {
   seed = each(0..300)
   given = bursty_scenario(seed, 2, 18)
+  check_plans(given)
   check_promises(given, seed)
   _ = audited_run(given, Conditions { loss: 30, repeat: 20, max_delay: 200ms, seed })
 }
