@@ -80,6 +80,8 @@
   important job comes with it. A machine carries out the orders that come together before it starts
   anything. But if one would put off the start of a job that's at least as important, the jobs that are
   that important start first. That includes an order to move the job itself, which then stays.
+- The scheduler plans the orders that it sends together in the same way. So a hold that one of them
+  lets start isn't yet running when the next job is placed.
 - A job's wait ends with the first exit that leaves it enough spare space. A hold in front of it needs
   its own space from the end of its own wait, which may be by going ahead too. Jobs that may finish
   meanwhile aren't counted. The scheduler uses this wait for machines, limits and moves.

@@ -37,7 +37,8 @@ pub data Audit {
   orders_done: List<Size>,
   views: List<Model>,  // What the scheduler should believe of each machine.
   versions_heard: List<Size>,
-  orders_heard: List<Size>,  // How many orders those reports confirmed.
+  orders_heard: List<Size>,      // How many orders those reports confirmed.
+  just_ordered: List<Int> = [],  // The machines that have orders from the scheduler's current step.
   unanswered: List<Eviction> = [],
   unexplained: List<Int> = [],  // Queued jobs that the scheduler has said nothing about yet.
   warning_due: scheduler.Event? = none,  // What the scheduler has to say next, about a limit.
@@ -129,6 +130,7 @@ pub fn Audit.record(edit self, now: Duration, event: cluster.Event) {
     @review_promises(host)
   }
 
+  if event is not :at_scheduler(_) { @end_step() }
   if now > @latest { @end_instant() }
   @latest = now
   if @warning_due.take() is some(warning) {
@@ -172,7 +174,8 @@ fn Audit.move(edit self, id: Int, from: Place, to: Place) {
 
 // The scheduler acts as soon as it could know of room, and says why if it finds none, or has to
 // pause.
-pub fn Audit.end_instant(self) {
+pub fn Audit.end_instant(edit self) {
+  @end_step()
   expect @unanswered.is_empty() and @warning_due is none
   unserved = @unexplained.map(id => @given.jobs[id].job)
     + @openings(@latest_news).map(opening => opening.job)
@@ -275,7 +278,10 @@ fn Audit.record_report(edit self, now: Duration, host: Int, report: Report) {
       )
   }
 
-  for order in @orders[host][report.orders_done..] { _ = @views[host].obey(order, now) }
+  for order in @orders[host][report.orders_done..] {
+    _ = @views[host].obey(order, now)
+    @views[host].start_holds(now)
+  }
 }
 
 fn Audit.record_scheduler(edit self, now: Duration, event: scheduler.Event) {
@@ -330,7 +336,13 @@ fn Audit.add_order(
     }
   }
 
+  @just_ordered.push(host)
   @views[host].obey(order, now)
+}
+
+// A machine starts what it can once it has carried out all the orders that were sent together.
+fn Audit.end_step(edit self) {
+  for host in replace(edit @just_ordered, []) { @views[host].start_holds(@latest) }
 }
 
 fn Audit.record_move(edit self, now: Duration, job: Job, route: Route, progress: Progress) {
@@ -351,7 +363,10 @@ fn Audit.record_move(edit self, now: Duration, job: Job, route: Route, progress:
   is_ready = @views[route.to].is_ready_for(job, now)
   if progress != :left { expect move.has_stayed == (progress == :stayed) }
   match progress {
-    :proposed => expect @add_order(now, route.to, :reserve, job)
+    :proposed => {
+      expect @add_order(now, route.to, :reserve, job)
+      @end_step()
+    }
     :begun => {
       expect move.was_ready == true and is_ready and not move.has_begun
       @moves[job.id] = Move { ..move, has_begun: true }
@@ -633,7 +648,7 @@ fn Audit.record_start(edit self, now: Duration, host: Int, id: Int, ahead_of: [S
 }
 
 // Checks a run that has settled. Returns the jobs that are left waiting.
-pub fn Audit.close(self) -> List<Job> {
+pub fn Audit.close(edit self) -> List<Job> {
   @end_instant()
   expect @moves.is_empty() and @reservations.is_empty()
   expect @places.all(place => place is :queued | :running(_, _) | :done)

@@ -152,7 +152,7 @@ pub fn Model.startable(self, now: Duration) -> List<Job> {
   found
 }
 
-fn Model.start_holds(edit self, now: Duration, least_priority: Int = Int.min_value()) {
+pub fn Model.start_holds(edit self, now: Duration, least_priority: Int = Int.min_value()) {
   for job in @startable(now).filter(job => job.priority >= least_priority) {
     for edit resident in @residents {
       if resident.job == job { resident.is_held = false }
@@ -236,7 +236,6 @@ pub fn Model.obey(edit self, order: Order, now: Duration) -> Bool {
 
   is_done = @carry_out(order, now)
   @review_promises(now)
-  @start_holds(now)
   is_done
 }
 

@@ -332,8 +332,9 @@ fn soonest_room(room: Room, job: Job, lesser: [Tenant], now: Duration) -> Durati
 }
 
 fn longest_wait(room: Room, job: Job, evicted: [Tenant], now: Duration) -> Duration {
-  // With nobody leaving yet and no space held, the job needs the space of all of its victims.
-  if room.leavers.is_empty() and room.idle == room.unpromised {
+  // With nobody leaving yet, the job only waits for its own victims. With no space held, it needs
+  // them all.
+  if room.leavers.is_empty() and (evicted.is_empty() or room.idle == room.unpromised) {
     return evicted.map(victim => victim.time_to_leave()).max() else 0s
   }
 

@@ -52,7 +52,7 @@ pub data Report {
 // Whether the order hands the job itself to the machine.
 pub fn Order.carries_job(self) -> Bool { @action is :place | :move_in }
 
-// Does to a copy of a machine's account what the machine will do with the order.
+// Carries out the order on a copy of a machine's account.
 pub fn Order.play_on(self, edit room: Room, now: Duration) {
   _ = match @action {
     :place => room.admit(@job, @victims, now, @promise) is not none

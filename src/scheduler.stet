@@ -33,6 +33,7 @@ pub type Scheduler {
   due_times: Map<JobId, Duration> = Map(),  // Only those of jobs that aren't known to have run.
   queue: List<Waiting> = [],  // This is sorted by rank.
   freed: List<MachineId> = [],  // The views that have lost a tenant since the queue was served.
+  ordered: List<MachineId> = [],  // Those that have been given orders in this step.
   has_newcomers: Bool = false,  // Whether a job has joined the queue since then.
   serve_at: Duration? = none,  // This is set while there's news that it hasn't acted on.
   holds: Holds = Holds.new(),
@@ -127,7 +128,11 @@ pub fn Scheduler.receive(
   @follow_moves(machine, report, now)
 
   var view = report.room
-  for order in @links[machine].unconfirmed { foresee(edit view, order, now) }
+  for order in @links[machine].unconfirmed {
+    foresee(edit view, order, now)
+    _ = view.start_all(now)
+  }
+
   if has_lost_a_tenant(@views[machine], view) { @freed.push_unique(machine) }
   @views[machine] = view
   @holds.update(@views, machine, now)
@@ -187,6 +192,11 @@ pub fn Scheduler.step(
   claim every sent in result { sent.0 < @links.size and @links[sent.0].is_stated_by(sent.1) }
 
   @serve(now, edit events)
+
+  // A machine only starts jobs once it has carried out all the orders that come together.
+  for machine in replace(edit @ordered, []) {
+    if @views[machine].start_all(now) { @holds.update(@views, machine, now) }
+  }
 
   var outgoing = List<(MachineId, Dispatch)>()
   for machine, edit link in @links {
@@ -375,18 +385,18 @@ fn Scheduler.order(
   if action is :withdraw | :release or not victims.is_empty() { @freed.push_unique(machine) }
   order = @links[machine].add_order(action, job, victims, now, promise)
   foresee(edit @views[machine], order, now)
+  @ordered.push_unique(machine)
   @holds.update(@views, machine, now)
 }
 
-// Does to a view what the machine will do with the order. If that's to refuse the job, it comes
-// back to the queue when the machine says so.
+// Does to a view what the machine will do with the order, but not the starts that follow it. If
+// that's to refuse the job, it comes back to the queue when the machine says so.
 fn foresee(edit view: Room, order: Order, now: Duration) {
   if order.puts_off_a_start(view, now) {
     while view.exit_next(now) is not none {}
-    while view.start_next(now, order.job.priority) is not none {}
+    _ = view.start_all(now, order.job.priority)
   }
 
   order.play_on(edit view, now)
   view.review_promises(now)
-  while view.start_next(now) is not none {}
 }
