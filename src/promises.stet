@@ -4,9 +4,9 @@
 import ./jobs { Standing }
 import ./line { Slot }
 
-// The standing of each hold whose promise hasn't run out, by its turn. The slots are in the order
-// of the line. These standings leave them all as they are.
-pub fn standings(slots: [Slot], now: Duration) -> Map<Size, Standing> {
+// The new standing of each hold whose standing changes, by its turn. The slots are in the order of
+// the line, and the changes move none of them.
+pub fn changes(slots: [Slot], now: Duration) -> Map<Size, Standing> {
   var found = Map<Size, Standing>()
   for equals in slots.chunks_by(slot => slot.hold.job.priority) {
     // The latest start of an equal that would get the space first, if it came to fit there.
@@ -14,13 +14,15 @@ pub fn standings(slots: [Slot], now: Duration) -> Map<Size, Standing> {
       equals.filter(slot => has_lapsed(slot, now)).map(slot => slot.starts_at).max() else now
     for slot in equals {
       if slot.hold.promise_at(now) is some(promise) {
-        found[slot.hold.turn] = if has_lapsed(slot, now) {
+        standing: Standing = if has_lapsed(slot, now) {
           :lapsed
         } else if promise.standing != :in_turn or slot.starts_at <= promise.due < last_rival {
           :kept
         } else {
           :in_turn
         }
+
+        if standing != promise.standing { found[slot.hold.turn] = standing }
       }
 
       last_rival = max(last_rival, slot.starts_at)

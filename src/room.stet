@@ -343,10 +343,17 @@ pub fn Room.review_promises(edit self, now: Duration) {
 
   claim every id: JobId { @copies(id) == (old self).copies(id) }
 
-  if @tenants.all(tenant => tenant.promise_at(now) is none) { return }
-  standings = promises.standings(@forecast(now), now)
+  // With nobody leaving, no hold is late. That can only be news for a reservation.
+  may_change = @tenants.any(
+    tenant => tenant.is_reservation
+      or (tenant.promise_at(now) is not none and not @leavers.is_empty())
+  )
+  if not may_change { return }
+
+  changes = promises.changes(@forecast(now), now)
+  if changes.is_empty() { return }
   @tenants = @tenants.map(tenant => {
-    if tenant.promise_at(now) is some(promise) and standings.get(tenant.turn) is some(standing) {
+    if tenant.promise_at(now) is some(promise) and changes.get(tenant.turn) is some(standing) {
       Tenant { ..tenant, promise: Promise { ..promise, standing } }
     } else {
       tenant
@@ -367,6 +374,13 @@ pub fn Room.free_space(self, now: Duration) -> Resources {
 // The jobs of at least this priority that can start now, once the shutdowns whose time is up are
 // over.
 pub fn Room.ready_jobs(self, least_priority: Int, now: Duration) -> Set<JobId> {
+  free = @free_space(now)
+  if not @tenants.any(
+    tenant => tenant.may_start(least_priority) and free.covers(tenant.job.needs)
+  ) {
+    return Set()
+  }
+
   ready =
     @forecast(now).filter(slot => slot.starts_at == now and slot.hold.may_start(least_priority))
   Set.of(ready.map(slot => slot.hold.job.id))
