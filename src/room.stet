@@ -462,13 +462,6 @@ pub fn Room.start_next(edit self, now: Duration, least_priority: Int = Int.min_v
   job
 }
 
-// Starts all the jobs of at least this priority that can start. Returns whether there were any.
-pub fn Room.start_all(edit self, now: Duration, least_priority: Int = Int.min_value()) -> Bool {
-  if @start_next(now, least_priority) is none { return false }
-  while @start_next(now, least_priority) is not none {}
-  true
-}
-
 // Removes one job that has run for its whole time, if there is one.
 pub fn Room.finish_next(edit self, now: Duration) -> Job? {
   claim if result is none { identical(self, old self) }

@@ -130,7 +130,7 @@ pub fn Scheduler.receive(
   var view = report.room
   for order in @links[machine].unconfirmed {
     foresee(edit view, order, now)
-    _ = view.start_all(now)
+    _ = start_all(edit view, now)
   }
 
   if has_lost_a_tenant(@views[machine], view) { @freed.push_unique(machine) }
@@ -195,7 +195,7 @@ pub fn Scheduler.step(
 
   // A machine only starts jobs once it has carried out all the orders that come together.
   for machine in replace(edit @ordered, []) {
-    if @views[machine].start_all(now) { @holds.update(@views, machine, now) }
+    if start_all(edit @views[machine], now) { @holds.update(@views, machine, now) }
   }
 
   var outgoing = List<(MachineId, Dispatch)>()
@@ -394,9 +394,16 @@ fn Scheduler.order(
 fn foresee(edit view: Room, order: Order, now: Duration) {
   if order.puts_off_a_start(view, now) {
     while view.exit_next(now) is not none {}
-    _ = view.start_all(now, order.job.priority)
+    _ = start_all(edit view, now, order.job.priority)
   }
 
   order.play_on(edit view, now)
   view.review_promises(now)
+}
+
+// Starts all the jobs of at least this priority that can start. Returns whether there were any.
+fn start_all(edit view: Room, now: Duration, least_priority: Int = Int.min_value()) -> Bool {
+  if view.start_next(now, least_priority) is none { return false }
+  while view.start_next(now, least_priority) is not none {}
+  true
 }
