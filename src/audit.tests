@@ -51,6 +51,9 @@ pub data Audit {
   unreviewed: Int? = none,  // The machine that jobs are just leaving.
   ready: List<List<Job>>,  // The jobs that could start at once on each machine, when it last acted.
   pause: Pause? = none,  // The last that the scheduler told of.
+  // A pause stands until the next news, even if the starts that follow its step would change the
+  // plan.
+  pause_before_starts: Pause? = none,
   latest_news: Duration = 0s,  // When a job or a new report last reached the scheduler.
   latest: Duration = 0s,
 }
@@ -142,7 +145,7 @@ pub fn Audit.record(edit self, now: Duration, event: cluster.Event) {
     :arrived(id) => {
       expect now == @given.jobs[id].arrives_at
       @move(id, from: :absent, to: :queued)
-      @latest_news = now
+      @hear_news(now)
     }
     :at_scheduler(action) => @record_scheduler(now, action)
     :at_machine(host, action) => {
@@ -155,6 +158,11 @@ pub fn Audit.record(edit self, now: Duration, event: cluster.Event) {
     :report_lost(_) => {}
     :report_delivered(host, report) => @record_report(now, host, report)
   }
+}
+
+fn Audit.hear_news(edit self, now: Duration) {
+  @latest_news = now
+  @pause_before_starts = none
 }
 
 fn Audit.review_promises(edit self, host: Int) {
@@ -180,7 +188,8 @@ pub fn Audit.end_instant(edit self) {
   unserved = @unexplained.map(id => @given.jobs[id].job)
     + @openings(@latest_news).map(opening => opening.job)
   if @next_to_place() is some(next) {
-    expect @pause_for(next, @latest_news) is some(pause) and pause == @pause
+    expect @pause?.job == next.id
+    expect @pause == @pause_for(next, @latest_news) or @pause == @pause_before_starts
     expect unserved.all(job => @rank(job) >= @rank(next))
   } else {
     expect unserved.is_empty()
@@ -263,7 +272,7 @@ fn Audit.record_report(edit self, now: Duration, host: Int, report: Report) {
   @versions_heard[host] = report.version
   @orders_heard[host] = report.orders_done
   @views[host] = Model.reported(report.room)
-  @latest_news = now
+  @hear_news(now)
   for id, edit move in @moves {
     job = @given.jobs[id].job
     if host == move.route.to and move.was_ready is none and move.order_number < report.orders_done {
@@ -342,6 +351,13 @@ fn Audit.add_order(
 
 // A machine starts what it can once it has carried out all the orders that were sent together.
 fn Audit.end_step(edit self) {
+  if @just_ordered.is_empty() { return }
+  @pause_before_starts = if @next_to_place() is some(next) {
+    @pause_for(next, @latest)
+  } else {
+    none
+  }
+
   for host in replace(edit @just_ordered, []) { @views[host].start_holds(@latest) }
 }
 

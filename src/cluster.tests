@@ -58,6 +58,7 @@ test "on a perfect network, the scheduler never acts on old news" (
   })
 }
 
+// The next four tests look at what happens on the machines, and not at how the scheduler decides.
 test "on a perfect network, a job's wait is the planned one when its order arrives" (
   seed: Int,
   machine_count: MachineCount,
@@ -78,7 +79,6 @@ fn check_plans(given: Scenario) {
   })
 }
 
-// These two look at what happens on the machines, and not at how the scheduler decides.
 test "on a perfect network, a job starts as planned, unless a job in front gets in its way" (
   seed: Int,
   machine_count: MachineCount,
@@ -289,8 +289,7 @@ test "bursts of jobs behind a large hold keep the rules" {
 }
 
 test "equals that wait in one line keep the rules" {
-  given = rival_scenario(each(0..300), 1, 14)
-  check_limits(given)
+  check_limits(rival_scenario(each(0..300), 1, 14))
 }
 
 test "jobs that arrive during a move keep the rules" {
@@ -301,6 +300,11 @@ test "jobs that arrive during a move keep the rules" {
 
 test "a job isn't planned to be in time by counting on a start that won't happen" {
   check_limits(moving_scenario(226, 2, 29))
+}
+
+test "a pause stands until there's news, though the view has started a job since" {
+  conditions = Conditions { loss: 60, repeat: 20, max_delay: 2s, seed: 16099 }
+  _ = audited_run(moving_scenario(16099, 2, 18), conditions)
 }
 
 test "if every message is lost, nothing starts, and the run stops when it's told to" {

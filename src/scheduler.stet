@@ -33,9 +33,9 @@ pub type Scheduler {
   due_times: Map<JobId, Duration> = Map(),  // Only those of jobs that aren't known to have run.
   queue: List<Waiting> = [],  // This is sorted by rank.
   freed: List<MachineId> = [],  // The views that have lost a tenant since the queue was served.
-  ordered: List<MachineId> = [],  // Those that have been given orders in this step.
   has_newcomers: Bool = false,  // Whether a job has joined the queue since then.
   serve_at: Duration? = none,  // This is set while there's news that it hasn't acted on.
+  ordered: List<MachineId> = [],  // The machines that have been given orders in this step.
   holds: Holds = Holds.new(),
   pub readonly moves: Map<JobId, Move> = Map(),
   pub readonly pause: Pause? = none,  // Where the queue stopped, when it was last served.
