@@ -38,6 +38,7 @@ awk '$1 == "job" { $6 = "shutdown=" (NR * 7 % 3600) "s"; $9 = "within=" (NR % 60
 "$PROGRAM" limited --loss 30 > out
 expect_line 'scheduler moves '
 expect_line 'Without its limit, '
+expect_line ' could undo the move of '
 expect_line 'Jobs: 0 running, 5000 finished, 0 waiting.'
 expect_line ' missed, 0 open.'
 
@@ -64,6 +65,20 @@ awk 'BEGIN {
 [ "$(grep -c '^j[0-9]* a 0.000s 0 -$' out)" -eq 5000 ] || { tail out; exit 1; }
 expect_line 'big a 3600.000s 0 -'
 expect_line 'last a 7200.000s 0 -'
+
+# A thousand jobs go ahead of a hold at once, though the evictions for a thousand more would let it
+# claim their space. The lines end in bare CRs.
+awk 'BEGIN {
+  ORS = "\r"
+  print "# a burst\rmachine a cpu=4000 memory=4000"
+  print "job slow cpu=2000 memory=2000 priority=1 shutdown=1h"
+  for (i = 0; i < 1000; i++) print "job v" i " cpu=1 memory=1 priority=2 shutdown=30s"
+  print "job big cpu=2000 memory=2000 priority=90 at=10s"
+  for (i = 0; i < 2000; i++) print "job j" i " cpu=1 memory=1 priority=50 at=20s within=1m"
+}' > burst
+"$PROGRAM" burst --waits --loss 0 --delay 0s > out
+[ "$(grep -c '^j[0-9]* a 0.000s 0 met$' out)" -eq 1000 ] || { tail out; exit 1; }
+[ "$(grep -c '^j[0-9]* a 30.000s 0 met$' out)" -eq 1000 ] || { tail out; exit 1; }
 
 # A job goes ahead in the last processor of the largest machine.
 cat > vast <<END
