@@ -1,16 +1,30 @@
 # Notes
 
 ## Open questions about the spec
-- **Which space is spare?** Here it's the idle space that a job can keep for good without making any
-  hold in front of it start later. The rest is held, so rule 4 keeps it, and a small job may still
-  wait beside it. As in every wait, jobs that may finish aren't counted. So a hold can lose the luck
-  of an early finish to a job that went ahead, and a short job can't borrow held space.
-- **May a hold take the space that an equal job was counting on to go ahead of it?** It can come to
-  fit there if another job finishes. The ticket puts the one admitted first first, but that would
-  break rule 9 if the other's limit depends on the space. So there, and for a moving job's reserved
-  space, the later job keeps it. A more important hold does take it.
+- **May the queue wait for a move?** An eviction on a moving job's new machine can let a more
+  important hold start in its space, and rules 4 and 11 don't let the machine stop that. So to keep
+  rule 12, the eviction waits until the move is over. Here the jobs behind it wait too, on any
+  machine, so that jobs are still placed in order. That takes no time on a perfect network, and a
+  few round trips otherwise, which can cost a very tight limit. Letting them pass could take the
+  waiting job's room.
+- **Which of two equals is made late, if a more important job leaves room for only one?** Here it's
+  the one admitted later, even if only it has a limit, unless its space was already being kept. Rule
+  13 allows that, and a limit doesn't change a job's place in line.
 
 ### Settled by the owner
+- Spare space is the idle space that a job can keep for good without making any hold in front of it
+  start later. The rest is held, so rule 4 keeps it, and a small job may still wait beside it. Jobs
+  that may finish aren't counted. So a job that goes ahead can cost a hold the luck of an early
+  finish, and a short job can't borrow held space.
+- A hold that comes to fit in the space that an equal was counting on to go ahead of it takes that
+  space, unless the other's limit depends on it, or it's reserved for a move. A more important hold
+  takes it even then.
+- A later eviction can let a more important hold start in space that a held job was waiting for.
+- A hold may take the space of a job that finishes just as a more important one arrives.
+- A hold only moves to room that's free now, so a less important job may get room that's still being
+  freed.
+- A moving job takes up room on both machines until the new one answers.
+- The running time grows with machines times jobs.
 - A job with a limit gets the placement that it would get without one, however slow its victims are,
   if that starts it in time, or no later than the one that its limit would choose.
 - "Could have been spared" is judged on the machine, at the moment of eviction. Jobs that are already
@@ -50,14 +64,15 @@
 11. My job never waits just for its turn while its machine has the spare space to start it.
 12. Whatever the network does, a later order for a less important job never costs mine an immediate
     start, or undoes its move. Once it's told to give up its hold, placing an equal doesn't either.
-13. With no loss or delay, an equal never takes the space that my job needs to start in time as placed,
-    unless a more important job has made it late.
+13. With no loss or delay, an equal never takes the space that my job needs to start in time as
+    placed, unless a more important job has made it late.
 
 ## Other rules
 - Jobs are placed by priority, and then by when they first arrived. One that fits nowhere doesn't
   hold up the rest, and no space is saved up for it.
 - The scheduler weighs all the jobs and reports that reach it at one instant together. So with no
-  loss and no delay, a job that ends as another arrives has made room for it.
+  loss and no delay, it knows of a job that ends as another arrives. But the machine doesn't wait
+  for the order, so a hold there may have started in that space already.
 - Of the machines that count, one with room is preferred to an eviction, even if that room is still
   being freed. Among such machines, the shortest wait wins, and then the tightest fit.
 - Otherwise the machine whose most important victim matters least wins, then the one that stops the
@@ -78,8 +93,8 @@
   still wait. The timeline names the ones that it went ahead of.
 - A job that can start when its order reaches the machine starts then, unless an order for a more
   important job comes with it. A machine carries out the orders that come together before it starts
-  anything. But if one would put off the start of a job that's at least as important, the jobs that are
-  that important start first. That includes an order to move the job itself, which then stays.
+  anything. But if one would put off the start of a job that's at least as important, the jobs that
+  are that important start first. That includes an order to move the job itself, which then stays.
 - The scheduler plans the orders that it sends together in the same way. So a hold that one of them
   lets start isn't yet running when the next job is placed.
 - A job's wait ends with the first exit that leaves it enough spare space. A hold in front of it needs
@@ -88,22 +103,23 @@
 - A held job is said to wait for each victim that exits by the end of its wait, and to be behind the
   holds in front of it that it won't go ahead of.
 - If a job is placed in time for its limit, and an equal hold in front of it would wait past its due
-  time, its space is kept from its equals from that time on. That also begins later, if the job is still
-  in time when such an equal is delayed. Until then it has only its place in line, so it's the one that's
-  made late if a more important job leaves room for just one of the two.
-- Once a more important job has made such a job late, its claim comes after those of all equals that
-  haven't been made late. It can still be in time with the space that they leave.
+  time, its space is kept from its equals from that time on. That also begins later, if the job is
+  still in time when such an equal is delayed. Until then it has only its place in line, so it's the
+  one that's made late if a more important job leaves room for just one of the two.
+- Once a more important job has made a job late whose space was kept, its claim comes after those of
+  the equals that haven't been made late. It can still be in time with the space that they leave.
 - A hold moves when the scheduler knows that another machine could start it at once with no victims.
   The tightest fit wins, and then the first in the scenario. Held and queued jobs get such room in one
   order. The hold's victims go on shutting down, and the space that it gives up is free for others.
 - The scheduler looks for moves whenever a job or a new report reaches it. It then takes a shutdown
   whose time is up to be over, so a hold that has nothing else to wait for doesn't move.
-- A moving job that starts on its old machine, before that hears of the move, stays there. It's placed
-  afresh if a more important job takes its new space, or comes to need it so that it must wait.
-- While a job is moving to a machine on which a more important one isn't known to have started, no job
-  of its priority or less evicts there. The first that would stays queued until the move is over, and
-  the jobs and holds behind it wait too, except for moves that are under way. The timeline and a stopped
-  run say so. Its choice of machine counts on the moving job having started.
+- A moving job that starts on its old machine, before that hears of the move, stays there. It's
+  placed afresh if a more important job takes its new space, or comes to need it so that it must
+  wait. That can follow from a finish there, or from an order for a more important job.
+- While a job is moving to a machine on which a more important one isn't known to have started, no
+  job of its priority or less evicts there. The first that would stays queued until the move is
+  over, and the jobs and holds behind it wait too, except for moves that are under way. The timeline
+  and a stopped run say so. Its choice of machine counts on the moving job having started.
 - Space that's reserved for a moving job is a hold that can't start yet. Others may go ahead of it in
   spare space. While the job could start there, its equals can't take that space.
 - A victim is placed again only after the scheduler hears that it has exited. It does no work while

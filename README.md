@@ -19,8 +19,8 @@ The second run prints, among other lines:
       payments (priority 90) has space held on north, and waits for reports to shut down, by 40.050s
 
 ## Input
-A file, or standard input, has a line for each machine and each job. `#` starts a comment.
-A line ends in LF, CR LF or a bare CR.
+A file, or standard input, has a line for each machine and each job. `#` starts a comment. A line
+ends in LF, CR LF or a bare CR.
 
     machine north cpu=8 memory=32
     job payments cpu=7 memory=20 priority=90 shutdown=30s at=10s runs=1m within=45s
@@ -28,8 +28,9 @@ A line ends in LF, CR LF or a bare CR.
 Amounts are whole numbers, in any unit. A higher `priority` is more important. The rest is optional:
 `shutdown` is how long the job takes to exit when it's evicted (0s), `at` is when it arrives (0s),
 `runs` is how long it takes to finish (forever), and `within` is how soon after arriving its first
-start is due (no limit). The scheduler passes over slow victims and late room to meet a limit. If it
-can't, it aims for the earliest later time that it can meet.
+start is due (no limit). If a job would be late, the scheduler passes over slow victims and late
+room to meet its limit, or else the earliest later time that it can. It only does so if the job then
+starts sooner.
 
 A job doesn't wait for shutdowns that it has no need of. It starts as soon as its machine has enough
 *spare* space, which is idle space that it can keep without making any hold in front of it start later.
@@ -48,15 +49,34 @@ the run was stopped before it was due. A `-` means that it hasn't started, or ha
 options always give the same run. The exit code is 0 even if jobs are left waiting, 1 for a mistake
 in the scenario, 2 for a bad option or a file that can't be read, and 3 if output was lost.
 
+## Limits
+- A job that goes ahead can cost a hold the luck of an early finish, since no wait counts on a
+  finish.
+- A later eviction, even for a less important job, can let a more important hold start in space that
+  a held job was waiting for. That job may then miss its limit, with no warning.
+- A hold may take the space of a job that finishes just as a more important one arrives.
+- A hold only moves to room that's free now, so a less important job may get room that's still being
+  freed.
+- A moving job takes up room on both machines until the new one answers, so another job may be
+  evicted for want of that room.
+- A small job may wait beside idle space that a hold will need, however briefly it would run.
+- A hold that comes to fit sooner may take the space in which an equal was to go ahead of it, unless
+  that job's limit depends on the space, or it's reserved for a move.
+- An eviction that could undo a move waits until the move is over, and so does the queue behind it.
+  On a slow network, that takes a few round trips.
+- The running time grows with machines times jobs. See "Speed".
+
 ## How it works
 - src/scheduler.stet, with src/link.stet, and src/machine.stet are the nodes' rules. They share only
   the messages in src/protocol.stet, and src/cluster.stet drives them over src/network.stet.
 - The scheduler plans with src/placement.stet and src/victims.stet. Its news may be old, so a machine
   checks each order against its own account, src/room.stet, and may spare a victim or refuse the job.
 - src/line.stet forecasts when each of a machine's holds starts. The machine starts jobs by it, and
-  the scheduler and the summary take their waits from it.
+  the scheduler and the summary take their waits from it. src/promises.stet says whose space it
+  keeps from their equals.
 - src/holds.stet finds the holds that could move, and src/moves.stet moves them. The new machine
-  reserves the space, the old one then gives up the hold, and only then is the job sent on.
+  reserves the space, the old one then gives up the hold, and only then is the job sent on. An
+  eviction that could undo that waits.
 - src/waits.stet keeps each job's first start and evictions, for `--waits` and the summary.
 
 ## What's proved
@@ -85,7 +105,8 @@ only tested.
 - The forecast of when the holds start (src/line.stet) never overfills the machine. A hold only waits
   in it for lack of space, and never because of a less important hold. Which of two equals gets the
   space is only tested.
-- If the forecast has a job start now, and its space is idle, the account starts a job when asked.
+- If the forecast has a job start now, and its space is idle, the account starts a job when asked,
+  unless it's asked only for more important ones.
 - An order to place a job is refused exactly when the less important jobs that it names aren't enough.
 - Each running victim is due to exit after its own shutdown time, and doesn't exit sooner. A later
   eviction doesn't change that time.
@@ -110,14 +131,18 @@ start truly.
   otherwise get is freed too late.
 - The chosen machine and "the next best" differ, and each one's victims are less important jobs there.
 - For a job without a limit, an eviction has no next best only if no other machine could make room.
-- For a job with one, the planned wait ends, and the victims are gone, by the due time that's used.
-  That this is the job's own whenever it can be met, and else the earliest, is only tested.
+- A limit only changes the machine or the victims if the planned wait would otherwise end too late,
+  and then the new planned wait is shorter.
+- When it does, that wait ends, and the victims are gone, by the due time that's used. That this is
+  the job's own whenever it can be met, and else the earliest, is only tested. So is that a limit
+  changes the choice whenever it should.
 - A job is called too large exactly when it wouldn't fit on any empty machine.
 
 Nothing is proved of when a job really starts, so no proof says that a limit is met. That a planned
-wait is right, and that a moving job could start at once, are only tested, and REVIEWS.md has cases in
-which a job starts later than planned. That the view is right, that a queued job is tried again when
-room appears, and that the best machine wins are only tested too.
+wait is right, and that a moving job could start at once, are only tested, and "Limits" has cases in
+which a job starts later than planned. That a later order costs no job its start or its move, that
+an equal costs none its limit, that the view is right, that a queued job is tried again when room
+appears, and that the best machine wins are only tested too.
 
 **Of the report** (src/waits.stet): given a job's due time, its first start and when the run was
 stopped, `met`, `missed` and `open` are right. Finding those times is only tested.
@@ -131,20 +156,27 @@ that reach it, and also checks that:
   that it lost is right. The timeline mentions a limit exactly when it changed the choice or isn't met
   by the plan.
 - Jobs are placed by priority and seniority. At no instant is a job left queued that the scheduler
-  could know to fit, or without having been told why.
+  could know to fit, or without having been told why, unless the queue waits for a move. It does
+  that exactly when NOTES.md says.
 - Holds move in that same order, to the model's machine, as soon as the scheduler has news that they
   could. Once a job is told to give up its hold, only a more important job costs it the new space.
+- On any network, no order costs a job an immediate start, or reserved space in which it could
+  start, unless the order is for a more important job. A machine is also given random batches of
+  orders.
 - Each start is the model's next, delays no hold, and names the holds that it went ahead of. At no
   instant is a job left held that could start in spare space.
-- With no loss and no delay, each decision is right for the machines as they really are, and each job
-  starts when it was planned to, unless a more important one is sent to its machine, or a hold that
-  it was to go ahead of comes to start sooner. An equal hold never makes it miss its limit that way.
+- With no loss and no delay, each decision is right for the machines as they really are, and each
+  job starts when it was planned to, unless a more important one is sent to its machine, or a hold
+  that it was to go ahead of comes to start sooner. Its wait is the planned one when its order
+  arrives. If it's placed in time, it only becomes late when a more important hold there gets a new
+  start time.
 - Once messages are through, no hold waits while another machine could start it at once.
 - Each refusal was called for, and each victim gets exactly its shutdown time.
 - Runs settle, the scheduler's view then matches the machines, and no job that could fit is left.
 - Wherever a run is stopped, each job's reason for waiting is right (src/status.tests): whom a hold
   waits for, until when and behind whom, which machine a missing order or report belongs to, what a
-  move waits for, and which machine is the closest, by how much and beside whom.
+  move waits for, which move the queue waits for, and which machine is the closest, by how much and
+  beside whom.
 
 The audit reads these reasons as data. Their wording is tested by examples. The parser is only tested
 too, except that it's proved to give each job its own id.
@@ -156,7 +188,10 @@ victim to wait for.
 ## Speed
 A run with 100 machines and 5,000 jobs takes about 1 s, and one with 1,000 and 20,000 about 12 s. If
 all of those have tight limits and slow shutdowns, there are five times the evictions, and it takes
-about 55 s. A batch of 50,000 jobs that queue for 10 machines takes 10 to 15 s. The time grows with
-the square of the queue's length, and of the number of jobs that one machine runs at once: 5,000 on
-one machine take 2 s, and 20,000 about 45 s. It grows with the cube of the number that wait on one machine
-to go ahead, each at a different exit: 1,000 take 3 to 7 s, and 2,000 take 20 to 55 s.
+about 55 s. The time grows with machines times jobs, so an overfull cluster of 10,000 machines and
+50,000 jobs takes 50 to 80 s. A batch of 50,000 jobs that queue for 10 machines takes 10 to 15 s.
+The time also grows with the square of the queue's length, and of the number of jobs that one
+machine runs at once: 5,000 on one machine take 2 s, and 20,000 about 45 s. It grows with the cube
+of the number that wait on one machine to go ahead, each at a different exit: 1,000 take 3 to 7 s,
+and 2,000 take 20 to 55 s. If thousands of holds on one machine have limits, that takes up to twice
+as long.

@@ -1,5 +1,8 @@
 # Reviews
 
+"Keep the starts that were planned" has since mended bugs 1 to 4 and question A. The owner accepted B
+to F, which NOTES.md records.
+
 ## 2027-01-07, at 969583d (after "Let small jobs go ahead")
 I read the program and tried cases by hand. I replayed the timelines of 150,000 random runs, on
 perfect and faulty networks and some stopped early, against separate bookkeeping. None panicked, hung,
