@@ -100,6 +100,7 @@ pub fn forecast(
   var future = Future.new(idle, leavers, holds, now), weighed = 0
   spec first = future
   for at, hold in holds {
+    // The holds that have had their turn are as early as they can be.
     invariant every i in 0..at { future.is_settled(i) }
     invariant every i in weighed..holds.size { future.slots[i].starts_at == future.end }
     invariant at == weighed or holds[weighed - 1].job.priority >= holds[at].job.priority
@@ -108,8 +109,6 @@ pub fn forecast(
     unweighed = weighed
     while holds.get(weighed) is some(equal) and equal.job.priority >= hold.job.priority {
       invariant future.follows(first) and at <= weighed <= holds.size
-      invariant every i in 0..at { future.is_settled(i) }
-      invariant every i in weighed..holds.size { future.slots[i].starts_at == future.end }
       invariant every i in 0..weighed { holds[i].job.priority >= hold.job.priority }
 
       if equal.promise_at(now) is some(promise) and promise.standing == :kept {

@@ -295,8 +295,6 @@ fn Machine.end_shutdowns(edit self, now: Duration, edit events: List<Event>) {
   claim @has_taken([], events, old self, old events)
 
   while @room.exit_next(now) is some(job) {
-    invariant @has_taken([], events, old self, old events)
-
     events.push(:exited(job.id))
     @note_departure(job.id, :evicted)
   }
