@@ -61,7 +61,8 @@ in the scenario, 2 for a bad option or a file that can't be read, and 3 if outpu
   evicted for want of that room.
 - A small job may wait beside idle space that a hold will need, however briefly it would run.
 - A hold that comes to fit sooner may take the space in which an equal was to go ahead of it, unless
-  that job's limit depends on the space, or it's reserved for a move.
+  that job's limit depends on the space, or it's reserved for a move. A more important hold takes it
+  even then.
 - An eviction that could undo a move waits until the move is over, and so does the queue behind it.
   On a slow network, that takes a few round trips.
 - The running time grows with machines times jobs. See "Speed".
