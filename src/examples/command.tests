@@ -1,0 +1,13 @@
+// Runs the command for the examples in this folder, which has a file for each rule.
+import server/scenarios { CommandResult, run_command }
+import ../main { with_tool }
+
+pub const perfect = "--loss 0 --repeat 0 --delay 0s"
+
+// Runs --waits on a perfect network, and compares all that follows the heading.
+pub fn check_waits(input: Str, options: Str, rows: Str) {
+  with_tool(() => {
+    expect run_command("--waits {perfect} {options}", input: input)
+      == CommandResult { stdout: "job machine waited evictions limit\n{rows}\n" }
+  })
+}
