@@ -95,3 +95,11 @@ test "a bare CR counts in a line number, and CR LF counts once" with scenarios {
       == CommandResult { exit_code: 1, stderr: "makeroom: line 3: priority is missing\n" }
   })
 }
+
+test "a run that could never settle is refused, and so is a file that isn't there" with scenarios {
+  (arguments, named) = each(("--loss 100", "--until"), ("absent.txt", "absent.txt"))
+  with_tool(() => {
+    refusal = run_command(arguments, input: "machine a cpu=4 memory=4\n")
+    expect refusal.exit_code == 2 and refusal.stdout == "" and refusal.stderr.contains(named)
+  })
+}

@@ -1,6 +1,6 @@
 // How a start limit changes a job's machine or victims, and when it doesn't.
 import server/scenarios
-import ./command { check_waits }
+import ./command { check_output, check_waits, perfect }
 
 test "a limit passes over a victim that's too slow" with scenarios {
   input = """
@@ -183,4 +183,51 @@ test "a job that has started is placed like any other" with scenarios {
       top b 2.000s 0 -
       """,
   )
+}
+
+test "the timeline says what a limit changed, and that it can't be met" with scenarios {
+  input = """
+    machine a cpu=4 memory=4
+    machine b cpu=4 memory=4
+    job web cpu=4 memory=4 priority=20 shutdown=30s
+    job slow cpu=4 memory=4 priority=1 shutdown=10m
+    job pay cpu=4 memory=4 priority=90 at=10s within=5s
+    """
+  output = """
+        0.000s  web (priority 20) arrives, and needs 4 cpu and 4 memory
+        0.000s  slow (priority 1) arrives, and needs 4 cpu and 4 memory
+        0.000s  scheduler sends web to a, which has room
+        0.000s  scheduler sends slow to b, which has room
+        0.000s  a starts web
+        0.000s  b starts slow
+       10.000s  pay (priority 90) arrives, and needs 4 cpu and 4 memory
+       10.000s  scheduler sends pay to a, in place of web: no machine has room, and no other could make it by 40.000s. Without its limit, it would replace slow on b, and wait 10m0s
+       10.000s  scheduler can't meet the limit of pay as things stand: it's due at 15.000s, and should start at 40.000s
+       10.000s  a evicts web (priority 20) for pay (priority 90), which would otherwise be 4 cpu and 4 memory short
+       10.000s  a holds 4 cpu and 4 memory for pay
+       40.000s  a has shut down web
+       40.000s  a starts pay
+       40.000s  scheduler hears that web is off a, and queues it again
+       40.000s  scheduler sends web to b, in place of slow: no machine has room, and no other could make it
+       40.000s  b evicts slow (priority 1) for web (priority 20), which would otherwise be 4 cpu and 4 memory short
+       40.000s  b holds 4 cpu and 4 memory for web
+      640.000s  b has shut down slow
+      640.000s  b starts web
+      640.000s  scheduler hears that slow is off b, and queues it again
+      640.000s  scheduler can't place slow: jobs at least as important leave no room. The closest is a, 4 cpu and 4 memory short beside pay
+
+    Settled at 640.000s. Messages: 16 sent, 0 lost, 0 repeated.
+
+    machine  cpu  memory  running
+    a        4/4     4/4  pay
+    b        4/4     4/4  web
+
+    Jobs: 2 running, 0 finished, 1 waiting.
+      slow (priority 1) is queued: jobs at least as important leave no room. The closest is a, 4 cpu and 4 memory short beside pay
+
+    Limits: 0 met, 1 missed, 0 open.
+      pay (priority 90) was due at 15.000s, and started on a at 40.000s
+
+    """
+  check_output(input, perfect, output)
 }

@@ -1,7 +1,7 @@
 // A hold moves to a machine that could start it at once, and later orders don't undo that.
 import server/scenarios { run_command }
 import ../main { with_tool }
-import ./command { check_waits, perfect }
+import ./command { check_output, check_waits, perfect }
 
 const emptied = """
   machine a cpu=4 memory=4
@@ -125,4 +125,69 @@ test "on the default network too, a job that's told to move starts on its new ma
 
     expect moves > 30
   })
+}
+
+test "the timeline says that the queue waits for a move" with scenarios {
+  output = """
+        0.000s  old (priority 1) arrives, and needs 2 cpu and 2 memory
+        0.000s  slow (priority 2) arrives, and needs 6 cpu and 6 memory
+        0.000s  web (priority 3) arrives, and needs 5 cpu and 5 memory
+        0.000s  scheduler sends web to b, which has room
+        0.000s  scheduler sends slow to b, which has room
+        0.000s  scheduler sends old to a, which has room
+        0.000s  a starts old
+        0.000s  b starts web
+        0.000s  b starts slow
+        1.000s  brief (priority 95) arrives, and needs 2 cpu and 2 memory
+        1.000s  scheduler sends brief to b, which has room
+        1.000s  b starts brief
+       10.000s  big (priority 90) arrives, and needs 6 cpu and 6 memory
+       10.000s  scheduler sends big to b, in place of slow: no machine has room, and no other could make it
+       10.000s  b evicts slow (priority 2) for big (priority 90), which would otherwise be 6 cpu and 6 memory short
+       10.000s  b holds 6 cpu and 6 memory for big
+       20.000s  pay (priority 80) arrives, and needs 2 cpu and 2 memory
+       20.000s  scheduler sends pay to a, in place of old: no machine has room, and the next best, b, would have to evict web (priority 3)
+       20.000s  a evicts old (priority 1) for pay (priority 80), which would otherwise be 2 cpu and 2 memory short
+       20.000s  a holds 2 cpu and 2 memory for pay
+       60.000s  mid (priority 20) arrives, and needs 2 cpu and 2 memory
+       60.000s  low (priority 10) arrives, and needs 1 cpu and 1 memory
+       60.000s  b finishes brief
+       60.000s  scheduler asks b to reserve space for pay, which could start there at once
+       60.000s  b reserves 2 cpu and 2 memory for pay
+       60.000s  scheduler moves pay from a to b
+       60.000s  scheduler sends mid to a, where room is being freed
+       60.000s  scheduler waits to place low and any job behind it: an eviction on b could undo the move of pay
+       60.000s  a gives up its hold for pay
+       60.000s  a holds 2 cpu and 2 memory for mid
+       60.000s  scheduler hears that pay is off a
+       60.000s  scheduler sends pay to b, where its space is reserved
+       60.000s  scheduler sends low to b, in place of web: no machine has room, and no other could make it
+       60.000s  scheduler asks b to reserve space for mid, which could start there at once
+       60.000s  b starts pay ahead of big, in spare space
+       60.000s  b evicts web (priority 3) for low (priority 10), which would otherwise be 1 cpu and 1 memory short
+       60.000s  b reserves 2 cpu and 2 memory for mid
+       60.000s  b has shut down web
+       60.000s  b starts low ahead of big and mid, in spare space
+       60.000s  scheduler hears that web is off b, and queues it again
+       60.000s  scheduler moves mid from a to b
+       60.000s  scheduler can't place web: jobs at least as important leave no room. The closest is b, 3 cpu and 3 memory short beside big, pay, low and mid
+       60.000s  a gives up its hold for mid
+       60.000s  scheduler hears that mid is off a
+       60.000s  scheduler sends mid to b, where its space is reserved
+       60.000s  b starts mid ahead of big, in spare space
+
+    Stopped at 60.000s. Messages: 31 sent, 0 lost, 0 repeated.
+
+    machine    cpu  memory  running
+    a          2/2     2/2  -
+    b        11/13   11/13  pay mid low
+
+    Jobs: 3 running, 1 finished, 4 waiting.
+      old (priority 1) was evicted, and is shutting down on a until 140.000s
+      slow (priority 2) was evicted, and is shutting down on b until 3610.000s
+      web (priority 3) is queued: jobs at least as important leave no room. The closest is b, 3 cpu and 3 memory short beside big, pay, low and mid
+      big (priority 90) has space held on b, and waits for slow to shut down, by 3610.000s
+
+    """
+  check_output(crowded_move, "{perfect} --until 1m", output)
 }
