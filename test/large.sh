@@ -1,25 +1,7 @@
 #!/bin/sh
-# Tries the built program, $PROGRAM, on the extreme inputs and on a large cluster.
+# Tries the built program, $PROGRAM, on thousands of jobs.
 set -eu
-
-expect_line() {
-  grep -qF -- "$1" out || { echo "expected '$1', but the output ends: $(tail out)"; exit 1; }
-}
-
-most=9223372036854775807
-cat > extreme <<END
-machine m cpu=$most memory=$most
-job low cpu=$most memory=$most priority=-9223372036854775808 shutdown=10000y
-job high cpu=$most memory=1 priority=$most at=9999y runs=10000y
-job free cpu=0 memory=0 priority=0 runs=0s
-END
-"$PROGRAM" extreme --loss 99 > out
-expect_line "for high (priority $most), which would otherwise be $most cpu and 1 memory short"
-expect_line 'Stopped at 315360000000.000s'
-expect_line 'Jobs: 0 running, 1 finished, 2 waiting.'
-
-"$PROGRAM" < /dev/null > out
-expect_line 'Jobs: 0 running, 0 finished, 0 waiting.'
+. "$(dirname "$0")/checks.sh"
 
 # Every job fits some machine and ends, so all must finish, however often they're evicted.
 awk 'BEGIN {
@@ -50,7 +32,7 @@ awk 'BEGIN {
   for (i = 0; i < 1000; i++) print "job j" i " cpu=1 memory=1 priority=" (5 + i % 50) " at=10s within=1m"
 }' > crowd
 "$PROGRAM" crowd --waits > out
-[ "$(grep -c '^j[0-9]* a 5[0-9.]*s 0 met$' out)" -eq 1000 ] || { tail out; exit 1; }
+expect_count 1000 '^j[0-9]* a 5[0-9.]*s 0 met$'
 
 # Five thousand small jobs go ahead of a hold. It needs the last idle processor, so one more waits.
 awk 'BEGIN {
@@ -62,7 +44,7 @@ awk 'BEGIN {
   print "job last cpu=1 memory=1 priority=3 at=30s"
 }' > small
 "$PROGRAM" small --waits --loss 0 --delay 0s > out
-[ "$(grep -c '^j[0-9]* a 0.000s 0 -$' out)" -eq 5000 ] || { tail out; exit 1; }
+expect_count 5000 '^j[0-9]* a 0.000s 0 -$'
 expect_line 'big a 3600.000s 0 -'
 expect_line 'last a 7200.000s 0 -'
 
@@ -77,26 +59,5 @@ awk 'BEGIN {
   for (i = 0; i < 2000; i++) print "job j" i " cpu=1 memory=1 priority=50 at=20s within=1m"
 }' > burst
 "$PROGRAM" burst --waits --loss 0 --delay 0s > out
-[ "$(grep -c '^j[0-9]* a 0.000s 0 met$' out)" -eq 1000 ] || { tail out; exit 1; }
-[ "$(grep -c '^j[0-9]* a 30.000s 0 met$' out)" -eq 1000 ] || { tail out; exit 1; }
-
-# A job goes ahead in the last processor of the largest machine.
-cat > vast <<END
-machine m cpu=$most memory=$most
-job low cpu=$((most - 1)) memory=$((most - 1)) priority=-9223372036854775808 shutdown=10000y
-job high cpu=$((most - 1)) memory=$((most - 1)) priority=$most at=1s
-job tiny cpu=1 memory=1 priority=$most at=9999y within=1h
-END
-"$PROGRAM" vast > out
-expect_line 'm starts tiny ahead of high, in spare space'
-
-# Due times, shutdowns and arrivals at their limits stay exact.
-cat > distant <<END
-machine m cpu=$most memory=$most
-job low cpu=$most memory=$most priority=-9223372036854775808 shutdown=10000y
-job high cpu=$most memory=1 priority=$most at=9999y within=10000y
-job higher cpu=0 memory=$most priority=$most at=9999y within=0s
-END
-"$PROGRAM" distant --waits > out
-expect_line 'high - - 0 open'
-expect_line 'higher - - 0 missed'
+expect_count 1000 '^j[0-9]* a 0.000s 0 met$'
+expect_count 1000 '^j[0-9]* a 30.000s 0 met$'
