@@ -1,8 +1,10 @@
 // The rules that a machine follows. The scheduler's orders rest on old news, so the machine checks
 // each against what it really has, and may spare a victim or refuse the job.
 import ./jobs { JobId, Resources }
+import ./orders { Receipt, Start, carry_out }
 import ./protocol { Action, Departure, Dispatch, Order, Outcome, Report, orders_for, returns_of }
 import ./room { Room, holds_of }
+import ./victims { Choice }
 
 pub data Eviction {
   victim: JobId,
@@ -90,6 +92,11 @@ spec fn only_remarks(events: [Event], earlier: [Event]) -> Bool {
   events.size >= earlier.size
     and answered(events) == answered(earlier)
     and every id: JobId { finishes_of(id, events) == finishes_of(id, earlier) }
+}
+
+spec fn Machine.only_adds_departures(self, before: Machine) -> Bool {
+  identical(self, Machine { ..before, departures: @departures })
+    and extends(@departures, before.departures, @version + 1)
 }
 
 // What every part of a step keeps to, given the orders that it takes. It loses no job, drops no
@@ -181,53 +188,29 @@ fn Machine.forget_up_to(edit self, version_seen: Size) {
 }
 
 // Taking orders strictly in turn drops repeats, and keeps a later order for a less important job
-// from reaching the space before the urgent job's order does. Starts wait until after the last
-// order if they can, since that may be for a more important job that wants the space.
+// from reaching the space before the urgent job's order does.
 fn Machine.take_orders(edit self, orders: [Order], now: Duration, edit events: List<Event>) {
   claim @has_taken(in_turn(orders, old @orders_done), events, old self, old events)
 
   for at, order in orders {
     invariant @has_taken(in_turn(orders[..at], old @orders_done), events, old self, old events)
 
-    if order.number != @orders_done { continue }
-    if order.puts_off_a_start(@room, now) { @start_before(order, now, edit events) }
-    @carry_out(order, now, edit events)
-    @room.review_promises(now)
+    if order.number == @orders_done { @take_order(order, now, edit events) }
   }
 }
 
-// Starts the jobs that can start now, and are at least as important as the order's.
-fn Machine.start_before(edit self, order: Order, now: Duration, edit events: List<Event>) {
-  claim @has_taken([], events, old self, old events)
-
-  @end_shutdowns(now, edit events)
-  while @room.start_next(now, order.job.priority) is some(job) {
-    invariant @has_taken([], events, old self, old events)
-
-    events.push(:started(job.id, @room.holds_in_front_of(job.id)))
-  }
-}
-
-fn Machine.carry_out(edit self, order: Order, now: Duration, edit events: List<Event>) {
+// Carries out an order, and records what came of it as events and departures.
+fn Machine.take_order(edit self, order: Order, now: Duration, edit events: List<Event>) {
   claim @has_taken([order], events, old self, old events)
 
-  // A move evicts nobody. It shuts nothing down, and touches no hold but the moving job's.
-  claim if order.action != :place {
-    @room.leavers == old @room.leavers and every tenant in old @room.tenants {
-      @room.tenants.has(tenant) or (tenant.is_held() and tenant.job.id == order.job.id)
-    }
-  }
-
-  id = order.job.id
-  is_done = match order.action {
-    :place => @admit(order, now, edit events)
-    :reserve => @room.reserve(order.job)
-    :withdraw => @room.give_up(id, is_reservation: false)
-    :move_in => @room.move_in(id, now)
-    :release => @room.give_up(id, is_reservation: true)
-  }
+  Receipt { exited, started, answer } = carry_out(order, edit @room, now)
+  @note_exits(exited, edit events)
+  note_starts(started, edit events)
+  if answer is :placed(choice) { @note_victims(order, choice, edit events) }
 
   @orders_done += 1
+  id = order.job.id
+  is_done = answer is not :no_change
   if not order.carries_job() {
     events.push(:move_step(id, order.action, is_done))
     if is_done and order.action == :withdraw { @note_departure(id, :lost_hold) }
@@ -239,21 +222,34 @@ fn Machine.carry_out(edit self, order: Order, now: Duration, edit events: List<E
   }
 }
 
-// Returns false if the order doesn't make enough room.
-fn Machine.admit(edit self, order: Order, now: Duration, edit events: List<Event>) -> Bool {
-  claim @version == old @version and @resend_at == old @resend_at
-  claim @orders_done == old @orders_done and only_remarks(events, old events)
-  claim extends(@departures, old @departures, @version + 1)
+fn Machine.note_exits(edit self, exited: [JobId], edit events: List<Event>) {
+  claim @only_adds_departures(old self) and only_remarks(events, old events)
   claim every id: JobId {
-    @room.copies(id) + returns_of(id, @departures)
-      == (old @room).copies(id)
-        + returns_of(id, old @departures)
-        + Int(result and order.job.id == id)
+    returns_of(id, @departures) == returns_of(id, old @departures) + exited.count_of(id)
+  }
+
+  for at, job in exited {
+    invariant every id: JobId {
+      returns_of(id, @departures) == returns_of(id, old @departures) + exited[..at].count_of(id)
+    }
+
+    @note_exit(job, edit events)
+  }
+}
+
+fn note_starts(take started: List<Start>, edit events: List<Event>) {
+  claim only_remarks(events, old events)
+
+  for start in take started { events.push(:started(start.job, start.ahead_of)) }
+}
+
+fn Machine.note_victims(edit self, order: Order, choice: Choice, edit events: List<Event>) {
+  claim @only_adds_departures(old self) and only_remarks(events, old events)
+  claim every id: JobId {
+    returns_of(id, @departures) == returns_of(id, old @departures) + holds_of(id, choice.victims)
   }
 
   urgent = order.job.id
-  choice = @room.admit(order.job, order.victims, now, order.promise) else return false
-
   for tenant in choice.kept {
     if order.victims.has(tenant.job.id) { events.push(:spared(tenant.job.id, urgent)) }
   }
@@ -274,8 +270,6 @@ fn Machine.admit(edit self, order: Order, now: Duration, edit events: List<Event
 
     if tenant.is_held() and not tenant.is_reservation { @note_departure(tenant.job.id, :lost_hold) }
   }
-
-  true
 }
 
 fn Machine.release_space(edit self, now: Duration, edit events: List<Event>) {
@@ -287,17 +281,9 @@ fn Machine.release_space(edit self, now: Duration, edit events: List<Event>) {
     @note_departure(job.id, :finished)
   }
 
-  @end_shutdowns(now, edit events)
+  while @room.exit_next(now) is some(job) { @note_exit(job.id, edit events) }
+
   if events.size > first_event { @room.review_promises(now) }
-}
-
-fn Machine.end_shutdowns(edit self, now: Duration, edit events: List<Event>) {
-  claim @has_taken([], events, old self, old events)
-
-  while @room.exit_next(now) is some(job) {
-    events.push(:exited(job.id))
-    @note_departure(job.id, :evicted)
-  }
 }
 
 fn Machine.start_jobs(edit self, now: Duration, edit events: List<Event>) {
@@ -320,6 +306,11 @@ fn Machine.still_holding(self, event: Event) -> Event? {
   } else {
     none
   }
+}
+
+fn Machine.note_exit(edit self, job: JobId, edit events: List<Event>) {
+  events.push(:exited(job))
+  @note_departure(job, :evicted)
 }
 
 fn Machine.note_departure(edit self, job: JobId, outcome: Outcome) {

@@ -52,31 +52,6 @@ pub data Report {
 // Whether the order hands the job itself to the machine.
 pub fn Order.carries_job(self) -> Bool { @action is :place | :move_in }
 
-// Carries out the order on a copy of a machine's account.
-pub fn Order.play_on(self, edit room: Room, now: Duration) {
-  _ = match @action {
-    :place => room.admit(@job, @victims, now, @promise) is not none
-    :reserve => room.reserve(@job)
-    :withdraw => room.give_up(@job.id, is_reservation: false)
-    :move_in => room.move_in(@job.id, now)
-    :release => room.give_up(@job.id, is_reservation: true)
-  }
-}
-
-// Whether the order would stop a job that's at least as important from starting now, as when its
-// eviction lets a hold in front claim that job's space. Those jobs then have to be started first.
-pub fn Order.puts_off_a_start(self, room: Room, now: Duration) -> Bool {
-  // Most orders just join the line, behind all such jobs.
-  if @action == :place and @victims.is_empty() and @promise?.standing != :kept { return false }
-
-  ready = room.ready_jobs(@job.priority, now)
-  if ready.is_empty() { return false }
-
-  var after = copy room
-  @play_on(edit after, now)
-  not after.ready_jobs(@job.priority, now).has_all(ready)
-}
-
 // How many of these orders carry one job.
 pub spec fn orders_for(id: JobId, orders: [Order]) -> Int {
   orders.count(order => order.carries_job() and order.job.id == id)

@@ -6,6 +6,7 @@ part moves
 import ./holds { Holds, Route, is_ready_for }
 import ./jobs { Job, JobId, Promise, Resources }
 import ./link { Link }
+import ./orders { carry_out }
 import ./placement { Decision, Obstacle, Plan }
 import ./protocol { Action, Departure, Dispatch, MachineId, Order, Report, orders_for, returns_of }
 import ./room { Room }
@@ -129,7 +130,7 @@ pub fn Scheduler.receive(
 
   var view = report.room
   for order in @links[machine].unconfirmed {
-    foresee(edit view, order, now)
+    _ = carry_out(order, edit view, now)
     _ = start_all(edit view, now)
   }
 
@@ -384,26 +385,17 @@ fn Scheduler.order(
 
   if action is :withdraw | :release or not victims.is_empty() { @freed.push_unique(machine) }
   order = @links[machine].add_order(action, job, victims, now, promise)
-  foresee(edit @views[machine], order, now)
+
+  // If the machine refuses the job, it comes back to the queue when the machine says so.
+  _ = carry_out(order, edit @views[machine], now)
   @ordered.push_unique(machine)
   @holds.update(@views, machine, now)
 }
 
-// Does to a view what the machine will do with the order, but not the starts that follow it. If
-// that's to refuse the job, it comes back to the queue when the machine says so.
-fn foresee(edit view: Room, order: Order, now: Duration) {
-  if order.puts_off_a_start(view, now) {
-    while view.exit_next(now) is not none {}
-    _ = start_all(edit view, now, order.job.priority)
-  }
-
-  order.play_on(edit view, now)
-  view.review_promises(now)
-}
-
-// Starts all the jobs of at least this priority that can start. Returns whether there were any.
-fn start_all(edit view: Room, now: Duration, least_priority: Int = Int.min_value()) -> Bool {
-  if view.start_next(now, least_priority) is none { return false }
-  while view.start_next(now, least_priority) is not none {}
+// Starts all the jobs that can start, and returns whether there were any. Unlike a machine, a view
+// doesn't end runs or shutdowns between the starts. It waits to hear of those.
+fn start_all(edit view: Room, now: Duration) -> Bool {
+  if view.start_next(now) is none { return false }
+  while view.start_next(now) is not none {}
   true
 }
