@@ -1,5 +1,6 @@
 // What an order does to a machine's account. The machine and the scheduler's view of it both go
-// through `carry_out`, so that they can't come to disagree.
+// through `carry_out`, so that they can't come to disagree. outlook.stet predicts its result,
+// so a change to when jobs start has to be made there too.
 import ./jobs { JobId }
 import ./protocol { Order }
 import ./room { Room, holds_of }

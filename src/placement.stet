@@ -1,6 +1,6 @@
 // Picks a machine for a job, or says why there's none.
 import ./jobs { Job, JobId, Promise, Resources, Tenant, cpu_of, fits_beside, memory_of }
-import ./line { Slot }
+import ./outlook { forecast_with, longest_wait }
 import ./protocol { MachineId }
 import ./room { Leaver, Room, freed_at }
 import ./victims
@@ -331,17 +331,6 @@ fn soonest_room(room: Room, job: Job, lesser: [Tenant], now: Duration) -> Durati
   ) else panic("the job is within reach")
 }
 
-fn longest_wait(room: Room, job: Job, evicted: [Tenant], now: Duration) -> Duration {
-  // With nobody leaving yet, the job only waits for its own victims. With no space held, it needs
-  // them all.
-  if room.leavers.is_empty() and (evicted.is_empty() or room.idle == room.unpromised) {
-    return evicted.map(victim => victim.time_to_leave()).max() else 0s
-  }
-
-  slot = forecast_with(room, job, evicted, now).last() else panic("the job is last in line")
-  slot.starts_at - now
-}
-
 // What the job is promised, if it starts by `due`. An equal hold that would wait past that might
 // come to start sooner, even while the order is on its way, so the job's space is then kept from
 // it.
@@ -350,29 +339,6 @@ pub fn Plan.promise(self, room: Room, job: Job, now: Duration, due: Duration) ->
   passes_an_equal = forecast_with(room, job, @victims, now)
     .any(slot => slot.hold.job.priority == job.priority and slot.starts_at > due)
   Promise { due, standing: if passes_an_equal { :kept } else { :in_turn } }
-}
-
-// The slots of the holds that would wait in front of the job, and then its own.
-fn forecast_with(room: Room, job: Job, evicted: [Tenant], now: Duration) -> List<Slot> {
-  var holds = room.tenants.filter(other => other.is_held() and other.job.priority >= job.priority)
-  var idle = room.idle, leavers = copy room.leavers
-  stopping = evicted
-    .filter(victim => not victim.is_held())
-    .map(victim => Leaver { job: victim.job, exits_at: now + victim.job.shutdown })
-
-  // Those that can start now do so before the eviction lets another hold claim their space. That
-  // goes for a moving job too.
-  free = room.free_space(now)
-  if not stopping.is_empty() and holds.any(hold => free.covers(hold.job.needs)) {
-    slots = line.forecast(idle, leavers, holds, now)
-    starting = slots.filter(slot => slot.starts_at == now).map(slot => slot.hold)
-    holds = slots.filter(slot => slot.starts_at > now).map(slot => slot.hold)
-    idle = victims.space_left(free, starting) else panic("the forecast never overfills a machine")
-    leavers.retain(leaver => leaver.exits_at > now)
-  }
-
-  holds.push(Tenant { job, turn: room.admitted, started: none })
-  line.forecast(idle, leavers + stopping, holds, now)
 }
 
 pub type Obstacle =
