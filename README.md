@@ -98,7 +98,7 @@ only tested.
   whose order names it.
 - No victim could have stayed with the urgent job still fitting, at the moment of its eviction.
 - The jobs that are running or shutting down never exceed the machine's capacity.
-- No space is promised twice. Starting a job evicts nobody and takes no hold, even if it goes ahead.
+- No space is allotted twice. Starting a job evicts nobody and takes no hold, even if it goes ahead.
 - No job starts in space that more important holds and reservations need. This is proved of them as a
   group: if all the holds from some higher priority up would have fitted together by some time, they
   still do. That no single hold is delayed is only tested, such as the first of two with the same

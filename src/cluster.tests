@@ -84,55 +84,53 @@ test "on a perfect network, a job starts as planned, unless a job in front gets 
   machine_count: MachineCount,
   job_count: JobCount,
 ) {
-  check_promises(varied_scenarios(seed, machine_count, job_count)[each(0..6)], seed)
+  check_starts(varied_scenarios(seed, machine_count, job_count)[each(0..6)], seed)
 }
 
-fn check_promises(given: Scenario, seed: Int) {
+fn check_starts(given: Scenario, seed: Int) {
   var cluster = Cluster.new(given, Conditions { repeat: 20, seed })
-  var promises = Map<JobId, Promise>(), books = Audit.new(given)
+  var plans = Map<JobId, PlannedStart>(), books = Audit.new(given)
   cluster.run(end_of_time, (now, event) => {
     books.record(now, event)
-    for _, promise in promises { expect now <= promise.starts_by }
-    if event is :at_machine(host, _) { allow_for_early_holds(edit promises, books, host, now) }
-    if event is :at_machine(_, :started(id, _)) { _ = promises.swap_remove(id) }
+    for _, plan in plans { expect now <= plan.starts_by }
+    if event is :at_machine(host, _) { allow_for_early_holds(edit plans, books, host, now) }
+    if event is :at_machine(_, :started(id, _)) { _ = plans.swap_remove(id) }
     (id, host) = match event {
       :at_scheduler(:placed(placed, decision)) => {
-        expect not promises.has(placed)
-        promises[placed] =
-          promise_of(placed, decision.plan.machine, now + decision.plan.wait, books, now)
+        expect not plans.has(placed)
+        plans[placed] =
+          planned_start(placed, decision.plan.machine, now + decision.plan.wait, books, now)
         (placed, decision.plan.machine)
       }
       :at_scheduler(:moving(mover, route, :proposed)) => (mover, route.to)
       :at_scheduler(:moving(mover, route, :begun)) => {
-        promises[mover] = promise_of(mover, route.to, now, books, now)
+        plans[mover] = planned_start(mover, route.to, now, books, now)
         return
       }
       else => return
     }
 
     priority = given.jobs[id].job.priority
-    promises.retain(
-      (other, promise) => promise.host != host or given.jobs[other].job.priority >= priority
-    )
+    plans.retain((other, plan) => plan.host != host or given.jobs[other].job.priority >= priority)
   })
 
-  expect promises.is_empty()
+  expect plans.is_empty()
 }
 
-data Promise {
+data PlannedStart {
   starts_by: Duration,
   host: MachineId,
   passed: List<(Job, Duration)>,  // The holds that it's to go ahead of, and their own starts.
   firm: Duration?,                // The time that no equal may make it miss.
 }
 
-fn promise_of(
+fn planned_start(
   id: JobId,
   host: MachineId,
   starts_by: Duration,
   books: Audit,
   now: Duration,
-) -> Promise {
+) -> PlannedStart {
   named = books.given.jobs[id]
   passed = books.views[host].timetable(now)
     .filter(((hold, start)) => hold.priority >= named.job.priority and start > starts_by)
@@ -144,24 +142,24 @@ fn promise_of(
     none
   }
 
-  Promise { starts_by, host, passed, firm }
+  PlannedStart { starts_by, host, passed, firm }
 }
 
 // A hold that a job was to go ahead of may come to start sooner, and want the same space.
 fn allow_for_early_holds(
-  edit promises: Map<JobId, Promise>,
+  edit plans: Map<JobId, PlannedStart>,
   books: Audit,
   host: MachineId,
   now: Duration,
 ) {
-  for id, edit promise in promises {
+  for id, edit plan in plans {
     is_here = books.places[id] == :held(host) or books.reservations.has((host, id))
-    if promise.host != host or promise.passed.is_empty() or not is_here { continue }
+    if plan.host != host or plan.passed.is_empty() or not is_here { continue }
     for (hold, start) in books.actual(host).timetable(now) {
-      if promise.passed.any(planned => planned.0 == hold and start < planned.1) {
+      if plan.passed.any(passed => passed.0 == hold and start < passed.1) {
         is_equal = hold.priority == books.given.jobs[id].job.priority
-        allowed = if is_equal and promise.firm is some(time) { time } else { end_of_time }
-        promise.starts_by = max(promise.starts_by, allowed)
+        allowed = if is_equal and plan.firm is some(time) { time } else { end_of_time }
+        plan.starts_by = max(plan.starts_by, allowed)
       }
     }
   }
@@ -262,7 +260,7 @@ test "runs with long lines keep the rules, and reach the rare ways of going ahea
   var promised = 0, moved_ahead = 0
   for seed in 0..300 {
     given = staggered_scenario(seed, 2, 25)
-    check_promises(given, seed)
+    check_starts(given, seed)
     events = audited_run(given, Conditions { loss: 30, repeat: 20, max_delay: 200ms, seed })
     for at, event in events {
       if event is :report_delivered(_, report) {
@@ -284,7 +282,7 @@ test "bursts of jobs behind a large hold keep the rules" {
   seed = each(0..300)
   given = bursty_scenario(seed, 2, 18)
   check_plans(given)
-  check_promises(given, seed)
+  check_starts(given, seed)
   _ = audited_run(given, Conditions { loss: 30, repeat: 20, max_delay: 200ms, seed })
 }
 

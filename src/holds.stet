@@ -17,16 +17,17 @@ pub fn is_ready_for(id: JobId, room: Room, now: Duration) -> Bool {
 
 // Whether a new job would need no victims, and would fit in `free` if no hold were in front of it.
 fn might_start(job: Job, room: Room, free: Resources) -> Bool {
-  room.unpromised.covers(job.needs) and free.covers(job.needs)
+  room.unallotted.covers(job.needs) and free.covers(job.needs)
 }
 
 // Whether the holds that would be in front of a new job can spare the space for it.
-fn can_spare(job: Job, slots: [Slot]) -> Bool {
+fn fits_in_spare(job: Job, slots: [Slot]) -> Bool {
   in_front = slots.partition_point(slot => slot.hold.job.priority >= job.priority)
   in_front == 0 or slots[in_front - 1].spare.covers(job.needs)
 }
 
-data Hold {
+// A hold that has to wait for a shutdown.
+data Stalled {
   job: Job,
   host: MachineId,
   openings: Set<MachineId>,  // The machines that could start it at once.
@@ -36,7 +37,7 @@ pub data Route { from: MachineId, to: MachineId }
 
 // Every stalled hold in the scheduler's views. It's kept up to date a machine at a time, since
 // trying each hold on each machine after each report would make a large run crawl.
-pub type Holds { by_job: Map<JobId, Hold> = Map(), checked_at: Duration = 0s }
+pub type Holds { by_job: Map<JobId, Stalled> = Map(), checked_at: Duration = 0s }
 
 pub fn Holds.new() -> Holds { Holds {} }
 
@@ -52,7 +53,9 @@ pub fn Holds.update(edit self, views: [Room], machine: MachineId, now: Duration)
 
   free = room.free_space(now)
   for _, edit hold in @by_job {
-    if hold.host != machine and might_start(hold.job, room, free) and can_spare(hold.job, slots) {
+    if hold.host != machine
+        and might_start(hold.job, room, free)
+        and fits_in_spare(hold.job, slots) {
       _ = hold.openings.add(machine)
     } else if not hold.openings.is_empty() {
       _ = hold.openings.swap_remove(machine)
@@ -65,12 +68,12 @@ pub fn Holds.update(edit self, views: [Room], machine: MachineId, now: Duration)
     for other, view in views {
       if other != machine
           and might_start(tenant.job, view, view.free_space(now))
-          and can_spare(tenant.job, slots_in(view, now)) {
+          and fits_in_spare(tenant.job, slots_in(view, now)) {
         _ = openings.add(other)
       }
     }
 
-    @by_job[tenant.job.id] = Hold { job: tenant.job, host: machine, openings }
+    @by_job[tenant.job.id] = Stalled { job: tenant.job, host: machine, openings }
   }
 }
 
@@ -100,6 +103,6 @@ pub fn Holds.movable(self) -> List<JobId> {
 pub fn Holds.route(self, id: JobId, views: [Room]) -> Route? {
   hold = try @by_job.get(id)
   to = try hold.openings.keys()
-    .min_by(machine => (views[machine].unpromised.cpu, views[machine].unpromised.memory, machine))
+    .min_by(machine => (views[machine].unallotted.cpu, views[machine].unallotted.memory, machine))
   Route { from: hold.host, to }
 }

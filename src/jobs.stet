@@ -70,12 +70,12 @@ pub fn Tenant.may_start(self, least_priority: Int) -> Bool {
 
 pub fn Tenant.finishes_at(self) -> Duration? { (try @started) + (try @job.run_time) }
 
-pub fn Tenant.starts_before(self, other: Tenant) -> Bool {
-  @job.priority > other.job.priority or (@job.priority == other.job.priority and @turn < other.turn)
-}
-
-// Sorts tenants as `starts_before` compares them.
+// Sorts tenants with the most important first, and then the longest held.
 pub fn Tenant.place_in_line(self) -> (Int, Int) { (~@job.priority, @turn) }
+
+pub fn Tenant.starts_before(self, other: Tenant) -> Bool {
+  @place_in_line() < other.place_in_line()
+}
 
 // A hold's promise, unless that has run out. A reservation's is always due now.
 pub fn Tenant.promise_at(self, now: Duration) -> Promise? {

@@ -85,7 +85,7 @@ test "a hold is handed back, and its victim goes on shutting down" {
   _ = machine.obey(1s, [urgent])
   expect machine.obey(2s, [move_order(2, :withdraw)]) == [:move_step(1, :withdraw, true)]
   expect machine.departures == [Departure { job: 1, outcome: :lost_hold, version: 3 }]
-  expect machine.room.unpromised == space(8, 8)
+  expect machine.room.unallotted == space(8, 8)
   expect machine.obey(6s, []) == [:exited(0)]
 }
 

@@ -11,7 +11,7 @@ import ./victims
 pub fn longest_wait(room: Room, job: Job, evicted: [Tenant], now: Duration) -> Duration {
   // With nobody leaving yet, the job only waits for its own victims. With no space held, it needs
   // them all.
-  if room.leavers.is_empty() and (evicted.is_empty() or room.idle == room.unpromised) {
+  if room.leavers.is_empty() and (evicted.is_empty() or room.idle == room.unallotted) {
     return evicted.map(victim => victim.time_to_leave()).max() else 0s
   }
 

@@ -85,8 +85,8 @@ spec fn works(plan: Plan, rooms: [Room], job: Job) -> Bool {
 }
 
 spec fn works_on(plan: Plan, room: Room, job: Job) -> Bool {
-  job.needs.cpu + plan.left_over.cpu == room.unpromised.cpu + cpu_of(plan.victims)
-    and job.needs.memory + plan.left_over.memory == room.unpromised.memory + memory_of(plan.victims)
+  job.needs.cpu + plan.left_over.cpu == room.unallotted.cpu + cpu_of(plan.victims)
+    and job.needs.memory + plan.left_over.memory == room.unallotted.memory + memory_of(plan.victims)
     and every victim in plan.victims {
       room.tenants.has(victim) and victim.job.priority < job.priority
     }
@@ -129,12 +129,12 @@ fn gentlest(take plans: List<Plan>) -> Decision? {
 }
 
 fn plans_in_free_space(rooms: [Room], job: Job, now: Duration) -> List<Plan> {
-  claim (result.size > 0) == any room in rooms { room.unpromised.covers(job.needs) }
+  claim (result.size > 0) == any room in rooms { room.unallotted.covers(job.needs) }
   claim every plan in result { plan.victims.is_empty() and works(plan, rooms, job) }
 
   var plans = List<Plan>()
   for machine, room in rooms {
-    if room.unpromised.minus(job.needs) is some(left_over) {
+    if room.unallotted.minus(job.needs) is some(left_over) {
       plans.push(Plan { machine, victims: [], wait: longest_wait(room, job, [], now), left_over })
     }
   }
@@ -324,9 +324,9 @@ fn earliest_plan(
 // bound on the wait, since a hold in front might then start sooner, in the space that the job
 // wants.
 fn soonest_room(room: Room, job: Job, lesser: [Tenant], now: Duration) -> Duration {
-  if room.unpromised.covers(job.needs) { return now }
+  if room.unallotted.covers(job.needs) { return now }
   freed_at(
-    room.unpromised.shortfall(job.needs),
+    room.unallotted.shortfall(job.needs),
     lesser.map(tenant => Leaver { job: tenant.job, exits_at: now + tenant.time_to_leave() }),
   ) else panic("the job is within reach")
 }

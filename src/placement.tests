@@ -17,7 +17,7 @@ fn full(priority: Int, shutdown: Duration = 0s) -> Room {
   room_running([job(0, cpu: 8, priority, shutdown)])
 }
 
-// A machine whose space is all unpromised or held for one small job, but still in use for an hour.
+// A machine whose space is all unallotted or held for one small job, but still in use for an hour.
 fn draining() -> Room {
   var room = full(priority: 1, shutdown: 1h)
   expect room.admit(job(1, cpu: 1, priority: 9), [0], 0s) is not none

@@ -1,6 +1,6 @@
 // One machine's account of its space. Every start, hold and eviction goes through here.
 //
-// Space is counted twice. What's *promised* belongs to the jobs that are running or held, and
+// Space is counted twice. What's *allotted* belongs to the jobs that are running or held, and
 // what's *in use* to those that are running or shutting down. Neither ever exceeds the capacity,
 // so each held job is sure to fit once the victims have exited. A reservation for a moving job
 // counts as a hold.
@@ -69,16 +69,16 @@ pub type Room {
   pub readonly capacity: Resources,
   pub readonly tenants: List<Tenant>,
   pub readonly leavers: List<Leaver>,
-  pub readonly unpromised: Resources,
+  pub readonly unallotted: Resources,
   pub readonly idle: Resources,
   pub readonly admitted: Size,
 }
   // The machine never runs more than its capacity allows, since `idle` can't be negative.
   claim @idle.cpu == @capacity.cpu - cpu_in_use(@tenants, @leavers)
   claim @idle.memory == @capacity.memory - memory_in_use(@tenants, @leavers)
-  // Nor does it promise the same space twice.
-  claim @unpromised.cpu == @capacity.cpu - cpu_of(@tenants)
-  claim @unpromised.memory == @capacity.memory - memory_of(@tenants)
+  // Nor does it allot the same space twice.
+  claim @unallotted.cpu == @capacity.cpu - cpu_of(@tenants)
+  claim @unallotted.memory == @capacity.memory - memory_of(@tenants)
   // A job never starts in space that's only reserved for it.
   claim every tenant in @tenants { tenant.is_held() or not tenant.is_reservation }
   claim every method { @capacity == old @capacity }
@@ -150,7 +150,7 @@ pub spec fn holds_of(id: JobId, tenants: [Tenant]) -> Int {
 }
 
 pub fn Room.new(capacity: Resources) -> Room {
-  Room { capacity, tenants: [], leavers: [], unpromised: capacity, idle: capacity, admitted: 0 }
+  Room { capacity, tenants: [], leavers: [], unallotted: capacity, idle: capacity, admitted: 0 }
 }
 
 // Holds space for `job`, evicting just as many of the `named` jobs as it has to. Returns none, and
@@ -210,14 +210,14 @@ pub fn Room.admit(
   proof eviction_frees_nothing(@tenants, old @leavers, choice, hold, now)
   proof eviction_loses_nobody(@tenants, old @leavers, choice, hold, now)
   @tenants = choice.kept + [Tenant { job, turn: @admitted, started: none, promise }]
-  @unpromised = choice.left_over
+  @unallotted = choice.left_over
   @admitted += 1
   choice
 }
 
 // Holds space for a job that's moving here, if that takes nobody else's.
 pub fn Room.reserve(edit self, job: Job) -> Bool {
-  claim result == (old @unpromised).covers(job.needs)
+  claim result == (old @unallotted).covers(job.needs)
   claim if not result { identical(self, old self) }
   spec reservation = Tenant {
     job,
@@ -233,7 +233,7 @@ pub fn Room.reserve(edit self, job: Job) -> Bool {
 
   claim every id: JobId { @copies(id) == (old self).copies(id) }
 
-  @unpromised = @unpromised.minus(job.needs) else return false
+  @unallotted = @unallotted.minus(job.needs) else return false
   @tenants.push(Tenant {
     job,
     turn: @admitted,
@@ -288,11 +288,11 @@ pub fn Room.give_up(edit self, id: JobId, is_reservation: Bool) -> Bool {
   at = @tenants.find_where(
     tenant => tenant.is_held() and tenant.job.id == id and tenant.is_reservation == is_reservation
   ) else return false
-  @unpromised = @unpromised.plus(@tenants.remove(at).job.needs)
+  @unallotted = @unallotted.plus(@tenants.remove(at).job.needs)
   true
 }
 
-// The position of the hold that's first in line: the most important, and then the longest held.
+// The position of the hold that's first in line.
 pub fn Room.next_in_line(self) -> Int? {
   claim if result is some(at) { 0 <= at < @tenants.size and @tenants[at].is_held() }
   claim every other in @tenants {
@@ -395,7 +395,7 @@ fn Room.next_to_start(self, now: Duration, least_priority: Int) -> Int? {
   claim if result is some(at) {
     0 <= at < @tenants.size
       and @has_idle_space_for(@tenants[at], least_priority)
-      and @can_spare(@tenants[at].job, now)
+      and @leaves_room_for_holds(@tenants[at].job, now)
   }
 
   claim if result is none {
@@ -474,7 +474,7 @@ pub fn Room.finish_next(edit self, now: Duration) -> Job? {
 
   at = try @tenants.find_where(tenant => tenant.finishes_at() is some(end) and end <= now)
   job = @tenants.remove(at).job
-  @unpromised = @unpromised.plus(job.needs)
+  @unallotted = @unallotted.plus(job.needs)
   @idle = @idle.plus(job.needs)
   job
 }

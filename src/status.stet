@@ -17,7 +17,7 @@ pub type Wait =
   | no_room(Obstacle)  // This is by the scheduler's view, which is what keeps the job waiting.
   | paused(Pause)      // There's room, but the queue has stopped at or in front of the job.
   | order_missing(MachineId)
-  | held(MachineId, Hold)
+  | held(MachineId, Holdup)
   | shutting_down(MachineId, exits_at: Duration)
   | report_missing(MachineId)
   | moving(Wait, Moving)  // Where it stands on its old machine, and how far the move has got.
@@ -34,7 +34,8 @@ pub data Moving {
   is_outranked: Bool = false,  // A more important job has taken the new space since it set out.
 }
 
-pub data Hold {
+// What keeps a held job from starting.
+pub data Holdup {
   leavers: List<JobId>,  // The victims that exit before it can start.
   clear_at: Duration,    // When the last of them exits.
   ahead: List<JobId>,    // The holds in front of it that it won't go ahead of.
@@ -106,7 +107,7 @@ fn add_on_machine(host: MachineId, room: Room, now: Duration, edit found: List<(
   for at, slot in slots {
     if slot.hold.is_reservation { continue }
     if slot.starts_at == now { panic("a hold only waits for victims") }
-    found.push((slot.hold.job.id, :waiting(:held(host, hold(room, slot.starts_at, slots[..at])))))
+    found.push((slot.hold.job.id, :waiting(:held(host, holdup(room, slot.starts_at, slots[..at])))))
   }
 
   for leaver in room.leavers {
@@ -114,9 +115,9 @@ fn add_on_machine(host: MachineId, room: Room, now: Duration, edit found: List<(
   }
 }
 
-fn hold(room: Room, clear_at: Duration, in_front: [Slot]) -> Hold {
+fn holdup(room: Room, clear_at: Duration, in_front: [Slot]) -> Holdup {
   ahead = in_front.filter(slot => slot.starts_at <= clear_at).sorted_by(slot => slot.hold.turn)
-  Hold {
+  Holdup {
     leavers: room.leavers
       .filter(leaver => leaver.exits_at <= clear_at)
       .map(leaver => leaver.job.id),

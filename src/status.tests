@@ -4,7 +4,7 @@ import ./model { Model }
 import ./network { Conditions }
 import ./samples { crowded_scenario, moving_scenario, varied_scenarios }
 
-fn check_hold(reason: Hold, job: Job, actual: Model, now: Duration) {
+fn check_hold(reason: Holdup, job: Job, actual: Model, now: Duration) {
   starts_at = actual.start_time(job, now)
   expect reason.clear_at == starts_at and starts_at > now
   expect reason.leavers.sorted()

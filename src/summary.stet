@@ -4,7 +4,7 @@ import unicode
 import ./cluster { Cluster }
 import ./explain { clock, names, ranked }
 import ./scenario { Scenario }
-import ./status { Hold, Moving, Wait }
+import ./status { Holdup, Moving, Wait }
 import ./waits { Waits }
 
 pub fn describe(given: Scenario, cluster: Cluster, waited: Waits) -> Text {
@@ -94,7 +94,7 @@ fn moving(given: Scenario, move: Moving) -> Text {
   "It's moving to {to}{setback}, and waits for {awaited}"
 }
 
-fn holdup(given: Scenario, hold: Hold) -> Text {
+fn holdup(given: Scenario, hold: Holdup) -> Text {
   behind = if hold.ahead.is_empty() { "" } else { "behind {names(given, hold.ahead)}, " }
   "{behind}and waits for {names(given, hold.leavers)} to shut down, by {clock(hold.clear_at)}"
 }

@@ -67,7 +67,7 @@ test "each reason names its own machine" {
   expect reason(given, 2, :report_missing(1)) == "is off n, but the scheduler hasn't heard that yet"
   expect reason(given, 2, :shutting_down(1, 4s))
     == "was evicted, and is shutting down on n until 4.000s"
-  expect reason(given, 2, :held(1, Hold { leavers: [0], clear_at: 4s, ahead: [3] }))
+  expect reason(given, 2, :held(1, Holdup { leavers: [0], clear_at: 4s, ahead: [3] }))
     == "has space held on n, behind rival, and waits for old to shut down, by 4.000s"
 }
 
@@ -94,7 +94,7 @@ test "limits are counted, and each missed one is named" {
 test "a moving job says what it waits for" {
   given = scenario.parse("{squeeze}\nmachine n cpu=8 memory=8")
   route = Route { from: 1, to: 0 }
-  held: Wait = :held(1, Hold { leavers: [0], clear_at: 4s, ahead: [] })
+  held: Wait = :held(1, Holdup { leavers: [0], clear_at: 4s, ahead: [] })
   holding = "has space held on n, and waits for old to shut down, by 4.000s"
   expect reason(given, 1, :moving(held, Moving { route, awaited: :reservation }))
     == "{holding}. It's moving to m, and waits for word that m has reserved its space"

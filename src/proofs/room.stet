@@ -89,7 +89,7 @@ proof fn each_victim_leaves(evicted: [Tenant], now: Duration, id: JobId) {
 }
 
 // Whether the more important holds have room beside the job whenever they'd have it without.
-spec fn Room.can_spare(self, job: Job, now: Duration) -> Bool {
+spec fn Room.leaves_room_for_holds(self, job: Job, now: Duration) -> Bool {
   every time: Duration, priority: Int {
     if time >= now
         and priority > job.priority
@@ -101,7 +101,7 @@ spec fn Room.can_spare(self, job: Job, now: Duration) -> Bool {
   }
 }
 
-// What's promised and isn't running fits in the space that's idle or being freed.
+// What's allotted and isn't running fits in the space that's idle or being freed.
 proof fn holds_fit_in_the_end(room: Room) {
   claim cpu_held(Int.min_value(), room.tenants) <= room.idle.cpu + cpu_in_use([], room.leavers)
   claim memory_held(Int.min_value(), room.tenants)
@@ -139,7 +139,7 @@ proof fn only_victims_are_waited_for(room: Room, slots: [Slot], now: Duration) {
 
 proof fn going_ahead_delays_nobody(room: Room, slots: [Slot], starter: Slot, now: Duration) {
   require room.is_forecast_by(slots, now), slots.has(starter), starter.starts_at == now
-  claim room.can_spare(starter.hold.job, now)
+  claim room.leaves_room_for_holds(starter.hold.job, now)
 
   job = starter.hold.job
   prove every time: Duration, priority: Int {
