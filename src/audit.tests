@@ -2,10 +2,11 @@
 // what the nodes say that they did, and calls none of the program's arithmetic.
 import ./cluster
 import ./holds { Route }
-import ./jobs { Job, Promise }
+import ./jobs { Job }
 import ./machine { Eviction }
 import ./model { Model, Offer, Resident }
 import ./placement { Decision, Merit, Obstacle, Plan }
+import ./promises { Promise }
 import ./protocol { Action, Order, Report }
 import ./scenario { Scenario }
 import ./scheduler { Pause, Progress }
@@ -427,7 +428,7 @@ fn Audit.record_placement(edit self, now: Duration, job: Job, decision: Decision
     if now + wait > due {
       @warning_due = :late(job.id, due, now + wait)
     } else {
-      promise = Promise { due, standing: if last_equal > due { :kept } else { :in_turn } }
+      promise = Promise { due: :by(due), standing: if last_equal > due { :kept } else { :in_turn } }
     }
   }
 
@@ -580,7 +581,7 @@ fn Audit.record_move_step(edit self, host: Int, id: Int, action: Action, is_done
       expect is_done == (@excess(host, @staying(host) + [order.job]) == (0, 0))
       if is_done {
         _ = @reservations.add((host, id))
-        @promises[(host, id)] = Promise { due: @latest, standing: :kept }
+        @promises[(host, id)] = Promise { due: :at_once, standing: :kept }
       }
     }
     :withdraw => {
@@ -626,7 +627,7 @@ fn Audit.record_admission(edit self, host: Int, id: Int) {
   @move(id, from: :ordered(host), to: :held(host))
   expect order.action == if @reservations.swap_remove((host, id)) { Action.move_in } else { :place }
   @promises[(host, id)] = if order.action == :move_in {
-    (@promises.get((host, id)) else none).map(reserved => Promise { ..reserved, due: @latest })
+    (@promises.get((host, id)) else none).map(reserved => Promise { ..reserved, due: :by(@latest) })
   } else {
     order.promise
   }

@@ -1,6 +1,7 @@
 // Finds the holds that wait for a shutdown, and the machines that could start each of them at once.
 import ./jobs { Job, JobId, Resources, Tenant }
 import ./line { Slot }
+import ./promises
 import ./protocol { MachineId }
 import ./room { Room }
 
@@ -90,8 +91,7 @@ pub fn Holds.catch_up(edit self, views: [Room], now: Duration) {
 fn has_aged(view: Room, since: Duration, now: Duration) -> Bool {
   last_exit = view.leavers.filter_map(l => if l.exits_at <= now { l.exits_at } else { none }).max()
     else return false
-  last_exit > since
-    or view.tenants.any(tenant => tenant.promise?.due is some(due) and since <= due < now)
+  last_exit > since or view.tenants.any(tenant => promises.has_just_ended(tenant, since, now))
 }
 
 // The holds that some other machine could start at once.

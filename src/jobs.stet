@@ -1,4 +1,5 @@
 // Jobs, and the processors and memory that they need.
+import ./promises { Promise }
 
 pub type Amount = Int where it >= 0
 
@@ -39,18 +40,6 @@ pub data Job {
   run_time: Duration? = none,  // A job without one runs until it's evicted.
 }
 
-// How far a hold's equals have to make way for it.
-pub type Standing =
-  | in_turn  // They don't, since its place in line is enough.
-  | kept     // They can't take the space that it needs from its due time on.
-  | lapsed   // The same, but a more important job has made it late, so `kept` equals come first.
-
-// The due time that a job was placed to meet.
-pub data Promise { due: Duration, standing: Standing }
-
-// A moving job is told that it can start at once.
-pub const at_once = Promise { due: 0s, standing: :kept }
-
 // A job that has been given space on a machine.
 pub data Tenant {
   job: Job,
@@ -75,18 +64,6 @@ pub fn Tenant.place_in_line(self) -> (Int, Int) { (~@job.priority, @turn) }
 
 pub fn Tenant.starts_before(self, other: Tenant) -> Bool {
   @place_in_line() < other.place_in_line()
-}
-
-// A hold's promise, unless that has run out. A reservation's is always due now.
-pub fn Tenant.promise_at(self, now: Duration) -> Promise? {
-  promise = try @promise
-  if @is_reservation { return Promise { ..promise, due: now } }
-  if @is_held() and promise.due >= now { promise } else { none }
-}
-
-// Whether its equals may have to make way for it.
-pub fn Tenant.has_claim(self, now: Duration) -> Bool {
-  @promise_at(now) is some(promise) and promise.standing != :in_turn
 }
 
 // How long its space stays in use if it's evicted.

@@ -4,6 +4,7 @@
 part proofs/line
 
 import ./jobs { Resources, Tenant }
+import ./promises
 import ./room { Leaver, cpu_freed, memory_freed }
 
 // When a hold starts, if no job comes or finishes meanwhile.
@@ -106,27 +107,22 @@ pub fn forecast(
     invariant at == weighed or holds[weighed - 1].job.priority >= holds[at].job.priority
 
     // The only exception to the order of the line is that a hold can't break a promise to an equal.
-    unweighed = weighed
-    while holds.get(weighed) is some(equal) and equal.job.priority >= hold.job.priority {
-      invariant future.follows(first) and at <= weighed <= holds.size
-      invariant every i in 0..weighed { holds[i].job.priority >= hold.job.priority }
+    // So those are weighed as each priority begins.
+    if at == weighed {
+      while holds.get(weighed) is some(equal) and equal.job.priority >= hold.job.priority {
+        invariant at <= weighed <= holds.size
+        invariant every i in 0..weighed { holds[i].job.priority >= hold.job.priority }
 
-      if equal.promise_at(now) is some(promise) and promise.standing == :kept {
-        future.keep_promise(weighed, promise.due)
+        weighed += 1
       }
 
-      weighed += 1
-    }
+      promises.keep_each(holds[at..weighed], now, (offset, due) => {
+        invariant future.follows(first)
+        invariant every i in 0..at { future.is_settled(i) }
+        invariant every i in weighed..holds.size { future.slots[i].starts_at == future.end }
 
-    // A job that has been made late only has a claim on what those promises leave.
-    for late in unweighed..weighed {
-      invariant future.follows(first)
-      invariant every i in 0..at { future.is_settled(i) }
-      invariant every i in weighed..holds.size { future.slots[i].starts_at == future.end }
-
-      if holds[late].promise_at(now) is some(promise) and promise.standing == :lapsed {
-        future.keep_promise(late, promise.due)
-      }
+        future.keep_promise(at + offset, due)
+      })
     }
 
     future.bring_forward(at)

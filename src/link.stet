@@ -1,5 +1,6 @@
 // The scheduler's side of its conversation with one machine.
-import ./jobs { Job, JobId, Promise }
+import ./jobs { Job, JobId }
+import ./promises { Promise }
 import ./protocol { Action, Departure, Dispatch, Order, Report }
 
 pub type Link {

@@ -1,6 +1,7 @@
 // A slow, plain machine, written from NOTES.md. It calls none of the program's arithmetic, and it
 // finds how long a job waits by playing the exits forward.
-import ./jobs { Job, JobId, Promise, Resources, Standing }
+import ./jobs { Job, JobId, Resources }
+import ./promises { Promise, Standing }
 import ./protocol { Order }
 import ./room { Room }
 
@@ -13,7 +14,8 @@ pub data Resident {
 
 // The time by which a held job is still counted on to start.
 fn Resident.due(self, now: Duration) -> Duration? {
-  due = if @is_reservation { now } else { (try @promise).due }
+  if @is_reservation { return now }
+  :by(due) = (try @promise).due else panic("only a reservation has no due time of its own")
   if @is_held and due >= now { due } else { none }
 }
 
@@ -162,7 +164,7 @@ pub fn Model.start_holds(edit self, now: Duration, least_priority: Int = Int.min
 
 fn Resident.move_in(edit self, now: Duration) {
   @is_reservation = false
-  if edit @promise is some(promise) { promise.due = now }
+  if edit @promise is some(promise) { promise.due = :by(now) }
 }
 
 fn Model.find_reservation(self, job: Job) -> Int? {
@@ -245,7 +247,7 @@ fn Model.carry_out(edit self, order: Order, now: Duration) -> Bool {
     :place => return @admit(job, now, order.promise, id => order.victims.has(id)) is not none
     :reserve => {
       if not @fits(@jobs_where(_ => true) + [job]) { return false }
-      promise = Promise { due: now, standing: :kept }
+      promise = Promise { due: :at_once, standing: :kept }
       @residents.push(Resident { job, is_held: true, is_reservation: true, promise })
     }
     :move_in => {

@@ -1,6 +1,6 @@
 // Picks a machine for a job, or says why there's none.
-import ./jobs { Job, JobId, Promise, Resources, Tenant, cpu_of, fits_beside, memory_of }
-import ./outlook { forecast_with, longest_wait }
+import ./jobs { Job, JobId, Resources, Tenant, cpu_of, fits_beside, memory_of }
+import ./outlook { longest_wait }
 import ./protocol { MachineId }
 import ./room { Leaver, Room, freed_at }
 import ./victims
@@ -329,16 +329,6 @@ fn soonest_room(room: Room, job: Job, lesser: [Tenant], now: Duration) -> Durati
     room.unallotted.shortfall(job.needs),
     lesser.map(tenant => Leaver { job: tenant.job, exits_at: now + tenant.time_to_leave() }),
   ) else panic("the job is within reach")
-}
-
-// What the job is promised, if it starts by `due`. An equal hold that would wait past that might
-// come to start sooner, even while the order is on its way, so the job's space is then kept from
-// it.
-pub fn Plan.promise(self, room: Room, job: Job, now: Duration, due: Duration) -> Promise? {
-  if now + @wait > due { return none }
-  passes_an_equal = forecast_with(room, job, @victims, now)
-    .any(slot => slot.hold.job.priority == job.priority and slot.starts_at > due)
-  Promise { due, standing: if passes_an_equal { :kept } else { :in_turn } }
 }
 
 pub type Obstacle =

@@ -1,6 +1,7 @@
 // The messages between the scheduler and a machine. Any may be lost, late or repeated, so each
 // repeats everything that the other side hasn't acknowledged, and is sent again until it has.
-import ./jobs { Job, JobId, Promise }
+import ./jobs { Job, JobId }
+import ./promises { Promise }
 import ./room { Room }
 
 // A machine's position in the scenario.

@@ -6,11 +6,9 @@
 // counts as a hold.
 part proofs/room
 
-import ./jobs {
-  Job, JobId, Promise, Resources, Tenant, at_once, cpu_of, fit_together, fits_beside, memory_of,
-}
+import ./jobs { Job, JobId, Resources, Tenant, cpu_of, fit_together, fits_beside, memory_of }
 import ./line { Slot, fit_at, is_earliest }
-import ./promises
+import ./promises { Promise }
 import ./victims { Choice }
 
 // A victim that's shutting down.
@@ -224,7 +222,7 @@ pub fn Room.reserve(edit self, job: Job) -> Bool {
     turn: old @admitted,
     started: none,
     is_reservation: true,
-    promise: at_once,
+    promise: promises.for_reservation,
   }
 
   claim if result {
@@ -239,7 +237,7 @@ pub fn Room.reserve(edit self, job: Job) -> Bool {
     turn: @admitted,
     started: none,
     is_reservation: true,
-    promise: at_once,
+    promise: promises.for_reservation,
   })
 
   @admitted += 1
@@ -254,8 +252,11 @@ pub fn Room.move_in(edit self, id: JobId, now: Duration) -> Bool {
   claim every at, tenant in old @tenants {
     @tenants[at] == tenant
       or (tenant.job.id == id
-        and @tenants[at]
-          == Tenant { ..tenant, is_reservation: false, promise: tenant.promise_at(now) })
+        and @tenants[at] == Tenant {
+          ..tenant,
+          is_reservation: false,
+          promise: tenant.promise.map(promise => promise.on_moving_in(now)),
+        })
   }
 
   claim every other: JobId {
@@ -264,7 +265,7 @@ pub fn Room.move_in(edit self, id: JobId, now: Duration) -> Bool {
 
   at = @tenants.find_where(tenant => tenant.is_reservation and tenant.job.id == id)
     else return false
-  @tenants[at].promise = @tenants[at].promise_at(now)
+  @tenants[at].promise = @tenants[at].promise.map(promise => promise.on_moving_in(now))
   @tenants[at].is_reservation = false
   true
 }
@@ -343,21 +344,13 @@ pub fn Room.review_promises(edit self, now: Duration) {
 
   claim every id: JobId { @copies(id) == (old self).copies(id) }
 
-  // With nobody leaving, no hold is late. That can only be news for a reservation.
-  may_change = @tenants.any(
-    tenant => tenant.is_reservation
-      or (tenant.promise_at(now) is not none and not @leavers.is_empty())
-  )
-  if not may_change { return }
+  if not promises.may_change(@tenants, @leavers, now) { return }
 
   changes = promises.changes(@forecast(now), now)
   if changes.is_empty() { return }
-  @tenants = @tenants.map(tenant => {
-    if tenant.promise_at(now) is some(promise) and changes.get(tenant.turn) is some(standing) {
-      Tenant { ..tenant, promise: Promise { ..promise, standing } }
-    } else {
-      tenant
-    }
+  @tenants = @tenants.map(tenant => Tenant {
+    ..tenant,
+    promise: changes.get(tenant.turn) else tenant.promise,
   })
 }
 
@@ -411,7 +404,7 @@ fn Room.next_to_start(self, now: Duration, least_priority: Int) -> Int? {
   // Most calls are settled without a forecast.
   first = try @next_in_line()
   if @has_idle_space_for(@tenants[first], least_priority)
-      and (@leavers.is_empty() or @tenants.all(tenant => not tenant.has_claim(now))) {
+      and (@leavers.is_empty() or @tenants.all(tenant => not promises.binds_equals(tenant, now))) {
     return first
   }
 

@@ -1,6 +1,7 @@
 // Short ways for tests to make jobs, machines and scenarios.
 import random
-import ./jobs { Amount, Job, JobId, Promise, Resources, Standing }
+import ./jobs { Amount, Job, JobId, Resources }
+import ./promises { Promise, Standing }
 import ./room { Room }
 import ./scenario { NamedJob, NamedMachine, Scenario }
 
@@ -33,7 +34,7 @@ pub fn busy_room(edit rng: random.Rng, first_id: JobId = 0) -> Room {
   for count in 0..14 {
     drawn =
       job(first_id + count, rng.below(5), rng.below(count / 2 + 2), rng.below(9) * 1s, rng.below(5))
-    promise = Promise { due: rng.below(9) * 1s, standing: Standing.all[rng.below(3)] }
+    promise = Promise { due: :by(rng.below(9) * 1s), standing: Standing.all[rng.below(3)] }
     named = room.tenants.map(tenant => tenant.job.id)
     _ = room.admit(drawn, named, 0s, if rng.below(2) == 0 { promise } else { none })
     while room.start_next(0s) is not none {}

@@ -4,10 +4,11 @@
 part moves
 
 import ./holds { Holds, Route, is_ready_for }
-import ./jobs { Job, JobId, Promise, Resources }
+import ./jobs { Job, JobId, Resources }
 import ./link { Link }
 import ./orders { carry_out }
 import ./placement { Decision, Obstacle, Plan }
+import ./promises { Promise }
 import ./protocol { Action, Departure, Dispatch, MachineId, Order, Report, orders_for, returns_of }
 import ./room { Room }
 
@@ -322,7 +323,7 @@ fn Scheduler.place(
   plan = decision.plan
   _ = @queue.remove(at)
   promise = if @due_times.get(job.id) is some(due) {
-    plan.promise(@views[plan.machine], job, now, due)
+    promises.for_plan(plan, @views[plan.machine], job, now, due)
   } else {
     none
   }

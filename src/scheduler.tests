@@ -1,5 +1,5 @@
-import ./jobs { Standing }
 import ./machine { Machine }
+import ./promises { Standing }
 import ./samples { job, space }
 
 // A scheduler and its machines of 8 processors, with the test as the network.
@@ -269,7 +269,7 @@ test "an order keeps a job's space only if it's in time by going ahead of an equ
     (5, 1h, :in_turn),
     (6, 30s, :in_turn),
   )
-  promise = expected.map(standing => Promise { due, standing })
+  promise = expected.map(standing => Promise { due: :by(due), standing })
   var bench = Bench(1)
   _ = bench.talk(
     0s,
