@@ -98,22 +98,25 @@ fn Scheduler.advance_move(edit self, id: JobId, now: Duration, edit events: List
   }
 }
 
-// Sends a queued job to the space that's reserved for it. Returns false if that's been taken.
-fn Scheduler.finish_move(edit self, at: Int, now: Duration, edit events: List<Event>) -> Bool {
+// Sends a queued job to the space that's reserved for it. If that's been taken, the job stays
+// queued, to be placed afresh.
+fn Scheduler.finish_move(edit self, at: Int, now: Duration, edit events: List<Event>) {
   claim @only_orders_from(old self)
 
-  job = @queue[at].job
+  job = @queue.waiting[at].job
   route = @moves.get(job.id)?.route else panic("only a moving job has a move to finish")
   if not is_ready_for(job.id, @views[route.to], now) {
     @call_off(job.id, :displaced, now, edit events)
-    return false
+
+    // A job in front may fit in the space that this releases.
+    @queue.rewind()
+    return
   }
 
   _ = @moves.swap_remove(job.id)
   _ = @queue.remove(at)
   @order(route.to, :move_in, job, [], now)
   events.push(:moving(job.id, route, :completed))
-  true
 }
 
 // The reservation is released even if it seems to be gone, since its machine may have spared it.

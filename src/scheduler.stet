@@ -10,6 +10,7 @@ import ./orders { carry_out }
 import ./placement { Decision, Obstacle, Plan }
 import ./promises { Promise }
 import ./protocol { Action, Departure, Dispatch, MachineId, Order, Report, orders_for, returns_of }
+import ./queue { Queue, Waiting }
 import ./room { Room }
 
 pub type Event =
@@ -20,23 +21,14 @@ pub type Event =
   | moving(JobId, Route, Progress)
   | paused(Pause)
 
-data Waiting {
-  job: Job,
-  seniority: Size,           // Counts up as jobs are submitted. An evicted job keeps its own.
-  is_blocked: Bool = false,  // No machine could take it when the queue was last served.
-}
-
-fn Waiting.rank(self) -> (Int, Int) { (~@job.priority, @seniority) }
-
 pub type Scheduler {
   pub readonly views: List<Room>,
   pub readonly links: List<Link>,
   submitted: Map<JobId, Waiting> = Map(),
   due_times: Map<JobId, Duration> = Map(),  // Only those of jobs that aren't known to have run.
-  queue: List<Waiting> = [],  // This is sorted by rank.
-  freed: List<MachineId> = [],  // The views that have lost a tenant since the queue was served.
-  has_newcomers: Bool = false,  // Whether a job has joined the queue since then.
-  serve_at: Duration? = none,  // This is set while there's news that it hasn't acted on.
+  queue: Queue = Queue.new(),
+  has_arrivals: Bool = false,     // Whether a job has been submitted since the queue was served.
+  serve_at: Duration? = none,     // This is set while there's news that it hasn't acted on.
   ordered: List<MachineId> = [],  // The machines that have been given orders in this step.
   holds: Holds = Holds.new(),
   pub readonly moves: Map<JobId, Move> = Map(),
@@ -45,11 +37,7 @@ pub type Scheduler {
 }
   claim every id, waiting in @submitted { waiting.job.id == id }
 
-pub spec fn Scheduler.times_queued(self, id: JobId) -> Int { copies_in(@queue, id) }
-
-spec fn copies_in(queue: [Waiting], id: JobId) -> Int {
-  queue.count(waiting => waiting.job.id == id)
-}
+pub spec fn Scheduler.times_queued(self, id: JobId) -> Int { @queue.copies(id) }
 
 // How many unconfirmed orders carry a job.
 pub spec fn on_order(links: [Link], id: JobId) -> Int {
@@ -61,7 +49,7 @@ pub spec fn only_add_orders(links: [Link], before: [Link]) -> Bool {
 }
 
 pub fn Scheduler.new(capacities: [Resources], retry_after: Duration) -> Scheduler {
-  claim result.queue.is_empty() and result.links.size == capacities.size
+  claim result.queue.waiting.is_empty() and result.links.size == capacities.size
   claim every link in result.links { link == Link.new() }
 
   Scheduler {
@@ -82,7 +70,8 @@ pub fn Scheduler.submit(edit self, job: Job, due: Duration? = none) {
 
   @submitted[job.id] = Waiting { job, seniority: @submitted.size }
   if due is some(time) { @due_times[job.id] = time }
-  @enqueue(job.id)
+  @queue.add(@known(job.id))
+  @has_arrivals = true
 }
 
 // Takes in a machine's report. The next `step` acts on it.
@@ -105,8 +94,8 @@ pub fn Scheduler.receive(
   // A job is queued again once for each departure, however often that's reported.
   spec before = old @links[machine]
   claim every id: JobId {
-    copies_in(@queue, id)
-      == copies_in(old @queue, id)
+    @queue.copies(id)
+      == (old @queue).copies(id)
         + if report.version > before.version_seen {
           returns_of(id, before.unheard(report.departures))
         } else {
@@ -120,8 +109,8 @@ pub fn Scheduler.receive(
 
   for at, departure in report.departures {
     invariant every id: JobId {
-      copies_in(@queue, id)
-        == copies_in(old @queue, id) + returns_of(id, before.unheard(report.departures[..at]))
+      @queue.copies(id)
+        == (old @queue).copies(id) + returns_of(id, before.unheard(report.departures[..at]))
     }
 
     if departure.version > already_seen { @hear_departure(machine, departure, edit events) }
@@ -135,7 +124,7 @@ pub fn Scheduler.receive(
     _ = start_all(edit view, now)
   }
 
-  if has_lost_a_tenant(@views[machine], view) { @freed.push_unique(machine) }
+  if has_lost_a_tenant(@views[machine], view) { @queue.note_freed(machine) }
   @views[machine] = view
   @holds.update(@views, machine, now)
   @serve_at = now
@@ -148,7 +137,7 @@ fn Scheduler.hear_departure(
   edit events: List<Event>,
 ) {
   claim every id: JobId {
-    copies_in(@queue, id) == copies_in(old @queue, id) + returns_of(id, [departure])
+    @queue.copies(id) == (old @queue).copies(id) + returns_of(id, [departure])
   }
 
   claim @links == old @links
@@ -157,7 +146,7 @@ fn Scheduler.hear_departure(
   if departure.outcome is :finished | :evicted { @note_start(id) }
   if departure.outcome == :finished { return }
 
-  @enqueue(id)
+  @queue.add(@known(id))
   if edit @moves.get(id) is some(move) and move.stage != :has_started {
     move.stage = :has_left
     events.push(:moving(id, move.route, :left))
@@ -214,24 +203,12 @@ pub fn Scheduler.wakes_at(self) -> Duration? {
 }
 
 // The jobs that have no machine, with the most important first.
-pub fn Scheduler.queued(self) -> List<Job> { @queue.map(waiting => waiting.job) }
+pub fn Scheduler.queued(self) -> List<Job> { @queue.waiting.map(waiting => waiting.job) }
 
 // The orders that this machine isn't known to have carried out.
 pub fn Scheduler.unconfirmed(self, machine: MachineId) -> [Order] { @links[machine].unconfirmed }
 
 pub fn Scheduler.version_seen(self, machine: MachineId) -> Size { @links[machine].version_seen }
-
-fn Scheduler.enqueue(edit self, id: JobId) {
-  claim every other: JobId {
-    copies_in(@queue, other) == copies_in(old @queue, other) + Int(other == id)
-  }
-
-  claim @links == old @links
-
-  waiting = @known(id)
-  @queue.insert(@queue.partition_point(other => other.rank() < waiting.rank()), waiting)
-  @has_newcomers = true
-}
 
 // Whether jobs have only left the queue by orders that carry them, and no order was dropped.
 spec fn Scheduler.only_orders_from(self, before: Scheduler) -> Bool {
@@ -244,17 +221,18 @@ spec fn Scheduler.only_orders_from(self, before: Scheduler) -> Bool {
 fn Scheduler.serve(edit self, now: Duration, edit events: List<Event>) {
   claim @only_orders_from(old self)
 
-  if @serve_at.take() is none and not @has_newcomers { return }
+  if @serve_at.take() is none and not @has_arrivals { return }
+  @has_arrivals = false
   @holds.catch_up(@views, now)
   for id in @moves.keys() { @advance_move(id, now, edit events) }
 
-  var from = 0
+  @queue.rewind()
   loop {
     invariant @only_orders_from(old self)
 
-    next = @next_to_try(from)
+    next = @queue.next_to_try(@views)
     if @next_to_move() is some(held)
-        and (next.map(at => held.rank() < @queue[at].rank()) else true) {
+        and (next.map(at => held.rank() < @queue.waiting[at].rank()) else true) {
       @propose_move(held.job, now, edit events)
 
       // The rest wait for another step in this instant. If messages take no time, the answer is
@@ -264,48 +242,42 @@ fn Scheduler.serve(edit self, now: Duration, edit events: List<Event>) {
     }
 
     at = next else break
-    job = @queue[at].job
+    job = @queue.waiting[at].job
     if @moves.has(job.id) {
-      from = if @finish_move(at, now, edit events) { at } else { 0 }
+      @finish_move(at, now, edit events)
       continue
     }
 
     decision = @decide(job, now) else {
       @block(at, edit events)
-      from = at + 1
       continue
     }
 
     pause = @pause_for(job, decision.plan) else {
-      // Placing a job can only free space for the queued jobs that come after it.
       @place(at, decision, now, edit events)
-      from = at
       continue
     }
 
     // Jobs that have given up their holds go on, since the pause may be for one of them.
-    if @queue.find_where(waiting => @moves.has(waiting.job.id)) is some(mover) {
-      _ = @finish_move(mover, now, edit events)
-      from = 0
+    if @queue.waiting.find_where(waiting => @moves.has(waiting.job.id)) is some(mover) {
+      @finish_move(mover, now, edit events)
       continue
     }
 
     if @pause != pause { events.push(:paused(pause)) }
     @pause = pause
-    @has_newcomers = false
     return
   }
 
-  @freed.clear()
-  @has_newcomers = false
+  @queue.end_round()
   @pause = none
 }
 
 fn Scheduler.block(edit self, at: Int, edit events: List<Event>) {
   claim @only_orders_from(old self)
 
-  job = @queue[at].job
-  @queue[at].is_blocked = true
+  job = @queue.waiting[at].job
+  @queue.block(at)
   events.push(:blocked(job.id, placement.obstacle(@views, job)))
   @warn_if_late(job.id, none, edit events)
 }
@@ -319,9 +291,8 @@ fn Scheduler.place(
 ) {
   claim @only_orders_from(old self)
 
-  job = @queue[at].job
+  job = @queue.remove(at)
   plan = decision.plan
-  _ = @queue.remove(at)
   promise = if @due_times.get(job.id) is some(due) {
     promises.for_plan(plan, @views[plan.machine], job, now, due)
   } else {
@@ -347,26 +318,6 @@ fn Scheduler.known(self, id: JobId) -> Waiting {
   @submitted.get(id) else panic("machines only report jobs that were submitted")
 }
 
-// The position of the next job that's new to the queue, or that a freed machine could now take.
-fn Scheduler.next_to_try(self, from: Int) -> Int? {
-  if @freed.is_empty() and not @has_newcomers and @pause is none { return none }
-
-  // The space within reach only shrinks down the queue, so what one job could reach rules out most
-  // of those behind it, without a look at any machine's tenants.
-  var reach = @freed.map(machine => @views[machine].capacity)
-  for offset, waiting in @queue[from..] {
-    if not waiting.is_blocked { return from + offset }
-    for at, edit space in reach {
-      if space.covers(waiting.job.needs) {
-        space = placement.within_reach(@views[@freed[at]], waiting.job)
-        if space.covers(waiting.job.needs) { return from + offset }
-      }
-    }
-  }
-
-  none
-}
-
 fn Scheduler.order(
   edit self,
   machine: MachineId,
@@ -382,9 +333,9 @@ fn Scheduler.order(
       == on_order(old @links, id) + Int(action is :place | :move_in and job.id == id)
   }
 
-  claim @queue == old @queue
+  claim @queue.waiting == old @queue.waiting
 
-  if action is :withdraw | :release or not victims.is_empty() { @freed.push_unique(machine) }
+  if action is :withdraw | :release or not victims.is_empty() { @queue.note_freed(machine) }
   order = @links[machine].add_order(action, job, victims, now, promise)
 
   // If the machine refuses the job, it comes back to the queue when the machine says so.
