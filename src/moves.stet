@@ -80,6 +80,10 @@ fn Scheduler.propose_move(edit self, job: Job, now: Duration, edit events: List<
   @moves[job.id] = Move { route, stage: :reserving(@links[route.to].orders_made) }
   @order(route.to, :reserve, job, [], now)
   events.push(:moving(job.id, route, :proposed))
+
+  // The rest wait for another round in this instant. If messages take no time, the answer is back
+  // by then, and nobody is evicted for want of the space that this job gives up.
+  @serve_at = now
 }
 
 fn Scheduler.advance_move(edit self, id: JobId, now: Duration, edit events: List<Event>) {

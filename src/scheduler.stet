@@ -1,7 +1,7 @@
 // The rules that the scheduler follows. It plans against its own view of each machine, which is
 // that machine's latest report with the orders that are still on their way played on top. So space
 // counts as taken from the moment that it's ordered, however often the order is lost.
-part moves
+part moves, serving
 
 import ./holds { Holds, Route, is_ready_for }
 import ./jobs { Job, JobId, Resources }
@@ -27,12 +27,12 @@ pub type Scheduler {
   submitted: Map<JobId, Waiting> = Map(),
   due_times: Map<JobId, Duration> = Map(),  // Only those of jobs that aren't known to have run.
   queue: Queue = Queue.new(),
-  has_arrivals: Bool = false,     // Whether a job has been submitted since the queue was served.
-  serve_at: Duration? = none,     // This is set while there's news that it hasn't acted on.
+  has_arrivals: Bool = false,     // Whether a job has been submitted since the last round.
+  serve_at: Duration? = none,     // Set while a new report or a proposal calls for a round.
   ordered: List<MachineId> = [],  // The machines that have been given orders in this step.
   holds: Holds = Holds.new(),
   pub readonly moves: Map<JobId, Move> = Map(),
-  pub readonly pause: Pause? = none,  // Where the queue stopped, when it was last served.
+  pub readonly pause: Pause? = none,  // The queue's last pause, until a round gets to the end.
   retry_after: Duration,
 }
   claim every id, waiting in @submitted { waiting.job.id == id }
@@ -215,103 +215,6 @@ spec fn Scheduler.only_orders_from(self, before: Scheduler) -> Bool {
   only_add_orders(@links, before.links) and every id: JobId {
     @times_queued(id) + on_order(@links, id) == before.times_queued(id) + on_order(before.links, id)
   }
-}
-
-// Serves the queued jobs and the holds that could move, in one order.
-fn Scheduler.serve(edit self, now: Duration, edit events: List<Event>) {
-  claim @only_orders_from(old self)
-
-  if @serve_at.take() is none and not @has_arrivals { return }
-  @has_arrivals = false
-  @holds.catch_up(@views, now)
-  for id in @moves.keys() { @advance_move(id, now, edit events) }
-
-  @queue.rewind()
-  loop {
-    invariant @only_orders_from(old self)
-
-    next = @queue.next_to_try(@views)
-    if @next_to_move() is some(held)
-        and (next.map(at => held.rank() < @queue.waiting[at].rank()) else true) {
-      @propose_move(held.job, now, edit events)
-
-      // The rest wait for another step in this instant. If messages take no time, the answer is
-      // back by then, and nobody is evicted for want of the space that this job gives up.
-      @serve_at = now
-      return
-    }
-
-    at = next else break
-    job = @queue.waiting[at].job
-    if @moves.has(job.id) {
-      @finish_move(at, now, edit events)
-      continue
-    }
-
-    decision = @decide(job, now) else {
-      @block(at, edit events)
-      continue
-    }
-
-    pause = @pause_for(job, decision.plan) else {
-      @place(at, decision, now, edit events)
-      continue
-    }
-
-    // Jobs that have given up their holds go on, since the pause may be for one of them.
-    if @queue.waiting.find_where(waiting => @moves.has(waiting.job.id)) is some(mover) {
-      @finish_move(mover, now, edit events)
-      continue
-    }
-
-    if @pause != pause { events.push(:paused(pause)) }
-    @pause = pause
-    return
-  }
-
-  @queue.end_round()
-  @pause = none
-}
-
-fn Scheduler.block(edit self, at: Int, edit events: List<Event>) {
-  claim @only_orders_from(old self)
-
-  job = @queue.waiting[at].job
-  @queue.block(at)
-  events.push(:blocked(job.id, placement.obstacle(@views, job)))
-  @warn_if_late(job.id, none, edit events)
-}
-
-fn Scheduler.place(
-  edit self,
-  at: Int,
-  decision: Decision,
-  now: Duration,
-  edit events: List<Event>,
-) {
-  claim @only_orders_from(old self)
-
-  job = @queue.remove(at)
-  plan = decision.plan
-  promise = if @due_times.get(job.id) is some(due) {
-    promises.for_plan(plan, @views[plan.machine], job, now, due)
-  } else {
-    none
-  }
-
-  @order(plan.machine, :place, job, plan.victims.map(victim => victim.job.id), now, promise)
-  events.push(:placed(job.id, decision))
-  @warn_if_late(job.id, now + plan.wait, edit events)
-}
-
-fn Scheduler.decide(self, job: Job, now: Duration) -> Decision? {
-  due = @due_times.get(job.id) else return placement.decide(@views, job, now)
-  placement.decide_by(@views, job, now, due)
-}
-
-fn Scheduler.warn_if_late(self, id: JobId, starts_at: Duration?, edit events: List<Event>) {
-  due = @due_times.get(id) else return
-  if not (starts_at is some(time) and time <= due) { events.push(:late(id, due, starts_at)) }
 }
 
 fn Scheduler.known(self, id: JobId) -> Waiting {
