@@ -5,7 +5,8 @@ import ./holds { Route }
 import ./jobs { Job }
 import ./machine { Eviction }
 import ./model { Model, Offer, Resident }
-import ./placement { Decision, Merit, Obstacle, Plan }
+import ./obstacles { Obstacle }
+import ./placement { Decision, Merit, Plan }
 import ./promises { Promise }
 import ./protocol { Action, Order, Report }
 import ./scenario { Scenario }

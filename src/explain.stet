@@ -4,7 +4,8 @@ import ./cluster
 import ./holds { Route }
 import ./jobs { JobId, Resources }
 import ./machine { Eviction }
-import ./placement { Decision, Obstacle, Plan }
+import ./obstacles { Obstacle }
+import ./placement { Decision, Plan }
 import ./protocol { Action }
 import ./scenario { Scenario }
 import ./scheduler { Pause, Progress }

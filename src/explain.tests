@@ -1,6 +1,7 @@
 import ./holds { Route }
 import ./jobs { Tenant }
-import ./placement { Limit, NearMiss }
+import ./obstacles { NearMiss }
+import ./placement { Limit }
 import ./samples { space }
 import ./scenario
 

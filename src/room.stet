@@ -22,47 +22,6 @@ pub spec fn memory_freed(time: Duration, leavers: [Leaver]) -> Int {
   leavers.sum(l => if l.exits_at <= time { l.job.needs.memory } else { 0 })
 }
 
-// Whether `wanted` is freed by the leavers that have exited at `time`.
-pub spec fn is_freed(wanted: Resources, leavers: [Leaver], time: Duration) -> Bool {
-  wanted.cpu <= cpu_freed(time, leavers) and wanted.memory <= memory_freed(time, leavers)
-}
-
-// The first exit after which the leavers have freed `wanted`, or none if there's no such exit.
-pub fn freed_at(wanted: Resources, leavers: [Leaver]) -> Duration? {
-  claim if result is some(time) {
-    is_freed(wanted, leavers, time) and any leaver in leavers { leaver.exits_at == time }
-  }
-
-  claim every leaver in leavers {
-    if is_freed(wanted, leavers, leaver.exits_at) {
-      result is some(time) and time <= leaver.exits_at
-    }
-  }
-
-  var missing = wanted
-  in_order = leavers.sorted_by(leaver => leaver.exits_at)
-  for at, leaver in in_order {
-    invariant missing.cpu == max(wanted.cpu - in_order[..at].sum(l => l.job.needs.cpu), 0)
-    invariant missing.memory == max(wanted.memory - in_order[..at].sum(l => l.job.needs.memory), 0)
-    invariant at == 0 or missing.cpu > 0 or missing.memory > 0
-
-    if leaver.job.needs.covers(missing) {
-      proof freed_in_order(wanted, leavers, in_order, at, leaver.exits_at)
-      prove every other in leavers {
-        if other.exits_at < leaver.exits_at { not is_freed(wanted, leavers, other.exits_at) }
-      } by {
-        freed_in_order(wanted, leavers, in_order, at, other.exits_at)
-      }
-
-      return leaver.exits_at
-    }
-
-    missing = leaver.job.needs.shortfall(missing)
-  }
-
-  none
-}
-
 pub type Room {
   pub readonly capacity: Resources,
   pub readonly tenants: List<Tenant>,

@@ -28,6 +28,11 @@ pub fn room_running(residents: [Job]) -> Room {
   room
 }
 
+// A machine that one job fills.
+pub fn full_room(priority: Int, shutdown: Duration = 0s) -> Room {
+  room_running([job(0, cpu: 8, priority, shutdown)])
+}
+
 // A machine with many small jobs, some of them held or shutting down.
 pub fn busy_room(edit rng: random.Rng, first_id: JobId = 0) -> Room {
   var room = Room.new(space(12, 12))

@@ -5,9 +5,11 @@ part moves, serving
 
 import ./holds { Holds, Route, is_ready_for }
 import ./jobs { Job, JobId, Resources }
+import ./limits
 import ./link { Link }
+import ./obstacles { Obstacle }
 import ./orders { carry_out }
-import ./placement { Decision, Obstacle, Plan }
+import ./placement { Decision, Plan }
 import ./promises { Promise }
 import ./protocol { Action, Departure, Dispatch, MachineId, Order, Report, orders_for, returns_of }
 import ./queue { Queue, Waiting }

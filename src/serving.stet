@@ -91,7 +91,7 @@ fn Scheduler.block(edit self, at: Int, edit events: List<Event>) {
 
   job = @queue.waiting[at].job
   @queue.block(at)
-  events.push(:blocked(job.id, placement.obstacle(@views, job)))
+  events.push(:blocked(job.id, obstacles.obstacle(@views, job)))
   @warn_if_late(job.id, none, edit events)
 }
 
@@ -107,7 +107,7 @@ fn Scheduler.end_round(edit self) {
 
 fn Scheduler.decide(self, job: Job, now: Duration) -> Decision? {
   due = @due_times.get(job.id) else return placement.decide(@views, job, now)
-  placement.decide_by(@views, job, now, due)
+  limits.decide_by(@views, job, now, due)
 }
 
 fn Scheduler.warn_if_late(self, id: JobId, starts_at: Duration?, edit events: List<Event>) {

@@ -4,7 +4,8 @@ import ./cluster { Cluster }
 import ./holds { Route, is_ready_for }
 import ./jobs { Job, JobId }
 import ./line { Slot }
-import ./placement { Obstacle }
+import ./obstacles { Obstacle }
+import ./placement
 import ./protocol { MachineId }
 import ./room { Room }
 import ./scenario { Scenario }
@@ -78,7 +79,7 @@ fn in_queue(job: Job, planner: Scheduler) -> Wait {
     return :paused(pause)
   }
 
-  :no_room(placement.obstacle(planner.views, job))
+  :no_room(obstacles.obstacle(planner.views, job))
 }
 
 // A job that has started on its old machine isn't moving, even if the scheduler doesn't know it
