@@ -451,14 +451,14 @@ fn Audit.check_choice(
   machines: [Model],
 ) -> Offer {
   aim = if @due(job.id) is some(due) { model.aim(machines, job, now, due) } else { none }
-  expect decision.limit?.aim == aim
+  expect decision.aim == aim
 
   offers = model.offers(machines, job, now, aim)
   check_decision(decision, offers)
 
   // The timeline mentions the limit if it changed the choice, which it only does by an eviction.
   usual = model.offers(machines, job, now)[0]
-  if decision.passed_over() is some(plan) {
+  if decision.passed_over is some(plan) {
     expect usual != offers[0] and not offers[0].victims.is_empty()
     check_plan(plan, usual)
   } else {

@@ -241,8 +241,8 @@ test "the audited runs reach the rare cases" {
   expect decisions.any(
     made => made.runner_up is some(other) and made.plan.merit_over(other) is none
   )
-  expect decisions.any(made => made.passed_over() is some(usual) and usual.victims.is_empty())
-  expect decisions.any(made => made.passed_over() is some(usual) and not usual.victims.is_empty())
+  expect decisions.any(made => made.passed_over is some(usual) and usual.victims.is_empty())
+  expect decisions.any(made => made.passed_over is some(usual) and not usual.victims.is_empty())
   expect events.any(event => event is :at_scheduler(:late(_, _, some(_))))
   expect events.any(event => event is :at_scheduler(:late(_, _, none)))
   for progress in scheduler.Progress.all {

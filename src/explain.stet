@@ -74,14 +74,14 @@ fn placing(given: Scenario, id: JobId, decision: Decision) -> Text {
 
   why_here = if decision.runner_up is some(other) {
     comparison(given, plan, other)
-  } else if decision.limit is some(limit) {
-    "no other could make it by {clock(limit.aim)}"
+  } else if decision.aim is some(aim) {
+    "no other could make it by {clock(aim)}"
   } else {
     "no other could make it"
   }
 
   evicting = "{sending}, in place of {victim_names(given, plan)}"
-  usual = decision.passed_over() else return "{evicting}: no machine has room, and {why_here}"
+  usual = decision.passed_over else return "{evicting}: no machine has room, and {why_here}"
   host = given.machines[usual.machine].name
   wait = time.format_duration(usual.wait)
   if usual.victims.is_empty() {

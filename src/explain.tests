@@ -1,7 +1,6 @@
 import ./holds { Route }
 import ./jobs { Tenant }
 import ./obstacles { NearMiss }
-import ./placement { Limit }
 import ./samples { space }
 import ./scenario
 
@@ -33,8 +32,8 @@ test "the choice of machine is explained by what's wrong with the next best" {
 
 test "a limit is mentioned where it changed the choice, and late room isn't called no room" {
   plan = plan_evicting(0, [1])
-  for (usual, why) in [
-    (plan, "no machine has room, and no other could make it by 5.000s"),
+  cases: List<(Plan?, Text)> = [
+    (none, "no machine has room, and no other could make it by 5.000s"),
     (
       Plan { ..plan_evicting(1, []), wait: 1h },
       "room is freed too late, and no other could make it by 5.000s. "
@@ -45,8 +44,9 @@ test "a limit is mentioned where it changed the choice, and late room isn't call
       "no machine has room, and no other could make it by 5.000s. "
         + "Without its limit, it would replace j0 on m, and wait 9s",
     ),
-  ] {
-    decision = Decision { plan, runner_up: none, limit: Limit { aim: 5s, usual } }
+  ]
+  for (passed_over, why) in cases {
+    decision = Decision { plan, runner_up: none, aim: 5s, passed_over }
     expect placing(sample(), 6, decision) == "sends j6 to m, in place of j1: {why}"
   }
 }

@@ -3,7 +3,7 @@ part proofs/limits
 
 import ./jobs { Job, Resources, Tenant, fits_beside }
 import ./placement {
-  Decision, Limit, Plan, could_fit, decide, gentlest, plan_on, within_reach, works, works_on,
+  Decision, Plan, best_of, could_fit, decide, plan_on, within_reach, works, works_on,
 }
 import ./protocol { MachineId }
 import ./room { Leaver, Room, cpu_freed, memory_freed }
@@ -34,10 +34,10 @@ pub fn decide_by(rooms: [Room], job: Job, now: Duration, due: Duration) -> Decis
 
   // They're in time for the job's own due time or a later one, or else the limit had no say.
   claim if result is some(decision) {
-    if decision.limit is some(limit) {
-      limit.aim >= max(due, now)
-        and is_in_time(decision.plan, now, limit.aim)
-        and if decision.runner_up is some(other) { is_in_time(other, now, limit.aim) }
+    if decision.aim is some(aim) {
+      aim >= max(due, now)
+        and is_in_time(decision.plan, now, aim)
+        and if decision.runner_up is some(other) { is_in_time(other, now, aim) }
     } else {
       result == decide(rooms, job, now)
     }
@@ -47,38 +47,38 @@ pub fn decide_by(rooms: [Room], job: Job, now: Duration, due: Duration) -> Decis
   claim if any room in rooms { fits_beside(job, room.tenants, room.capacity) } {
     result is some(decision)
       and (decision.plan.victims.is_empty()
-        or (decision.limit is some(limit)
-          and limit.usual.victims.is_empty()
-          and now + limit.usual.wait > limit.aim))
+        or (decision.passed_over is some(usual)
+          and usual.victims.is_empty()
+          and decision.aim is some(aim)
+          and now + usual.wait > aim))
   }
 
   unlimited = try decide(rooms, job, now)
   usual = unlimited.plan
-  timely = try decide_in_time(rooms, job, now, max(due, now), usual)
-  limit_helps = now + usual.wait > due and timely.plan.wait < usual.wait
-  if limit_helps or timely.plan.is_like(usual) { timely } else { unlimited }
-}
+  from = max(due, now)
 
-// Chooses among the plans that are in time for `from`, or else for the earliest time that any is.
-fn decide_in_time(
-  rooms: [Room],
-  job: Job,
-  now: Duration,
-  from: Duration,
-  usual: Plan,
-) -> Decision? {
-  // If any machine has room in time, the usual one does, as its wait is the shortest.
+  // Nothing beats room that's in time, so most jobs need no search.
   if usual.victims.is_empty() and now + usual.wait <= from {
-    return Decision { plan: usual, runner_up: none, limit: Limit { aim: from, usual } }
+    return Decision { plan: usual, runner_up: none, aim: from }
   }
 
   (aim, plans) = try earliest_plans(rooms, job, now, from)
-  limit = Limit { aim, usual }
-  if usual.victims.is_empty() and now + usual.wait <= aim {
-    return Decision { plan: usual, runner_up: none, limit }
+  timely = Decision { ..try best_of(plans), aim }
+  if limit_helps(usual, timely.plan, now, due, aim) {
+    Decision { ..timely, passed_over: usual }
+  } else if timely.plan.is_like(usual) {
+    timely  // The plan is the usual one, but its rivals are only those that are in time.
+  } else {
+    unlimited
   }
+}
 
-  Decision { ..try gentlest(plans), limit }
+// The limit's rule: a job only gives up its usual plan if that's late, for one that starts it
+// sooner. Free room only counts as late if it misses the earliest time that can be met, which is
+// `aim`.
+fn limit_helps(usual: Plan, timely: Plan, now: Duration, due: Duration, aim: Duration) -> Bool {
+  latest = if usual.victims.is_empty() { aim } else { due }
+  now + usual.wait > latest and timely.wait < usual.wait
 }
 
 // Whether each plan works by `due`, on a machine of its own.

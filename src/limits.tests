@@ -9,7 +9,7 @@ const urgent = job(9, cpu: 4, priority: 5)
 fn pick_by(rooms: [Room], now: Duration, due: Duration) -> (Duration?, MachineId, List<JobId>) {
   decision = decide_by(rooms, urgent, now, due) else panic("the job should fit")
   plan = decision.plan
-  (decision.limit?.aim, plan.machine, plan.victims.map(victim => victim.job.id))
+  (decision.aim, plan.machine, plan.victims.map(victim => victim.job.id))
 }
 
 test "exactly the due time is in time, and one that has passed counts from now" {
@@ -17,6 +17,12 @@ test "exactly the due time is in time, and one that has passed counts from now" 
   expect pick_by(rooms, 1s, due: 10s) == (10s, 0, [0])
   expect pick_by(rooms, 1s, due: 9999ms) == (9999ms, 1, [0])
   expect pick_by(rooms, 1s, due: 0s) == (1s, 1, [0])
+}
+
+test "a plan is only said to be passed over if the limit changed it" {
+  rooms: List<Room> = [full_room(priority: 1, shutdown: 9s), full_room(priority: 2)]
+  expect decide_by(rooms, urgent, 0s, due: 9s) is some(same) and same.passed_over is none
+  expect decide_by(rooms, urgent, 0s, due: 8s)?.passed_over == decide(rooms, urgent, 0s)?.plan
 }
 
 test "a machine can meet one due time, miss a later one, and meet a later one again" {
@@ -39,9 +45,9 @@ test "no earlier due time could have been met, on machines with many shutdowns" 
     due = rng.below(6) * 1s
     models = rooms.map(room => Model.reported(room))
     decision = decide_by(rooms, wanted, now, due)
-    expect decision?.limit?.aim == model.aim(models, wanted, now, due)
+    expect decision?.aim == model.aim(models, wanted, now, due)
     if decision is some(made) {
-      best = model.offers(models, wanted, now, made.limit?.aim)[0]
+      best = model.offers(models, wanted, now, made.aim)[0]
       expect (made.plan.machine, made.plan.wait) == (best.host, best.wait)
       expect made.plan.victims.map(victim => victim.job.id).sorted() == best.victims
     }

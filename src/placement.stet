@@ -16,14 +16,11 @@ pub data Plan {
 pub data Decision {
   plan: Plan,
   runner_up: Plan?,  // If the plan evicts, this is the next best machine's, to explain the choice.
-  limit: Limit? = none,  // This is none if the job has no limit, or does as well without it.
-}
-
-// What a job's start limit had to do with a decision.
-pub data Limit {
-  // The due time that was used, which is later than the job's if no machine met that.
-  aim: Duration,
-  usual: Plan,  // What a job without a limit would have got.
+  // If this is set, the plan is the best of those that are in time for it, even if it's the one
+  // that the job would have got without a limit. It's the job's due time, or the earliest after
+  // that which some machine can meet.
+  aim: Duration? = none,
+  passed_over: Plan? = none,  // The plan without a limit, if the limit made the job take another.
 }
 
 // What counts when plans are compared, from the most to the least.
@@ -45,13 +42,6 @@ pub fn Plan.merit_over(self, other: Plan) -> Merit? {
   if @wait != other.wait { return :shorter_wait }
   if @left_over != other.left_over { return :tighter_fit }
   none
-}
-
-// The plan that the job would have got without its limit, if that has another machine or other
-// victims.
-pub fn Decision.passed_over(self) -> Plan? {
-  usual = (try @limit).usual
-  if @plan.is_like(usual) { none } else { usual }
 }
 
 pub fn Plan.is_like(self, other: Plan) -> Bool {
@@ -92,7 +82,7 @@ pub spec fn works_on(plan: Plan, room: Room, job: Job) -> Bool {
     }
 }
 
-// Returns the best plan. The first machine wins a tie.
+// Returns the best plan for a job without a limit. Free space beats any eviction.
 pub fn decide(rooms: [Room], job: Job, now: Duration) -> Decision? {
   // A job is turned away only if no machine could make room for it.
   claim (result is not none) == any room in rooms { could_fit(job, room) }
@@ -116,16 +106,14 @@ pub fn decide(rooms: [Room], job: Job, now: Duration) -> Decision? {
   }
 
   peaceful = plans_in_free_space(rooms, job, now)
-  if peaceful.min_by(plan => plan.cost()) is some(plan) {
-    return Decision { plan, runner_up: none }
-  }
-
-  gentlest(plans_with_evictions(rooms, job, now))
+  best_of(if peaceful.is_empty() { plans_with_evictions(rooms, job, now) } else { peaceful })
 }
 
-pub fn gentlest(take plans: List<Plan>) -> Decision? {
+// The first machine wins a tie.
+pub fn best_of(take plans: List<Plan>) -> Decision? {
   best = plans.remove(try plans.find_min_by(plan => plan.cost()))
-  Decision { plan: best, runner_up: plans.min_by(plan => plan.cost()) }
+  runner_up = if best.victims.is_empty() { none } else { plans.min_by(plan => plan.cost()) }
+  Decision { plan: best, runner_up }
 }
 
 fn plans_in_free_space(rooms: [Room], job: Job, now: Duration) -> List<Plan> {
