@@ -1,4 +1,5 @@
 // Picks a machine and victims for a job. limits.stet builds on this for a job with a start limit.
+import arrays
 import ./jobs { Job, Resources, Tenant, cpu_of, fits_beside, memory_of }
 import ./outlook { longest_wait }
 import ./protocol { MachineId }
@@ -23,24 +24,34 @@ pub data Decision {
   passed_over: Plan? = none,  // The plan without a limit, if the limit made the job take another.
 }
 
-// What counts when plans are compared, from the most to the least.
+// What can make one plan better than another.
 pub type Merit = lower_priority | fewer_shutdowns | shorter_wait | tighter_fit
 
 pub fn Plan.top_priority(self) -> Int? { @victims.map(victim => victim.job.priority).max() }
 
 fn Plan.shutdowns(self) -> Int { @victims.count(victim => not victim.is_held()) }
 
-// Lower is better. Packing tightly keeps large spaces whole, for the large jobs that come later.
-fn Plan.cost(self) -> (Int, Int, Duration, Int, Int) {
-  (@top_priority() else Int.min_value(), @shutdowns(), @wait, @left_over.cpu, @left_over.memory)
+// The ranking of plans: the first of these amounts that differs decides, and lower is better.
+// Packing tightly keeps large spaces whole, for the large jobs that come later.
+fn Plan.measures(self) -> [(Merit, Int); 5] {
+  [
+    (:lower_priority, @top_priority() else Int.min_value()),
+    (:fewer_shutdowns, @shutdowns()),
+    (:shorter_wait, @wait.micros()),
+    (:tighter_fit, @left_over.cpu),
+    (:tighter_fit, @left_over.memory),
+  ]
 }
 
-// The first way in which this plan differs from a worse one, or none if they tie.
+fn Plan.cost(self) -> [Int; 5] { arrays.map(@measures(), ((_, amount)) => amount) }
+
+// What makes this plan cheaper than a worse one, or none if they tie.
 pub fn Plan.merit_over(self, other: Plan) -> Merit? {
-  if @top_priority() != other.top_priority() { return :lower_priority }
-  if @shutdowns() != other.shutdowns() { return :fewer_shutdowns }
-  if @wait != other.wait { return :shorter_wait }
-  if @left_over != other.left_over { return :tighter_fit }
+  others = other.measures()
+  for at, (merit, amount) in @measures() {
+    if amount != others[at].1 { return merit }
+  }
+
   none
 }
 
