@@ -296,17 +296,74 @@ test "jobs that arrive during a move keep the rules" {
   _ = audited_run(given, Conditions { loss: each(0, 30), max_delay: each(0s, 100ms), seed })
 }
 
-test "a job isn't planned to be in time by counting on a start that won't happen" {
-  check_limits(moving_scenario(226, 2, 29))
-}
-
-test "a pause stands until there's news, though the view has started a job since" {
-  conditions = Conditions { loss: 60, repeat: 20, max_delay: 2s, seed: 16099 }
-  _ = audited_run(moving_scenario(16099, 2, 18), conditions)
-}
-
 test "if every message is lost, nothing starts, and the run stops when it's told to" {
   var cluster = Cluster.new(crowded_scenario(1, 2, 10), Conditions { loss: 100 })
   cluster.run(1m, (_, event) => { expect event is not :at_machine(_, _) })
   expect cluster.now == 1m and not cluster.is_settled()
+}
+
+// The last two scenarios were drawn at random, and once failed. They're written out, so that no
+// change to a generator can alter them.
+test "a job isn't planned to be in time by counting on a start that won't happen" {
+  input = """
+    machine m0 cpu=24 memory=24
+    machine m1 cpu=3 memory=3
+    job j0 cpu=10 memory=10 priority=1 shutdown=60s
+    job j1 cpu=4 memory=4 priority=2 shutdown=5s
+    job j2 cpu=4 memory=4 priority=2 shutdown=5s
+    job j3 cpu=3 memory=3 priority=9 at=2s runs=4.25s
+    job j4 cpu=3 memory=3 priority=9 at=2s runs=4s
+    job j5 cpu=7 memory=7 priority=7 at=3s within=60s
+    job j6 cpu=3 memory=3 priority=0 shutdown=30s
+    job j7 cpu=3 memory=3 priority=5 at=4s within=30s
+    job j8 cpu=1 memory=1 priority=3 shutdown=2s at=6.25s
+    job j9 cpu=3 memory=3 priority=6 shutdown=2s at=6.5s
+    job j10 cpu=3 memory=3 priority=3 at=6s
+    job j11 cpu=2 memory=2 priority=4 at=6.25s
+    job j12 cpu=1 memory=1 priority=5 at=6.25s within=50s
+    job j13 cpu=1 memory=1 priority=6 shutdown=2s at=6.25s within=30s
+    job j14 cpu=2 memory=2 priority=6 shutdown=2s at=6.5s
+    job j15 cpu=1 memory=1 priority=5 at=6s within=0s
+    job j16 cpu=3 memory=3 priority=6 at=6s
+    job j17 cpu=3 memory=3 priority=6 at=6.5s
+    job j18 cpu=2 memory=2 priority=5 at=6.25s
+    job j19 cpu=3 memory=3 priority=5 at=6s within=70s
+    job j20 cpu=2 memory=2 priority=5 shutdown=2s at=6.5s
+    job j21 cpu=1 memory=1 priority=3 shutdown=2s at=6s
+    job j22 cpu=2 memory=2 priority=5 at=6.25s
+    job j23 cpu=2 memory=2 priority=4 at=6.25s
+    job j24 cpu=3 memory=3 priority=4 shutdown=2s at=6s
+    job j25 cpu=3 memory=3 priority=3 shutdown=2s at=6s within=60s
+    job j26 cpu=1 memory=1 priority=6 at=6.5s within=0s
+    job j27 cpu=1 memory=1 priority=5 at=6s
+    job j28 cpu=2 memory=2 priority=6 at=6.25s
+    """
+  check_limits(scenario.parse(input))
+}
+
+test "a pause stands until there's news, though the view has started a job since" {
+  input = """
+    machine m0 cpu=24 memory=24
+    machine m1 cpu=3 memory=3
+    job j0 cpu=10 memory=10 priority=1 shutdown=60s
+    job j1 cpu=4 memory=4 priority=2 within=20s
+    job j2 cpu=4 memory=4 priority=2
+    job j3 cpu=3 memory=3 priority=9 at=2s runs=4.25s
+    job j4 cpu=3 memory=3 priority=9 at=2s runs=4.25s
+    job j5 cpu=8 memory=8 priority=7 at=3s
+    job j6 cpu=3 memory=3 priority=0 shutdown=30s within=10s
+    job j7 cpu=2 memory=2 priority=6 at=4s within=70s
+    job j8 cpu=2 memory=2 priority=5 shutdown=2s at=6.5s
+    job j9 cpu=3 memory=3 priority=3 at=6.5s
+    job j10 cpu=2 memory=2 priority=3 shutdown=2s at=6.5s
+    job j11 cpu=1 memory=1 priority=4 shutdown=2s at=6.25s within=40s
+    job j12 cpu=1 memory=1 priority=5 at=6s
+    job j13 cpu=2 memory=2 priority=3 at=6s
+    job j14 cpu=3 memory=3 priority=4 shutdown=2s at=6.5s
+    job j15 cpu=2 memory=2 priority=5 shutdown=2s at=6.5s
+    job j16 cpu=3 memory=3 priority=6 shutdown=2s at=6.5s within=50s
+    job j17 cpu=2 memory=2 priority=3 at=6s
+    """
+  conditions = Conditions { loss: 60, repeat: 20, max_delay: 2s, seed: 16099 }
+  _ = audited_run(scenario.parse(input), conditions)
 }
