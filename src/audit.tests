@@ -1,15 +1,16 @@
 // Checks a run against the rules in NOTES.md. It keeps its own books, from the scenario and from
 // what the nodes say that they did, and calls none of the program's arithmetic.
-import ./cluster
+import ./cluster { Cluster }
 import ./holds { Route }
 import ./jobs { Job }
 import ./machine { Eviction }
 import ./model { Model, Offer, Resident }
+import ./network { Conditions }
 import ./obstacles { Obstacle }
 import ./placement { Decision, Merit, Plan }
 import ./promises { Promise }
 import ./protocol { Action, Order, Report }
-import ./scenario { Scenario }
+import ./scenario { Scenario, end_of_time }
 import ./scheduler { Pause, Progress }
 
 pub type Place =
@@ -60,7 +61,27 @@ pub data Audit {
   latest: Duration = 0s,
 }
 
-pub fn Audit.new(given: Scenario) -> Audit {
+// Runs a scenario under audit, and returns how it ended. `watch` gets each event once the audit has
+// recorded it. Checking `against_truth` is only fair if no message is lost or delayed.
+pub fn run(
+  given: Scenario,
+  conditions: Conditions,
+  watch: fn(Audit, Duration, cluster.Event),
+  until: Duration = end_of_time,
+  against_truth: Bool = false,
+) -> (Cluster, Audit) {
+  var simulated = Cluster.new(given, conditions), books = Audit.new(given)
+  simulated.run(until, (now, event) => {
+    if against_truth and event is :at_scheduler(action) { books.check_against_truth(now, action) }
+    books.record(now, event)
+    watch(books, now, event)
+  })
+
+  books.end_instant()
+  (simulated, books)
+}
+
+fn Audit.new(given: Scenario) -> Audit {
   Audit {
     given,
     places: List.filled(given.jobs.size, :absent),
@@ -126,7 +147,7 @@ pub fn Audit.excess(self, host: Int, jobs: [Job]) -> (Int, Int) {
   (max(cpu, 0), max(memory, 0))
 }
 
-pub fn Audit.record(edit self, now: Duration, event: cluster.Event) {
+fn Audit.record(edit self, now: Duration, event: cluster.Event) {
   expect now >= @latest
 
   // Promises are reviewed once all the jobs that leave a machine together have gone.
@@ -184,7 +205,7 @@ fn Audit.move(edit self, id: Int, from: Place, to: Place) {
 
 // The scheduler acts as soon as it could know of room, and says why if it finds none, or has to
 // pause.
-pub fn Audit.end_instant(edit self) {
+fn Audit.end_instant(edit self) {
   @end_step()
   expect @unanswered.is_empty() and @warning_due is none
   unserved = @unexplained.map(id => @given.jobs[id].job)
@@ -468,9 +489,8 @@ fn Audit.check_choice(
   offers[0]
 }
 
-// Checks a decision against the real machines, and not against what the scheduler has heard. That's
-// only fair on a network that never loses or delays a message.
-pub fn Audit.check_against_truth(self, now: Duration, event: scheduler.Event) {
+// Checks a decision against the real machines, and not against what the scheduler has heard.
+fn Audit.check_against_truth(self, now: Duration, event: scheduler.Event) {
   if event is not :placed(_, _) | :blocked(_, _) | :moving(_, _, :proposed) { return }
 
   // No job that has left a machine is missing from the queue.
@@ -666,8 +686,7 @@ fn Audit.record_start(edit self, now: Duration, host: Int, id: Int, ahead_of: [S
 }
 
 // Checks a run that has settled. Returns the jobs that are left waiting.
-pub fn Audit.close(edit self) -> List<Job> {
-  @end_instant()
+pub fn Audit.close(self) -> List<Job> {
   expect @moves.is_empty() and @reservations.is_empty()
   expect @places.all(place => place is :queued | :running(_, _) | :done)
   expect @jobs_where((job, place) => place is :running(_, _) and job.run_time is not none)

@@ -10,14 +10,8 @@ import ./scenario { end_of_time }
 
 // Runs to the end under audit, and returns all that happened.
 fn audited_run(given: Scenario, conditions: Conditions) -> List<Event> {
-  var cluster = Cluster.new(given, conditions)
-  var books = Audit.new(given)
   var events = List<Event>()
-  cluster.run(end_of_time, (now, event) => {
-    books.record(now, event)
-    events.push(event)
-  })
-
+  (cluster, books) = audit.run(given, conditions, (_, _, event) => events.push(event))
   expect cluster.is_settled()
   expect cluster.scheduler.queued().sorted_by(job => job.id) == books.close()
   for id, node in cluster.machines { expect cluster.scheduler.views[id] == node.room }
@@ -46,15 +40,11 @@ test "on a perfect network, the scheduler never acts on old news" (
   repeat: network.Percent,
 ) {
   given = varied_scenarios(seed, machine_count, job_count)[each(0..6)]
-  var cluster = Cluster.new(given, Conditions { repeat, seed })
-  var books = Audit.new(given)
-  cluster.run(end_of_time, (now, event) => {
-    if event is :at_scheduler(action) { books.check_against_truth(now, action) }
+  _ = audit.run(given, Conditions { repeat, seed }, against_truth: true, watch: (_, _, event) => {
     expect event is not :at_machine(
       _,
       :refused(_) | :spared(_, _) | :move_step(_, :reserve | :withdraw, false),
     )
-    books.record(now, event)
   })
 }
 
@@ -68,10 +58,8 @@ test "on a perfect network, a job's wait is the planned one when its order arriv
 }
 
 fn check_plans(given: Scenario) {
-  var cluster = Cluster.new(given, Conditions {}), books = Audit.new(given)
   var planned = Map<JobId, Duration>()
-  cluster.run(end_of_time, (now, event) => {
-    books.record(now, event)
+  _ = audit.run(given, Conditions {}, (books, now, event) => {
     if event is :at_scheduler(:placed(id, decision)) { planned[id] = now + decision.plan.wait }
     if event is :at_machine(host, :admitted(id)) and planned.swap_remove(id) is some(start) {
       expect books.actual(host).timetable(now).has((given.jobs[id].job, start))
@@ -88,10 +76,8 @@ test "on a perfect network, a job starts as planned, unless a job in front gets 
 }
 
 fn check_starts(given: Scenario, seed: Int) {
-  var cluster = Cluster.new(given, Conditions { repeat: 20, seed })
-  var plans = Map<JobId, PlannedStart>(), books = Audit.new(given)
-  cluster.run(end_of_time, (now, event) => {
-    books.record(now, event)
+  var plans = Map<JobId, PlannedStart>()
+  _ = audit.run(given, Conditions { repeat: 20, seed }, (books, now, event) => {
     for _, plan in plans { expect now <= plan.starts_by }
     if event is :at_machine(host, _) { allow_for_early_holds(edit plans, books, host, now) }
     if event is :at_machine(_, :started(id, _)) { _ = plans.swap_remove(id) }
@@ -176,11 +162,9 @@ test "on a perfect network, only a more important job makes one late that was pl
 // A job that's in time stays so at each step of its machine, unless that step gives a more
 // important hold a new start.
 fn check_limits(given: Scenario) {
-  var cluster = Cluster.new(given, Conditions {}), books = Audit.new(given)
   var in_time = Map<JobId, Duration>()
   var timetables = List.filled(given.machines.size, List<(Job, Duration)>())
-  cluster.run(end_of_time, (now, event) => {
-    books.record(now, event)
+  _ = audit.run(given, Conditions {}, (books, now, event) => {
     if event is :at_scheduler(:placed(id, decision)) {
       _ = in_time.swap_remove(id)
       if books.due(id) is some(due) and now + decision.plan.wait <= due { in_time[id] = due }

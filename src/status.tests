@@ -53,11 +53,8 @@ fn check_status(standing: Status, job: Job, books: Audit, now: Duration) {
 
 // Stops a run partway, checks each status against the audit's books, and returns them.
 fn checked_statuses(given: Scenario, seed: Int, until: Duration) -> List<Status> {
-  var stopped = Cluster.new(given, Conditions { loss: 40, repeat: 20, max_delay: 300ms, seed })
-  var books = Audit.new(given)
-  stopped.run(until, (now, event) => books.record(now, event))
-  books.end_instant()
-
+  conditions = Conditions { loss: 40, repeat: 20, max_delay: 300ms, seed }
+  (stopped, books) = audit.run(given, conditions, (_, _, _) => {}, until)
   statuses = of_jobs(given, stopped)
   for id, standing in statuses {
     check_status(standing, given.jobs[id].job, books, until)
