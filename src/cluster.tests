@@ -1,11 +1,9 @@
+import random
 import ./audit { Audit }
+import ./generators { Kind, generate }
 import ./jobs { Job }
 import ./model
 import ./placement { Merit }
-import ./samples {
-  bursty_scenario, crowded_scenario, moving_scenario, rival_scenario, staggered_scenario,
-  varied_scenarios,
-}
 import ./scenario { end_of_time }
 
 // Runs to the end under audit, and returns all that happened.
@@ -30,7 +28,7 @@ test "the rules hold, and every run settles, whatever the network does" (
   repeat: network.Percent,
 ) {
   conditions = Conditions { loss, repeat, max_delay: each(0s, 20ms, 2s), seed }
-  _ = audited_run(varied_scenarios(seed, machine_count, job_count)[each(0..6)], conditions)
+  _ = audited_run(generate(each(Kind.all), seed, machine_count, job_count), conditions)
 }
 
 test "on a perfect network, the scheduler never acts on old news" (
@@ -39,7 +37,7 @@ test "on a perfect network, the scheduler never acts on old news" (
   job_count: JobCount,
   repeat: network.Percent,
 ) {
-  given = varied_scenarios(seed, machine_count, job_count)[each(0..6)]
+  given = generate(each(Kind.all), seed, machine_count, job_count)
   _ = audit.run(given, Conditions { repeat, seed }, against_truth: true, watch: (_, _, event) => {
     expect event is not :at_machine(
       _,
@@ -54,7 +52,7 @@ test "on a perfect network, a job's wait is the planned one when its order arriv
   machine_count: MachineCount,
   job_count: JobCount,
 ) {
-  check_plans(varied_scenarios(seed, machine_count, job_count)[each(0..6)])
+  check_plans(generate(each(Kind.all), seed, machine_count, job_count))
 }
 
 fn check_plans(given: Scenario) {
@@ -72,7 +70,7 @@ test "on a perfect network, a job starts as planned, unless a job in front gets 
   machine_count: MachineCount,
   job_count: JobCount,
 ) {
-  check_starts(varied_scenarios(seed, machine_count, job_count)[each(0..6)], seed)
+  check_starts(generate(each(Kind.all), seed, machine_count, job_count), seed)
 }
 
 fn check_starts(given: Scenario, seed: Int) {
@@ -156,7 +154,7 @@ test "on a perfect network, only a more important job makes one late that was pl
   machine_count: MachineCount,
   job_count: JobCount,
 ) {
-  check_limits(varied_scenarios(seed, machine_count, job_count)[each(0..6)])
+  check_limits(generate(each(Kind.all), seed, machine_count, job_count))
 }
 
 // A job that's in time stays so at each step of its machine, unless that step gives a more
@@ -194,7 +192,8 @@ test "once messages are through, no hold waits while another machine could start
   loss: Loss,
 ) {
   // By the time that the run is stopped, all that's left is shutdowns of a week or more.
-  given = crowded_scenario(seed, machine_count, job_count, shutdown_step: 24h * 7)
+  var rng = random.new(seed)
+  given = generators.crowded(edit rng, machine_count, job_count, shutdown_step: 24h * 7)
   var cluster = Cluster.new(given, Conditions { loss, repeat: 20, max_delay: 300ms, seed })
   cluster.run(24h, (_, _) => {})
   machines = cluster.machines.map(node => model.Model.reported(node.room))
@@ -206,7 +205,7 @@ test "the audited runs reach the rare cases" {
   var events = List<Event>()
   for seed in 0..100 {
     conditions = Conditions { loss: 40, repeat: 20, max_delay: 500ms, seed }
-    events.append(audited_run(crowded_scenario(seed, 3, 40), conditions))
+    events.append(audited_run(generate(:crowded, seed, 3, 40), conditions))
   }
 
   actions = events.filter_map(event => if event is :at_machine(_, action) { action } else { none })
@@ -243,7 +242,7 @@ test "the audited runs reach the rare cases" {
 test "runs with long lines keep the rules, and reach the rare ways of going ahead" {
   var promised = 0, moved_ahead = 0
   for seed in 0..300 {
-    given = staggered_scenario(seed, 2, 25)
+    given = generate(:staggered, seed, 2, 25)
     check_starts(given, seed)
     events = audited_run(given, Conditions { loss: 30, repeat: 20, max_delay: 200ms, seed })
     for at, event in events {
@@ -264,24 +263,24 @@ test "runs with long lines keep the rules, and reach the rare ways of going ahea
 
 test "bursts of jobs behind a large hold keep the rules" {
   seed = each(0..300)
-  given = bursty_scenario(seed, 2, 18)
+  given = generate(:bursty, seed, 2, 18)
   check_plans(given)
   check_starts(given, seed)
   _ = audited_run(given, Conditions { loss: 30, repeat: 20, max_delay: 200ms, seed })
 }
 
 test "equals that wait in one line keep the rules" {
-  check_limits(rival_scenario(each(0..300), 1, 14))
+  check_limits(generate(:rivals, each(0..300), 1, 14))
 }
 
 test "jobs that arrive during a move keep the rules" {
   seed = each(0..200)
-  given = moving_scenario(seed, 3, 14)
+  given = generate(:moving, seed, 3, 14)
   _ = audited_run(given, Conditions { loss: each(0, 30), max_delay: each(0s, 100ms), seed })
 }
 
 test "if every message is lost, nothing starts, and the run stops when it's told to" {
-  var cluster = Cluster.new(crowded_scenario(1, 2, 10), Conditions { loss: 100 })
+  var cluster = Cluster.new(generate(:crowded, 1, 2, 10), Conditions { loss: 100 })
   cluster.run(1m, (_, event) => { expect event is not :at_machine(_, _) })
   expect cluster.now == 1m and not cluster.is_settled()
 }

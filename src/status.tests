@@ -1,8 +1,8 @@
 import ./audit { Audit }
+import ./generators { Kind, generate }
 import ./jobs { Job }
 import ./model { Model }
 import ./network { Conditions }
-import ./samples { crowded_scenario, moving_scenario, varied_scenarios }
 
 fn check_hold(reason: Holdup, job: Job, actual: Model, now: Duration) {
   starts_at = actual.start_time(job, now)
@@ -68,17 +68,17 @@ fn checked_statuses(given: Scenario, seed: Int, until: Duration) -> List<Status>
 }
 
 test "wherever a run is stopped, each job has one status, and it's true" (seed: Int, tenths: u8) {
-  _ = checked_statuses(varied_scenarios(seed, 3, 25)[each(0..6)], seed, Int(tenths) * 100ms)
+  _ = checked_statuses(generate(each(Kind.all), seed, 3, 25), seed, Int(tenths) * 100ms)
 }
 
 test "the stopped runs reach every reason for waiting" {
   var seen = List<Status>()
   for seed in 0..1000 {
-    seen.append(checked_statuses(crowded_scenario(seed, 3, 25), seed, 6s))
+    seen.append(checked_statuses(generate(:crowded, seed, 3, 25), seed, 6s))
   }
 
   for seed in 0..100 {
-    seen.append(checked_statuses(moving_scenario(seed, 3, 14), seed, 7s))
+    seen.append(checked_statuses(generate(:moving, seed, 3, 14), seed, 7s))
   }
 
   expect seen.any(standing => standing is :waiting(:not_arrived))
