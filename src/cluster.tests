@@ -60,7 +60,7 @@ fn check_plans(given: Scenario) {
   _ = audit.run(given, Conditions {}, (books, now, event) => {
     if event is :at_scheduler(:placed(id, decision)) { planned[id] = now + decision.plan.wait }
     if event is :at_machine(host, :admitted(id)) and planned.swap_remove(id) is some(start) {
-      expect books.actual(host).timetable(now).has((given.jobs[id].job, start))
+      expect books.ledger.actual(host).timetable(now).has((given.jobs[id].job, start))
     }
   })
 }
@@ -115,12 +115,12 @@ fn planned_start(
   books: Audit,
   now: Duration,
 ) -> PlannedStart {
-  named = books.given.jobs[id]
-  passed = books.views[host].timetable(now)
+  named = books.ledger.given.jobs[id]
+  passed = books.beliefs.views[host].timetable(now)
     .filter(((hold, start)) => hold.priority >= named.job.priority and start > starts_by)
   firm = if books.moves.has(id) {
     now
-  } else if named.due is some(due) and starts_by <= due and not books.have_started.has(id) {
+  } else if named.due is some(due) and starts_by <= due and not books.ledger.have_started.has(id) {
     due
   } else {
     none
@@ -137,11 +137,12 @@ fn allow_for_early_holds(
   now: Duration,
 ) {
   for id, edit plan in plans {
-    is_here = books.places[id] == :held(host) or books.reservations.has((host, id))
+    is_here =
+      books.ledger.places[id] == :held(host) or books.ledger.machines[host].reservations.has(id)
     if plan.host != host or plan.passed.is_empty() or not is_here { continue }
-    for (hold, start) in books.actual(host).timetable(now) {
+    for (hold, start) in books.ledger.actual(host).timetable(now) {
       if plan.passed.any(passed => passed.0 == hold and start < passed.1) {
-        is_equal = hold.priority == books.given.jobs[id].job.priority
+        is_equal = hold.priority == books.ledger.given.jobs[id].job.priority
         allowed = if is_equal and plan.firm is some(time) { time } else { end_of_time }
         plan.starts_by = max(plan.starts_by, allowed)
       }
@@ -165,14 +166,14 @@ fn check_limits(given: Scenario) {
   _ = audit.run(given, Conditions {}, (books, now, event) => {
     if event is :at_scheduler(:placed(id, decision)) {
       _ = in_time.swap_remove(id)
-      if books.due(id) is some(due) and now + decision.plan.wait <= due { in_time[id] = due }
+      if books.ledger.due(id) is some(due) and now + decision.plan.wait <= due { in_time[id] = due }
     }
 
     :at_machine(host, action) = event else return
     if action is :evicted(_) { return }
     if action is :started(id, _) and in_time.swap_remove(id) is some(due) { expect now <= due }
 
-    timetable = books.actual(host).timetable(now)
+    timetable = books.ledger.actual(host).timetable(now)
     changed = timetable.filter(start => not timetables[host].has(start))
     for (job, start) in changed {
       if in_time.get(job.id) is some(due) and start > due {

@@ -21,25 +21,27 @@ fn check_move(reason: Moving, job: Job, books: Audit, now: Duration) {
   expect reason.route == move.route
   expect move.has_begun == (reason.awaited != :reservation)
   expect reason.is_outranked
-    == (move.has_begun and not books.views[move.route.to].is_ready_for(job, now))
+    == (move.has_begun and not books.beliefs.views[move.route.to].is_ready_for(job, now))
   expect move.is_outranked or not reason.is_outranked
   if move.has_begun {
-    expect (reason.awaited == :departure) == (books.places[job.id] == :departed(move.route.from))
+    expect (reason.awaited == :departure)
+      == (books.ledger.places[job.id] == :departed(move.route.from))
   }
 }
 
 fn check_status(standing: Status, job: Job, books: Audit, now: Duration) {
-  place = books.places[job.id]
+  place = books.ledger.places[job.id]
   match standing {
     :running(host) => expect place is :running(at, _) and at == host
     :finished => expect place == :done
     :waiting(:held(host, reason)) => {
       expect place == :held(host)
-      check_hold(reason, job, books.actual(host), now)
+      check_hold(reason, job, books.ledger.actual(host), now)
     }
     :waiting(:shutting_down(host, exits_at)) =>
       expect place == :stopping(host, exits_at - job.shutdown)
-    :waiting(:not_arrived) => expect place == :absent and books.given.jobs[job.id].arrives_at > now
+    :waiting(:not_arrived) =>
+      expect place == :absent and books.ledger.given.jobs[job.id].arrives_at > now
     :waiting(:order_missing(host)) => expect place == :ordered(host)
     :waiting(:report_missing(host)) => expect place == :departed(host)
     :waiting(:no_room(obstacle)) => books.check_obstacle(job, obstacle)
@@ -60,7 +62,7 @@ fn checked_statuses(given: Scenario, seed: Int, until: Duration) -> List<Status>
     check_status(standing, given.jobs[id].job, books, until)
 
     // A job is called moving for as long as its move could still succeed.
-    is_moving = books.moves.has(id) and not books.ran_since_queued.has(id)
+    is_moving = books.moves.has(id) and not books.ledger.ran_since_queued.has(id)
     expect (standing is :waiting(:moving(_, _))) == is_moving
   }
 
