@@ -122,9 +122,11 @@ pub fn decide(rooms: [Room], job: Job, now: Duration) -> Decision? {
 
 // The first machine wins a tie.
 pub fn best_of(take plans: List<Plan>) -> Decision? {
-  best = plans.remove(try plans.find_min_by(plan => plan.cost()))
-  runner_up = if best.victims.is_empty() { none } else { plans.min_by(plan => plan.cost()) }
-  Decision { plan: best, runner_up }
+  at = try plans.find_min_by(plan => plan.cost())
+  if plans[at].victims.is_empty() { return Decision { plan: plans[at], runner_up: none } }
+
+  best = plans.remove(at)
+  Decision { plan: best, runner_up: plans.min_by(plan => plan.cost()) }
 }
 
 fn plans_in_free_space(rooms: [Room], job: Job, now: Duration) -> List<Plan> {

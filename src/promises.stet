@@ -68,7 +68,7 @@ pub fn binds_equals(tenant: Tenant, now: Duration) -> Bool {
 pub fn keep_each(equals: [Tenant], now: Duration, keep: fn(Int, Duration)) {
   for standing in [Standing.kept, :lapsed] {
     for at, equal in equals {
-      if current(equal, now) is some(promise) and promise.standing == standing {
+      if equal.promise?.standing == standing and current(equal, now) is some(promise) {
         keep(at, promise.due)
       }
     }
