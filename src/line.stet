@@ -101,6 +101,8 @@ pub fn forecast(
   var future = Future.new(idle, leavers, holds, now), weighed = 0
   spec first = future
   for at, hold in holds {
+    invariant at <= weighed <= holds.size and future.follows(first)
+
     // The holds that have had their turn are as early as they can be.
     invariant every i in 0..at { future.is_settled(i) }
     invariant every i in weighed..holds.size { future.slots[i].starts_at == future.end }
@@ -110,7 +112,6 @@ pub fn forecast(
     // So those are weighed as each priority begins.
     if at == weighed {
       while holds.get(weighed) is some(equal) and equal.job.priority >= hold.job.priority {
-        invariant at <= weighed <= holds.size
         invariant every i in 0..weighed { holds[i].job.priority >= hold.job.priority }
 
         weighed += 1

@@ -188,26 +188,7 @@ proof fn future_is_right(future: Future, leavers: [Leaver]) {
 
   claim every slot in future.slots {
     is_earliest(slot, future.slots, future.idle, leavers, future.now())
-  } by {
-    order_is_ignored(
-      future.exits, leavers, future.slots, future.idle, slot.starts_at, slot.hold.job.priority,
-    )
   }
-}
-
-proof fn order_is_ignored(
-  a: [Leaver],
-  b: [Leaver],
-  slots: [Slot],
-  idle: Resources,
-  time: Duration,
-  priority: Int,
-) {
-  require is_permutation(a, b)
-  claim fit_at(time, slots, idle, a) == fit_at(time, slots, idle, b)
-  claim cpu_before(time, priority, slots, idle, a) == cpu_before(time, priority, slots, idle, b)
-  claim memory_before(time, priority, slots, idle, a)
-    == memory_before(time, priority, slots, idle, b)
 }
 
 // Looks back from period `at` for the one that `time` is in. No hold starts partway through it.
