@@ -1,5 +1,4 @@
 // Picks a machine and victims for a job. limits.stet builds on this for a job with a start limit.
-import arrays
 import ./jobs { Job, Resources, Tenant, cpu_of, fits_beside, memory_of }
 import ./outlook { longest_wait }
 import ./protocol { MachineId }
@@ -43,7 +42,11 @@ fn Plan.measures(self) -> [(Merit, Int); 5] {
   ]
 }
 
-fn Plan.cost(self) -> [Int; 5] { arrays.map(@measures(), ((_, amount)) => amount) }
+fn Plan.cost(self) -> [Int; 5] {
+  var amounts = [0; 5]
+  for at, (_, amount) in @measures() { amounts[at] = amount }
+  amounts
+}
 
 // What makes this plan cheaper than a worse one, or none if they tie.
 pub fn Plan.merit_over(self, other: Plan) -> Merit? {
