@@ -277,11 +277,17 @@ fn Machine.release_space(edit self, now: Duration, edit events: List<Event>) {
 
   first_event = events.size
   while @room.finish_next(now) is some(job) {
+    invariant @has_taken([], events, old self, old events)
+
     events.push(:finished(job.id))
     @note_departure(job.id, :finished)
   }
 
-  while @room.exit_next(now) is some(job) { @note_exit(job.id, edit events) }
+  while @room.exit_next(now) is some(job) {
+    invariant @has_taken([], events, old self, old events)
+
+    @note_exit(job.id, edit events)
+  }
 
   if events.size > first_event { @room.review_promises(now) }
 }
